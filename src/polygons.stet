@@ -1,0 +1,109 @@
+// Exact tests on polygons, each given as its corners in order, in either direction.
+import ./geometry { Bounds, Edge, Point }
+
+pub fn edges(polygon: [Point]) -> List<Edge> {
+  List.filled_by(polygon.size, i => Edge { from: polygon[i], to: polygon[(i + 1) % polygon.size] })
+}
+
+pub fn bounds(polygon: [Point]) -> Bounds {
+  require not polygon.is_empty()
+
+  var around = Bounds { low: polygon[0], high: polygon[0] }
+  for corner in polygon { around = around.including(corner) }
+  around
+}
+
+pub fn area(polygon: [Point]) -> F64 {
+  F64(edges(polygon).sum(edge => i128(edge.from.cross(edge.to)))).abs() / 2.0
+}
+
+// Returns true if the outline encloses something, and never crosses or touches itself.
+pub fn is_simple(polygon: [Point]) -> Bool {
+  if polygon.size < 3 { return false }
+  sides = edges(polygon)
+  for i, side in sides {
+    next = sides[(i + 1) % sides.size]
+    if side.has(next.to) or next.has(side.from) { return false }
+
+    around = side.bounds()
+    end = if i == 0 { sides.size - 1 } else { sides.size }  // The last side adjoins the first.
+    for j in i + 2..end {
+      if not around.is_far_from(sides[j].bounds(), 0) and side.meets(sides[j]) { return false }
+    }
+  }
+
+  true
+}
+
+// An exact x where an edge crosses a line. The denominator is positive.
+data Crossing { numerator: i128, denominator: i128 }
+
+fn Crossing.is_before(self, other: Crossing) -> Bool {
+  @numerator * other.denominator < other.numerator * @denominator
+}
+
+// Returns the stretches of the line at y + 1/2 that are inside the polygon. No corner is on that
+// line, so there are no special cases.
+fn stretches_inside(sides: [Edge], y: Int) -> List<(Crossing, Crossing)> {
+  var crossings = List<Crossing>()
+  for side in sides {
+    if (side.from.y <= y) == (side.to.y <= y) { continue }
+    (low, high) = if side.from.y <= y { (side.from, side.to) } else { (side.to, side.from) }
+    denominator = i128(2 * (high.y - low.y))
+    numerator = i128(low.x) * denominator + i128((high.x - low.x) * (2 * (y - low.y) + 1))
+    crossings.push(Crossing { numerator, denominator })
+  }
+
+  crossings.sort_with((a, b) => a.is_before(b))
+  List.filled_by(crossings.size / 2, i => (crossings[2 * i], crossings[2 * i + 1]))
+}
+
+// A point within half a tick of the outline may count as inside or outside.
+pub fn contains(polygon: [Point], point: Point) -> Bool {
+  at = Crossing { numerator: point.x, denominator: 1 }
+  stretches_inside(edges(polygon), point.y)
+    .any(((from, to)) => from.is_before(at) and at.is_before(to))
+}
+
+// Returns true if one of the points is less than `distance` from the polygon's outline.
+pub fn outline_is_near(polygon: [Point], points: [Point], distance: Int) -> Bool {
+  edges(polygon).any(side => {
+    around = side.bounds()
+    points.any(point => {
+      not around.is_far_from(Bounds { low: point, high: point }, distance)
+        and side.is_near(point, distance)
+    })
+  })
+}
+
+// Returns true if two simple polygons share any area.
+fn overlap(first: [Point], second: [Point]) -> Bool {
+  first_sides = edges(first)
+  second_sides = edges(second)
+  for side in first_sides {
+    around = side.bounds()
+    if second_sides.any(
+      other => not around.is_far_from(other.bounds(), 0) and side.crosses(other)
+    ) {
+      return true
+    }
+  }
+
+  // As no sides cross, they keep their order from one corner's y to the next. So one line just past
+  // each corner finds any shared area, even if the outlines coincide or one is inside the other.
+  [first, second].any(polygon => polygon.any(corner => {
+    others = stretches_inside(second_sides, corner.y)
+    stretches_inside(first_sides, corner.y).any(((from, to)) => {
+      others.any(((other_from, other_to)) => from.is_before(other_to) and other_from.is_before(to))
+    })
+  }))
+}
+
+// Returns true if two simple polygons share no area, and are at least `gap` apart everywhere. With
+// no gap, they may touch.
+pub fn are_apart(first: [Point], second: [Point], gap: Int) -> Bool {
+  if bounds(first).is_far_from(bounds(second), gap) { return true }
+  not (overlap(first, second)
+    or outline_is_near(first, second, gap)
+    or outline_is_near(second, first, gap))
+}
