@@ -7,6 +7,9 @@ pub fn edges(polygon: [Point]) -> List<Edge> {
 
 pub fn bounds(polygon: [Point]) -> Bounds {
   require not polygon.is_empty()
+  claim every corner in polygon {
+    result.low.x <= corner.x <= result.high.x and result.low.y <= corner.y <= result.high.y
+  }
 
   var around = Bounds { low: polygon[0], high: polygon[0] }
   for corner in polygon { around = around.including(corner) }
@@ -19,6 +22,8 @@ pub fn area(polygon: [Point]) -> F64 {
 
 // Returns true if the outline encloses something, and never crosses or touches itself.
 pub fn is_simple(polygon: [Point]) -> Bool {
+  claim if result { polygon.size >= 3 }
+
   if polygon.size < 3 { return false }
   sides = edges(polygon)
   for i, side in sides {
