@@ -1,0 +1,27 @@
+// What the tailor asks for. All lengths are in ticks.
+import ./geometry { Point }
+import ./lengths { Unit }
+import ./pieces { Piece }
+
+pub data Cloth { width: Int, repeat: Point, has_nap: Bool }
+  where width > 0 and repeat.x > 0 and repeat.y > 0
+
+// A named point on the piece with that index in the job.
+pub data SeamPoint { piece: Size, name: Text, at: Point }
+
+// Two points that have to land on the same part of the check. `line` is where the job's file says
+// so.
+pub data Seam { name: Text, line: Int, first: SeamPoint, second: SeamPoint }
+
+pub data Job {
+  unit: Unit,
+  cloth: Cloth,
+  gap: Size,
+  tolerance: Size,
+  pieces: List<Piece>,
+  seams: List<Seam>,
+}
+  where pieces.size > 0,
+    every seam in seams {
+      seam.first.piece < pieces.size and seam.second.piece < pieces.size
+    }

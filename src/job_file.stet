@@ -1,0 +1,204 @@
+// Reads the text of a job. README.md describes the format.
+import ./geometry { Edge, Point }
+import ./job { Cloth, Job, Seam, SeamPoint }
+import ./lengths { Unit, max_units, parse_length }
+import ./pieces { Drawing, Piece }
+import ./polygons
+
+pub data Mistake { line: Int?, message: Text }
+
+// A line that isn't blank: its first word, and the rest.
+data Line { number: Int, keyword: Text, values: List<Text> }
+
+fn Line.mistake(self, message: Str) -> Mistake { Mistake { line: @number, message } }
+
+fn Line.expected(self, form: Str) -> Mistake { @mistake("expected `{@keyword} {form}`") }
+
+// A `piece` line, and the lines below it that describe the piece.
+data PieceLines { heading: Line, body: List<Line> = [] }
+
+data Sections {
+  settings: Map<Text, Line> = Map(),
+  pieces: List<PieceLines> = [],
+  seams: List<Line> = [],
+}
+
+pub fn parse(text: Str) -> Job {
+  sections = split_sections(text)
+  unit = read_unit(sections.setting("units"))
+  cloth = Cloth {
+    width: read_width(sections.setting("width")),
+    repeat: read_repeat(sections.setting("repeat")),
+    has_nap: read_nap(sections.setting("nap")),
+  }
+
+  gap = read_distance(sections.setting("gap"))
+  tolerance = read_distance(sections.setting("tolerance"))
+
+  pieces = read_pieces(sections.pieces, unit)
+  if pieces.is_empty() { fail Mistake { line: none, message: "there are no pieces" } }
+  seams = sections.seams.map(line => read_seam(line, pieces))
+  Job { unit, cloth, gap, tolerance, pieces, seams }
+}
+
+fn split_sections(text: Str) -> Sections {
+  var sections = Sections {}
+  for index, content in text.trim_prefix("\u{feff}").lines() {
+    words = content.cut('#').0.words().list()
+    keyword = words.first() else continue
+    line = Line { number: index + 1, keyword, values: words[1..].map(word => copy word) }
+    match keyword {
+      "units" | "width" | "repeat" | "nap" | "gap" | "tolerance" => {
+        if sections.settings.has(keyword) { fail line.mistake("`{keyword}` is given twice") }
+        sections.settings[keyword] = line
+      }
+      "piece" => sections.pieces.push(PieceLines { heading: line })
+      "outline" | "grain" | "point" => {
+        edit piece =
+          sections.pieces.last() else fail line.mistake("`{keyword}` belongs below a `piece` line")
+        piece.body.push(line)
+      }
+      "seam" => sections.seams.push(line)
+      else => fail line.mistake("`{keyword}` isn't a word that can begin a line")
+    }
+  }
+
+  sections
+}
+
+// No setting has a default, since a wrong guess at one would spoil the cloth.
+fn Sections.setting(self, keyword: Str) -> Line {
+  @settings.get(keyword) else fail Mistake { line: none, message: "there's no `{keyword}` line" }
+}
+
+fn Line.length(self, word: Str) -> Int {
+  parse_length(word) else fail @mistake("`{word}` isn't a number from -{max_units} to {max_units}")
+}
+
+fn Line.point(self, word: Str) -> Point {
+  (x, some(y)) = word.cut(',') else fail @mistake("`{word}` isn't a point, such as 12,3.5")
+  if x.is_empty() or y.is_empty() { fail @mistake("a point has no spaces in it, as in 12,3.5") }
+  Point(@length(x), @length(y))
+}
+
+fn read_unit(line: Line) -> Unit {
+  Unit.from_name(line.values.join(" ")) else fail line.expected("mm|cm|inch")
+}
+
+fn read_nap(line: Line) -> Bool {
+  match line.values.join(" ") {
+    "yes" => true
+    "no" => false
+    else => fail line.expected("yes|no")
+  }
+}
+
+fn read_distance(line: Line) -> Size {
+  [word] = line.values else fail line.expected("NUMBER")
+  Size.of(line.length(word)) else fail line.mistake("the {line.keyword} can't be negative")
+}
+
+fn read_width(line: Line) -> Int {
+  width = read_distance(line)
+  if width == 0 { fail line.mistake("the width has to be more than 0") }
+  width
+}
+
+fn read_repeat(line: Line) -> Point {
+  [along, across] = line.values else fail line.expected("ALONG ACROSS")
+  repeat = Point(line.length(along), line.length(across))
+  if repeat.x <= 0 or repeat.y <= 0 { fail line.mistake("a repeat has to be more than 0") }
+  repeat
+}
+
+fn read_pieces(sections: [PieceLines], unit: Unit) -> List<Piece> {
+  var drawings = Map<Text, Drawing>(), pieces = List<Piece>()
+  for section in sections {
+    heading = section.heading
+    (name, drawing) = match heading.values {
+      [name] => (name, read_drawing(section, unit))
+      [name, "copies", original] => (name, earlier_drawing(section, drawings, original))
+      [name, "mirrors", original] => (name, earlier_drawing(section, drawings, original).mirrored())
+      else => fail heading.expected("NAME [copies|mirrors OTHER]")
+    }
+
+    if name.contains(".") {
+      fail heading.mistake("a piece's name can't have a dot in it")
+    }
+
+    if drawings.has(name) { fail heading.mistake("there's already a piece named {name}") }
+    pieces.push(Piece(name, drawing) catch e { fail heading.mistake("piece {name}: {e.message}") })
+    drawings[name] = drawing
+  }
+
+  pieces
+}
+
+fn earlier_drawing(section: PieceLines, drawings: Map<Text, Drawing>, name: Str) -> Drawing {
+  if section.body.first() is some(line) {
+    fail line.mistake("this piece takes its outline, grain and points from {name}")
+  }
+
+  drawings.get(name) else fail section.heading.mistake("no piece above is named {name}")
+}
+
+fn read_drawing(section: PieceLines, unit: Unit) -> Drawing {
+  outline =
+    section.lines_with("outline").flat_map(line => line.values.map(word => line.point(word)))
+  if outline.size < 3 {
+    fail section.heading.mistake("this piece needs an outline of three or more corners")
+  }
+
+  Drawing { outline, grain: read_grain(section), points: read_points(section, outline, unit) }
+}
+
+fn PieceLines.lines_with(self, keyword: Str) -> List<Line> {
+  @body.filter(line => line.keyword == keyword)
+}
+
+fn read_grain(section: PieceLines) -> Edge {
+  [line] = section.lines_with("grain")
+    else fail section.heading.mistake("this piece needs one `grain` line")
+  [from, to] = line.values else fail line.expected("X,Y X,Y")
+  Edge { from: line.point(from), to: line.point(to) }
+}
+
+fn read_points(section: PieceLines, outline: [Point], unit: Unit) -> Map<Text, Point> {
+  var points = Map<Text, Point>()
+  for line in section.lines_with("point") {
+    [name, position] = line.values else fail line.expected("NAME X,Y")
+    if points.has(name) {
+      fail line.mistake("this piece already has a point named {name}")
+    }
+
+    // A point that's measured on a slanted edge may fall just outside it.
+    point = line.point(position)
+    is_on_piece = polygons.contains(outline, point)
+      or polygons.outline_is_near(outline, [point], unit.ticks_per_millimeter)
+    if not is_on_piece { fail line.mistake("point {name} is outside its piece") }
+    points[name] = point
+  }
+
+  points
+}
+
+fn read_seam(line: Line, pieces: [Piece]) -> Seam {
+  [name, first, second] = line.values else fail line.expected("NAME PIECE.POINT PIECE.POINT")
+  if first == second { fail line.mistake("{first} is paired with itself") }
+  Seam {
+    name,
+    line: line.number,
+    first: read_seam_point(line, first, pieces),
+    second: read_seam_point(line, second, pieces),
+  }
+}
+
+fn read_seam_point(line: Line, name: Str, pieces: [Piece]) -> SeamPoint {
+  (piece_name, some(point_name)) =
+    name.cut('.') else fail line.mistake("`{name}` isn't of the form PIECE.POINT")
+  piece = pieces.find_where(each => each.name == piece_name)
+    else fail line.mistake("no piece is named {piece_name}")
+  at = pieces[piece].points.get(point_name)
+    else fail line.mistake("{piece_name} has no point named {point_name}")
+  SeamPoint { piece, name, at }
+}

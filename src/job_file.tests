@@ -1,0 +1,100 @@
+const sample = """
+  units cm  # a comment
+  width 150
+  repeat 6 4.5
+  nap yes
+  gap 0.5
+  tolerance 0.1
+
+  piece left
+    outline 0,0 20,0
+    outline 0,50
+    grain 5,5 5,30
+    point notch 6.67,33.34
+  piece right mirrors left
+  piece lining copies left
+  seam middle left.notch right.notch
+  """
+
+test "a job is read in ticks, with its pieces squared up" {
+  job = parse(sample)
+  expect job.unit == :cm and job.gap == 5_000 and job.tolerance == 1_000
+  expect job.cloth == Cloth { width: 1_500_000, repeat: Point(60_000, 45_000), has_nap: true }
+  expect job.pieces.map(piece => piece.name).join(" ") == "left right lining"
+  expect job.pieces[0].outline == [Point(0, 200_000), Point(0, 0), Point(500_000, 200_000)]
+  expect job.pieces[1].outline == [Point(0, 0), Point(0, 200_000), Point(500_000, 0)]
+  expect job.pieces[2].outline == job.pieces[0].outline
+  expect job.seams == [
+    Seam {
+      name: "middle",
+      line: 15,
+      first: SeamPoint { piece: 0, name: "left.notch", at: Point(333_400, 133_300) },
+      second: SeamPoint { piece: 1, name: "right.notch", at: Point(333_400, 66_700) },
+    },
+  ]
+}
+
+test "a file saved on Windows reads the same" {
+  expect parse("\u{feff}" + sample.replace("\n", "\r\n")) == parse(sample)
+}
+
+// Returns the mistake in the sample once `right` has been replaced by `wrong`.
+fn mistake_with(right: Str, wrong: Str) -> Text {
+  _ = parse(sample.replace(right, wrong)) catch e {
+    return if e.line is some(line) { "{line}: {e.message}" } else { e.message }
+  }
+
+  "no mistake"
+}
+
+test "a mistake in a setting is named" {
+  expect mistake_with("nap yes", "") == "there's no `nap` line"
+  expect mistake_with("nap yes", "nap maybe") == "4: expected `nap yes|no`"
+  expect mistake_with("nap yes", "knap yes") == "4: `knap` isn't a word that can begin a line"
+  expect mistake_with("nap yes", "width 90") == "4: `width` is given twice"
+  expect mistake_with("cm", "ells") == "1: expected `units mm|cm|inch`"
+  expect mistake_with("150", "0") == "2: the width has to be more than 0"
+  expect mistake_with("150", "1e9") == "2: `1e9` isn't a number from -10000 to 10000"
+  expect mistake_with("6 4.5", "6") == "3: expected `repeat ALONG ACROSS`"
+  expect mistake_with("6 4.5", "6 0") == "3: a repeat has to be more than 0"
+  expect mistake_with("gap 0.5", "gap -1") == "5: the gap can't be negative"
+}
+
+test "a mistake in a piece is named" {
+  expect parse(sample.cut_text("piece").0) fails Mistake { message: "there are no pieces", .. }
+  expect mistake_with("piece left", "") == "9: `outline` belongs below a `piece` line"
+  expect mistake_with("outline 0,50", "")
+    == "8: this piece needs an outline of three or more corners"
+  expect mistake_with("0,50", "0,50 30,20").starts_with("8: piece left: its outline has to")
+  expect mistake_with("0,50", "0 50") == "10: `0` isn't a point, such as 12,3.5"
+  expect mistake_with("0,50", "0, 50") == "10: a point has no spaces in it, as in 12,3.5"
+  expect mistake_with("grain 5,5 5,30", "") == "8: this piece needs one `grain` line"
+  expect mistake_with("5,30", "5,5") == "8: piece left: its grain line needs two different ends"
+  expect mistake_with("6.67,", "7,") == "12: point notch is outside its piece"
+  expect mistake_with("33.34", "33.34\npoint notch 1,1")
+    == "13: this piece already has a point named notch"
+  expect mistake_with("lining", "right") == "14: there's already a piece named right"
+  expect mistake_with("lining", "no.2") == "14: a piece's name can't have a dot in it"
+  expect mistake_with("copies left", "copies lining") == "14: no piece above is named lining"
+  expect mistake_with("copies left", "copies left\npoint a 1,1")
+    == "15: this piece takes its outline, grain and points from left"
+}
+
+test "a mistake in a seam is named" {
+  expect mistake_with("middle", "") == "15: expected `seam NAME PIECE.POINT PIECE.POINT`"
+  expect mistake_with("right.notch", "right") == "15: `right` isn't of the form PIECE.POINT"
+  expect mistake_with("right.notch", "back.notch") == "15: no piece is named back"
+  expect mistake_with("right.notch", "right.hem") == "15: right has no point named hem"
+  expect mistake_with("right.notch", "left.notch") == "15: left.notch is paired with itself"
+}
+
+test "damaged text is read or refused, without a panic" (position: u16, inserted: Text?) {
+  at = Int(position) % sample.size
+  damaged = if inserted is some(text) {
+    "{sample[..at]}{text}{sample[at + 1..]}"
+  } else {
+    copy sample[..at]
+  }
+
+  _ = parse(damaged) catch e { expect not e.message.is_empty() }
+}
