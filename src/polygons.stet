@@ -16,8 +16,9 @@ pub fn bounds(polygon: [Point]) -> Bounds {
   around
 }
 
-pub fn area(polygon: [Point]) -> F64 {
-  F64(edges(polygon).sum(edge => i128(edge.from.cross(edge.to)))).abs() / 2.0
+// Twice the area is always a whole number.
+pub fn twice_area(polygon: [Point]) -> i128 {
+  edges(polygon).sum(edge => i128(edge.from.cross(edge.to))).abs()
 }
 
 // Returns true if the outline encloses something, and never crosses or touches itself.

@@ -8,7 +8,7 @@ fn cup() -> List<Point> {
   polygon_of([(0, 0), (10, 0), (10, 20), (20, 20), (20, 0), (30, 0), (30, 30), (0, 30)])
 }
 
-expect area(cup()) == 700.0 and area(cup().reversed()) == 700.0
+expect twice_area(cup()) == 1400 and twice_area(cup().reversed()) == 1400
 expect contains(cup(), Point(5, 5)) and not contains(cup(), Point(15, 5))
 
 test "an outline has to enclose something without meeting itself" {

@@ -1,0 +1,108 @@
+// The rules that a layout has to keep. The search only proposes placements, and shares none of its
+// geometry with this check, which is the only way to make a Layout.
+import ./geometry { Point }
+import ./job { Job, Seam, SeamPoint }
+import ./pieces { Placement }
+import ./polygons
+
+// There's one placement for each of the job's pieces, in the same order.
+pub type Layout {
+  pub readonly job: Job,
+  pub readonly placements: List<Placement>,
+  pub readonly length: Int,
+}
+  claim @placements.size == @job.pieces.size
+  claim keeps_gap(@job, @placements)
+
+  // No piece runs off the cloth, or past the length that's reported.
+  claim every i, piece in @job.pieces {
+    every corner in piece.outline {
+      0 <= piece.landing(corner, @placements[i]).x <= @length
+        and 0 <= piece.landing(corner, @placements[i]).y <= @job.cloth.width
+    }
+  }
+
+  // On cloth with nap, no piece is upside down.
+  claim if @job.cloth.has_nap {
+    every placement in @placements { placement.facing == :forward }
+  }
+
+  // Paired points land on the same part of the check.
+  claim every seam in @job.seams {
+    mismatch(@job, @placements, seam).x <= @job.tolerance
+      and mismatch(@job, @placements, seam).y <= @job.tolerance
+  }
+
+pub type Fault = wrong_count | off_cloth | against_nap | mismatched | too_close
+
+pub fn Layout.checked(job: Job, placements: [Placement]) -> Layout {
+  claim if succeeds {
+    identical(result.job, job) and result.placements == placements
+  }
+
+  if placements.size != job.pieces.size { fail Fault.wrong_count }
+  if job.cloth.has_nap and placements.any(placement => placement.facing == :turned) {
+    fail Fault.against_nap
+  }
+
+  length = length_on_cloth(job, placements) else fail Fault.off_cloth
+  for seam in job.seams {
+    off_by = mismatch(job, placements, seam)
+    if off_by.x > job.tolerance or off_by.y > job.tolerance { fail Fault.mismatched }
+  }
+
+  if not keeps_gap(job, placements) { fail Fault.too_close }
+  Layout { job, placements, length }
+}
+
+// Returns the length of cloth that the pieces take, or none if one of them is over an edge.
+fn length_on_cloth(job: Job, placements: [Placement]) -> Int? {
+  var length = 0
+  for i, piece in job.pieces {
+    near = placements[i].corner
+    far = near.plus(piece.size)
+    if near.x < 0 or near.y < 0 or far.y > job.cloth.width { return none }
+    length = max(length, far.x)
+  }
+
+  length
+}
+
+fn keeps_gap(job: Job, placements: [Placement]) -> Bool {
+  outlines = List.filled_by(job.pieces.size, i => job.pieces[i].outline_at(placements[i]))
+  for i, outline in outlines {
+    if not outlines[..i].all(other => polygons.are_apart(outline, other, job.gap)) { return false }
+  }
+
+  true
+}
+
+// Returns how far the check is off between a seam's two points, along and across.
+pub fn mismatch(job: Job, placements: [Placement], seam: Seam) -> Point {
+  apart = landing(job, placements, seam.first).minus(landing(job, placements, seam.second))
+  Point(off_repeat(apart.x, job.cloth.repeat.x), off_repeat(apart.y, job.cloth.repeat.y))
+}
+
+pub fn landing(job: Job, placements: [Placement], point: SeamPoint) -> Point {
+  job.pieces[point.piece].landing(point.at, placements[point.piece])
+}
+
+// Returns how far a distance is from the nearest whole number of repeats.
+fn off_repeat(distance: Int, repeat: Int) -> Int {
+  require repeat > 0
+  claim result >= 0
+  claim (distance - result) % repeat == 0 or (distance + result) % repeat == 0
+  claim every count: Int { result <= (distance - count * repeat).abs() }
+
+  past = distance.floor_mod(repeat)
+  min(past, repeat - past)
+}
+
+// The share of the cloth's used length that's in no piece, from 0 to 1.
+pub fn Layout.waste_share(self) -> F64 { @waste_area() / (F64(@length) * F64(@job.cloth.width)) }
+
+// This is in square ticks.
+pub fn Layout.waste_area(self) -> F64 {
+  twice_used = @job.pieces.sum(piece => polygons.twice_area(piece.outline))
+  F64(2 * i128(@length) * @job.cloth.width - twice_used) / 2.0
+}

@@ -1,0 +1,36 @@
+// Builds small jobs for the tests, with their lengths in ticks.
+import ./geometry { Edge, Point }
+import ./job { Cloth, Job, Seam, SeamPoint }
+import ./pieces { Drawing, Piece }
+
+pub fn piece_of(corners: [(Int, Int)]) -> Piece {
+  grain = Edge { from: Point(0, 0), to: Point(1, 0) }
+  Piece("piece", Drawing { outline: corners.map(((x, y)) => Point(x, y)), grain })
+}
+
+pub fn rectangle(length: Int, width: Int) -> Piece {
+  piece_of([(0, 0), (length, 0), (length, width), (0, width)])
+}
+
+// Each point is a piece's index, and an x and a y on that piece.
+pub fn seam_of(first: (Int, Int, Int), second: (Int, Int, Int)) -> Seam {
+  Seam {
+    name: "seam",
+    line: 1,
+    first: SeamPoint { piece: first.0, name: "first", at: Point(first.1, first.2) },
+    second: SeamPoint { piece: second.0, name: "second", at: Point(second.1, second.2) },
+  }
+}
+
+pub const plain_cloth = Cloth { width: 100, repeat: Point(10, 8), has_nap: false }
+pub const napped_cloth = Cloth { ..plain_cloth, has_nap: true }
+
+pub fn job_of(
+  pieces: [Piece],
+  seams: [Seam] = [],
+  cloth: Cloth = napped_cloth,
+  gap: Size = 0,
+  tolerance: Size = 0,
+) -> Job {
+  Job { unit: :cm, cloth, gap, tolerance, pieces, seams }
+}
