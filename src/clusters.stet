@@ -1,0 +1,42 @@
+// Sorts pieces into the sets that seams tie together, since each set can be matched by itself.
+import ./job { Job }
+
+// `parent` is the position in the cluster of an earlier member that's sewn to this one.
+pub data Member { piece: Size, parent: Size? }
+
+// `seams` are indexes of the job's seams.
+pub data Cluster { members: List<Member>, seams: List<Size> }
+
+// Puts every piece in one cluster, counting only the given seams. Members are in breadth-first
+// order, so that a loop of seams closes soon after it opens.
+pub fn clusters(job: Job, seams: [Size]) -> List<Cluster> {
+  var seams_at = List.filled(job.pieces.size, List<Size>())
+  for index in seams {
+    seams_at[job.seams[index].first.piece].push(index)
+    seams_at[job.seams[index].second.piece].push(index)
+  }
+
+  var found = List<Cluster>(), is_seen = List.filled(job.pieces.size, false)
+  for start in 0..job.pieces.size {
+    if is_seen[start] { continue }
+    is_seen[start] = true
+    var members: List<Member> = [Member { piece: start, parent: none }]
+    var inside = Set<Size>()
+    var at = 0
+    while at < members.size {
+      for index in seams_at[members[at].piece] {
+        inside.add(index)
+        for piece in [job.seams[index].first.piece, job.seams[index].second.piece] {
+          if not is_seen[piece] { members.push(Member { piece, parent: at }) }
+          is_seen[piece] = true
+        }
+      }
+
+      at += 1
+    }
+
+    found.push(Cluster { members, seams: inside.keys().sorted() })
+  }
+
+  found
+}

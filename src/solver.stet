@@ -1,0 +1,185 @@
+// Decides whether all the seams of a cluster can be matched at once, before anything is laid out.
+//
+// A seam lets its two pieces be any whole number of repeats apart. Once that number is chosen, and
+// the way that each piece faces, the seam is just a link between two positions. So this searches
+// through those choices. At a dead end it jumps back to the latest choice that had a part in it.
+import ./clusters { Cluster }
+import ./geometry { Axis }
+import ./job { Job }
+import ./links { Links }
+import ./pieces { Facing }
+import ./spans { Span }
+
+// The problem is NP-complete, so the search gives up after about a second of going back.
+pub const default_patience = 50_000_000
+
+pub data Rules { may_turn: Bool, fits_width: Bool, patience: Int = default_patience }
+
+// The links' nodes are the cluster's members, and then one more for the selvage at y = 0. Positions
+// that satisfy them match every seam, and still do if any piece is moved by whole repeats.
+pub data Solution { facings: List<Facing>, along: Links, across: Links }
+
+// `impossible` holds seams that can't all be matched, though some of them may be innocent.
+pub type Outcome = solved(Solution) | impossible(List<Size>) | gave_up
+
+// Each holds nodes, apart from `index`, which is one of the job's seams.
+type Decision =
+  | facing(node: Size, parent: Size)
+  | seam(index: Size, first: Size, second: Size, axis: Axis)
+  | width(node: Size)
+
+// The distance from one node to another has to be in the span, give or take whole repeats.
+data Tie { from: Size, to: Size, axis: Axis, span: Span }
+
+// A decision that's being tried with `value`. `blamed` has the decisions that ruled out its others.
+data Choice { value: Int, last: Int, blamed: Set<Size> }
+
+type Solver {
+  job: read Job,
+  cluster: read Cluster,
+  decisions: List<Decision>,
+  facing_decisions: Map<Size, Size>,
+  solution: Solution,
+}
+
+pub fn solve(job: Job, cluster: Cluster, rules: Rules) -> Outcome {
+  var solver = Solver(job, cluster, rules), choices = List<Choice>(), patience = rules.patience
+  while choices.size < solver.decisions.size {
+    var choice = solver.first_choice(choices.size)
+    while choice.value > choice.last {
+      earlier = choice.blamed.keys().filter(decision => decision < choices.size)
+      culprit = earlier.max() else return :impossible(solver.seams_among(choice.blamed))
+      patience -= (choices.size - culprit) * solver.decisions.size
+      if patience < 0 { return :gave_up }
+
+      choices.truncate(culprit + 1)
+      var retry = choices.remove(culprit)
+      retry.value += 1
+      retry.blamed.add_all(choice.blamed)
+      choice = retry
+    }
+
+    solver.apply(choices.size, choice.value)
+    choices.push(choice)
+  }
+
+  :solved(solver.solution)
+}
+
+fn Solver.new(job: Job, cluster: Cluster, rules: Rules) -> Solver {
+  decisions = list_decisions(job, cluster, rules)
+  var facing_decisions = Map<Size, Size>()
+  for at, decision in decisions {
+    if decision is :facing(node, _) { facing_decisions[node] = at }
+  }
+
+  count = cluster.members.size
+  solution = Solution {
+    facings: List.filled(count, Facing.forward),
+    along: Links(count + 1),
+    across: Links(count + 1),
+  }
+
+  Solver { job, cluster, decisions, facing_decisions, solution }
+}
+
+// The first member always faces forward, since turning the whole cloth changes no match.
+fn list_decisions(job: Job, cluster: Cluster, rules: Rules) -> List<Decision> {
+  var decisions = List<Decision>(), nodes = Map<Size, Size>()
+  for node, member in cluster.members { nodes[member.piece] = node }
+  ends = cluster.seams.map(
+    index => (index, nodes[job.seams[index].first.piece], nodes[job.seams[index].second.piece])
+  )
+
+  for node, member in cluster.members {
+    if rules.may_turn and member.parent is some(parent) { decisions.push(:facing(node, parent)) }
+    for (index, first, second) in ends {
+      if max(first, second) != node { continue }
+      for axis in Axis.all { decisions.push(:seam(index, first, second, axis)) }
+    }
+
+    if rules.fits_width { decisions.push(:width(node)) }
+  }
+
+  decisions
+}
+
+// Returns none for a decision about facing, which ties nothing.
+fn Solver.tie(self, at: Size) -> Tie? {
+  match @decisions[at] {
+    :facing(_, _) => none
+    :seam(index, first, second, axis) => {
+      seam = @job.seams[index]
+      first_offset =
+        @job.pieces[seam.first.piece].offset_of(seam.first.at, @solution.facings[first])
+      second_offset =
+        @job.pieces[seam.second.piece].offset_of(seam.second.at, @solution.facings[second])
+      exact = first_offset.minus(second_offset).on(axis)
+      Tie {
+        from: first,
+        to: second,
+        axis,
+        span: Span(exact - @job.tolerance, exact + @job.tolerance),
+      }
+    }
+    :width(node) => {
+      room = @job.cloth.width - @job.pieces[@cluster.members[node].piece].size.y
+      Tie { from: @cluster.members.size, to: node, axis: :across, span: Span(0, room) }
+    }
+  }
+}
+
+fn Solution.links(self, axis: Axis) -> edit Links {
+  match axis {
+    :along => @along
+    :across => @across
+  }
+}
+
+fn Solver.first_choice(self, at: Size) -> Choice {
+  tie = @tie(at) else return Choice { value: 0, last: 1, blamed: Set() }
+  repeat = @job.cloth.repeat.on(tie.axis)
+
+  // Unless a tie closes a loop, one number of repeats is as good as another.
+  only_choice = Choice { value: 0, last: 0, blamed: Set() }
+  if tie.span.covers(repeat) { return only_choice }
+  leeway = @solution.links(tie.axis).between(tie.from, tie.to) else return only_choice
+
+  (value, last) = tie.span.shifts_to_meet(leeway.span, repeat)
+  Choice { value, last, blamed: @with_their_facings(leeway.sources + [at]) }
+}
+
+fn Solver.with_their_facings(self, ties: [Size]) -> Set<Size> {
+  var blamed = Set.of(ties)
+  for at in ties {
+    if @decisions[at] is :seam(_, first, second, _) {
+      blamed.extend([first, second].filter_map(node => @facing_decisions.get(node)))
+    }
+  }
+
+  blamed
+}
+
+// Makes a decision, in place of whatever was decided from there on.
+fn Solver.apply(edit self, at: Size, value: Int) {
+  for axis in Axis.all { @solution.links(axis).undo_from(at) }
+  if @decisions[at] is :facing(node, parent) {
+    same = @solution.facings[parent]
+    @solution.facings[node] = if value == 0 { same } else { same.opposite() }
+  }
+
+  tie = @tie(at) else return
+  repeat = @job.cloth.repeat.on(tie.axis)
+  if not tie.span.covers(repeat) {
+    @solution.links(tie.axis).add(tie.from, tie.to, tie.span.shifted(value * repeat), at)
+  }
+}
+
+fn Solver.seams_among(self, decisions: Set<Size>) -> List<Size> {
+  var seams = Set<Size>()
+  for at in decisions {
+    if @decisions[at] is :seam(index, _, _, _) { seams.add(index) }
+  }
+
+  seams.keys().sorted()
+}
