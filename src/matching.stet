@@ -1,0 +1,106 @@
+// Matches all of a job's seams, or finds the ones that are responsible.
+import ./clusters { Cluster, clusters }
+import ./job { Job }
+import ./solver { Rules, Solution, default_patience }
+
+pub data Matched { cluster: Cluster, solution: Solution }
+
+// Why a job can't be laid out. `too_wide` holds the index of a piece, and the rest hold seams'.
+pub type Obstacle =
+  | too_wide(Size)
+  | contradiction(List<Size>)  // These can't be matched on cloth of any width.
+  | narrow_cloth(List<Size>)   // Matching these would push a piece over the selvage.
+  | undecided(List<Size>)      // The search for a way to match these gave up.
+
+pub data Impossible { obstacles: List<Obstacle> }
+
+pub fn match_seams(job: Job, patience: Int = default_patience) -> List<Matched> {
+  var matched = List<Matched>(), obstacles = List<Obstacle>()
+  for index, piece in job.pieces {
+    if piece.size.y > job.cloth.width { obstacles.push(:too_wide(index)) }
+  }
+
+  if not obstacles.is_empty() { fail Impossible { obstacles } }
+
+  rules = Rules { may_turn: not job.cloth.has_nap, fits_width: true, patience }
+  for cluster in clusters(job, List.filled_by(job.seams.size, index => Size(index))) {
+    match decide(job, cluster, rules) {
+      :solved(solution) => matched.push(Matched { cluster, solution })
+      :impossible(_) | :undecided(_) => obstacles.append(find_obstacles(job, cluster.seams, rules))
+    }
+  }
+
+  if not obstacles.is_empty() { fail Impossible { obstacles } }
+  matched
+}
+
+type Verdict = solved(Solution) | impossible(List<Size>) | undecided(List<Size>)
+
+// Sewn pieces that face opposite ways have their checks running opposite ways along the seam, so
+// that's only tried as a last resort.
+fn decide(job: Job, cluster: Cluster, rules: Rules) -> Verdict {
+  suspects = match solver.solve(job, cluster, Rules { ..rules, may_turn: false }) {
+    :solved(solution) => return :solved(solution)
+    :impossible(seams) => seams
+    :gave_up => return :undecided(cluster.seams)
+  }
+
+  if not rules.may_turn { return :impossible(suspects) }
+  match solver.solve(job, cluster, rules) {
+    :solved(solution) => :solved(solution)
+    :impossible(seams) => :impossible(seams)
+    :gave_up => :undecided(suspects)
+  }
+}
+
+// Seams that can't all be matched, or if it isn't certain, that the search failed to match.
+data Conflict { seams: List<Size>, is_certain: Bool }
+
+// Sets each conflict aside and looks for another, so that one run shows unrelated mistakes too. The
+// cloth's width is only blamed for what's left after the true contradictions.
+fn find_obstacles(job: Job, seams: [Size], rules: Rules) -> List<Obstacle> {
+  var obstacles = List<Obstacle>(), remaining = copy seams
+  for fits_width in [false, true] {
+    while minimal_conflict(job, remaining, Rules { ..rules, fits_width }) is some(conflict) {
+      remaining.retain(seam => not conflict.seams.has(seam))
+      obstacles.push(
+        if not conflict.is_certain {
+          :undecided(conflict.seams)
+        } else if fits_width {
+          :narrow_cloth(conflict.seams)
+        } else {
+          :contradiction(conflict.seams)
+        }
+      )
+    }
+  }
+
+  obstacles
+}
+
+// Drops each seam that the conflict doesn't need, so that no innocent one is left.
+fn minimal_conflict(job: Job, seams: [Size], rules: Rules) -> Conflict? {
+  var conflict = try any_conflict(job, seams, rules)
+  if not conflict.is_certain { return conflict }
+
+  var doubtful = List<Size>()
+  for seam in copy conflict.seams {
+    if not conflict.seams.has(seam) { continue }
+    smaller = any_conflict(job, conflict.seams.filter(other => other != seam), rules) else continue
+    if smaller.is_certain { conflict = smaller } else { doubtful.push(seam) }
+  }
+
+  Conflict { ..conflict, is_certain: not doubtful.any(seam => conflict.seams.has(seam)) }
+}
+
+fn any_conflict(job: Job, seams: [Size], rules: Rules) -> Conflict? {
+  for cluster in clusters(job, seams) {
+    match decide(job, cluster, rules) {
+      :solved(_) => {}
+      :impossible(blamed) => return Conflict { seams: blamed, is_certain: true }
+      :undecided(suspects) => return Conflict { seams: suspects, is_certain: false }
+    }
+  }
+
+  none
+}
