@@ -1,4 +1,6 @@
 // Builds small jobs for the tests, with their lengths in ticks.
+import math { tau }
+import random
 import ./geometry { Edge, Point }
 import ./job { Cloth, Job, Seam, SeamPoint }
 import ./pieces { Drawing, Piece }
@@ -10,6 +12,19 @@ pub fn piece_of(corners: [(Int, Int)]) -> Piece {
 
 pub fn rectangle(length: Int, width: Int) -> Piece {
   piece_of([(0, 0), (length, 0), (length, width), (0, width)])
+}
+
+// A spiky piece with hollows, less than `2 * radius` across. The radius should be at least 50.
+pub fn random_star(edit rng: random.Rng, radius: Int) -> Piece {
+  count = 4 + rng.below(8)
+  piece_of(List.filled_by(count, i => {
+    angle = tau * (F64(i) + rng.float() / 2.0) / F64(count)
+    reach = F64(radius) * (0.2 + 0.8 * rng.float())
+    (
+      (reach * angle.cos()).to_int_clamped(-radius, radius),
+      (reach * angle.sin()).to_int_clamped(-radius, radius),
+    )
+  }))
 }
 
 // Each point is a piece's index, and an x and a y on that piece.

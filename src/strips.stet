@@ -6,10 +6,16 @@ import ./polygons
 // A stretch along the cloth. Two runs that only touch don't overlap.
 pub data Run { from: Int, to: Int }
 
+pub fn Run.shifted(self, distance: Int) -> Run {
+  Run { from: @from + distance, to: @to + distance }
+}
+
 // Runs in order, with space between them.
 pub type Strip { pub readonly runs: List<Run> = [] }
 
 pub fn Strip.new() -> Strip { Strip {} }
+
+pub fn Strip.clear(edit self) { @runs.clear() }
 
 pub fn Strip.add(edit self, run: Run) {
   at = @runs.partition_point(other => other.to < run.from)
@@ -68,19 +74,18 @@ fn run_under(edge: Edge, near: Int, far: Int) -> Run {
   }
 }
 
-// The number of strips that a gap adds on each side.
-pub fn margin(pitch: Int, gap: Int) -> Int { gap.ceil_div(pitch) }
+// Returns strips that also cover all that's less than `gap` away, as far as `margin` more strips on
+// each side.
+pub fn widened(strips: [Strip], pitch: Int, gap: Int, margin: Int) -> List<Strip> {
+  require pitch > 0, margin <= gap.ceil_div(pitch)
 
-// Returns strips that also cover all that's less than `gap` away. They begin a `margin` earlier.
-pub fn widened(strips: [Strip], pitch: Int, gap: Int) -> List<Strip> {
-  extra = margin(pitch, gap)
-  var wider = List.filled(strips.size + 2 * extra, Strip())
-  for offset in -extra..=extra {
+  var wider = List.filled(strips.size + 2 * margin, Strip())
+  for offset in -margin..=margin {
     across = max(offset.abs() - 1, 0) * pitch
     along = ceil_sqrt(gap * gap - across * across)
     for index, strip in strips {
       for run in strip.runs {
-        wider[index + extra + offset].add(Run { from: run.from - along, to: run.to + along })
+        wider[index + margin + offset].add(Run { from: run.from - along, to: run.to + along })
       }
     }
   }

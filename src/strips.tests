@@ -24,6 +24,6 @@ test "a hollow stays open only in the strips that it passes right through" {
 
 test "a gap rounds the corners" {
   strips = cover(piece_of([(0, 0), (10, 0), (10, 3), (0, 3)]).outline, 3)
-  expect runs_text(widened(strips, 3, 5)) == "-4..14 | -5..15 | -5..15 | -5..15 | -4..14"
-  expect widened(strips, 3, 0) == strips
+  expect runs_text(widened(strips, 3, 5, 2)) == "-4..14 | -5..15 | -5..15 | -5..15 | -4..14"
+  expect widened(strips, 3, 0, 0) == strips
 }

@@ -1,0 +1,175 @@
+// The cloth as it fills up, and where there's still room on it for a piece.
+import ./geometry { Bounds, Point }
+import ./groups { Windows }
+import ./polygons
+import ./spans { Window }
+import ./strips { Run, Strip, cover, widened }
+
+// On cloth 150 cm wide, these make a lane 2 mm wide, and a piece is first tried at every 1.6 cm.
+const min_lanes = 700
+const lanes_per_stride = 8
+
+// `lanes` are the cloth's own strips, and hold the pieces with their gaps. `boxes` are the
+// rectangles around the pieces, in order along the cloth.
+pub type Board { width: Int, gap: Int, pitch: Int, lanes: List<Strip>, boxes: List<Bounds> = [] }
+
+pub fn Board.new(width: Int, gap: Int) -> Board {
+  pitch = round_number_up_to(width / min_lanes)
+  Board { width, gap, pitch, lanes: List.filled(width.ceil_div(pitch), Strip()) }
+}
+
+// With a round pitch, a tailor's measurements tend to fall between lanes, where nothing is lost.
+fn round_number_up_to(limit: Int) -> Int {
+  var power = 1
+  while power * 10 <= limit { power *= 10 }
+  if power * 5 <= limit { power * 5 } else if power * 2 <= limit { power * 2 } else { power }
+}
+
+// How many lanes a gap can reach on each side of a piece.
+fn Board.margin(self) -> Int { min(@gap, @width).ceil_div(@pitch) }
+
+data Probe { strip: Int, run: Run }
+
+// An outline that's ready for one board. `probes` cover the piece, and `halo` covers its gap too.
+pub type Shape { size: Point, probes: List<Probe>, halo: List<Strip> }
+
+// The rectangle around the outline has to begin at 0,0.
+pub fn Board.shape_of(self, outline: [Point]) -> Shape {
+  strips = cover(outline, @pitch)
+  var probes = List<Probe>()
+  for index, strip in strips {
+    for run in strip.runs { probes.push(Probe { strip: index, run }) }
+  }
+
+  // A collision shows soonest if the outer strips come first, and the rest from coarse to fine.
+  probes.sort_by(probe => (0 < probe.strip < strips.size - 1, -(probe.strip & -probe.strip)))
+  Shape {
+    size: polygons.bounds(outline).high,
+    probes,
+    halo: widened(strips, @pitch, @gap, @margin()),
+  }
+}
+
+pub fn Board.clear(edit self) {
+  for edit lane in @lanes { lane.clear() }
+  @boxes.clear()
+}
+
+// Returns the first and last lanes under a strip that begins at y. It may straddle two.
+fn Board.lanes_under(self, y: Int) -> (Int, Int) { (y / @pitch, y.ceil_div(@pitch)) }
+
+pub fn Board.put(edit self, shape: Shape, corner: Point) {
+  (first, last) = @lanes_under(corner.y)
+  for start in first - @margin()..=last - @margin() {
+    for index, strip in shape.halo {
+      edit lane = @lanes.get(start + index) else continue  // A gap may hang over the selvage.
+      for run in strip.runs { lane.add(run.shifted(corner.x)) }
+    }
+  }
+
+  at = @boxes.partition_point(box => box.low.x <= corner.x)
+  @boxes.insert(at, Bounds { low: corner, high: corner.plus(shape.size) })
+}
+
+// How strongly a piece is drawn to the near selvage, or if it's negative, to the far one. At 1000,
+// a step across counts as much as a step along.
+pub type Lean = Int where -1000 <= it <= 1000
+
+// What a piece that's looking for room may do, and what it prefers.
+data Request { shape: read Shape, windows: Windows, lean: Lean }
+
+// Returns a free place inside the windows, as near to the cloth's start as it can find. The window
+// across has to allow some position on the cloth.
+pub fn Board.find_room(self, shape: Shape, windows: Windows, lean: Lean) -> Point {
+  request = Request { shape, windows, lean }
+  var found: Point? = none
+  for y in @promising_ys(request) { found = @better_place(request, y, found) else found }
+
+  var best = found else panic("the window misses the cloth"), step = lanes_per_stride / 2 * @pitch
+  while step >= @pitch {
+    for y in [windows.across.last_up_to(best.y - step), windows.across.first_from(best.y + step)] {
+      best = @better_place(request, y, best) else best
+    }
+
+    step /= 2
+  }
+
+  best
+}
+
+// Returns positions against each selvage, against each piece, and at every stride between.
+fn Board.promising_ys(self, request: Request) -> List<Int> {
+  window = request.windows.across
+  room = @width - request.shape.size.y
+  var ys = List<Int>()
+  for y in 0..=room by lanes_per_stride * @pitch {
+    ys.extend([window.last_up_to(y), window.first_from(y)])
+  }
+
+  ys.push(window.last_up_to(room))
+  for box in @boxes {
+    ys.push(window.last_up_to(box.low.y - @gap - request.shape.size.y))
+    ys.push(window.first_from(box.high.y + @gap))
+  }
+
+  ys.sort()
+  ys.dedup()
+  if request.lean < 0 { ys.reverse() }
+  ys
+}
+
+// Returns the first free place at this y, if that's on the cloth and beats `best`.
+fn Board.better_place(self, request: Request, y: Int, best: Point?) -> Point? {
+  if y < 0 or y + request.shape.size.y > @width { return none }
+  limit = if best is some(rival) {
+    rival.x + (request.lean * (rival.y - y)).ceil_div(1000)
+  } else {
+    Int.max_value()
+  }
+
+  // Either test is enough. Boxes are exact for rectangles, and lanes let other shapes interlock.
+  by_boxes = @first_clear_of_boxes(request.shape.size, y, request.windows.along)
+  x = @first_clear_in_lanes(request.shape, y, request.windows.along, min(limit, by_boxes))
+    else by_boxes
+  if x < limit { Point(x, y) } else { none }
+}
+
+fn Board.first_clear_of_boxes(self, size: Point, y: Int, along: Window) -> Int {
+  var x = along.first_from(0)
+  for box in @boxes {
+    if box.low.x >= x + size.x + @gap { break }
+    is_in_line = box.low.y < y + size.y + @gap and y < box.high.y + @gap
+    if is_in_line and x < box.high.x + @gap { x = along.first_from(box.high.x + @gap) }
+  }
+
+  x
+}
+
+fn Board.first_clear_in_lanes(self, shape: Shape, y: Int, along: Window, limit: Int) -> Int? {
+  (first, last) = @lanes_under(y)
+  var x = along.first_from(0), latest_hit = shape.probes[0]
+  while x < limit {
+    // The probe that has just hit something is the likeliest to again.
+    if @push_needed(latest_hit, x, first, last) is some(push) {
+      x = along.first_from(x + push)
+    } else {
+      latest_hit = shape.probes.first_where(
+        probe => @push_needed(probe, x, first, last) is not none
+      ) else return x
+    }
+  }
+
+  none
+}
+
+// Returns how far a piece at x has to move on for this probe to clear what it hits.
+fn Board.push_needed(self, probe: Probe, x: Int, first_lane: Int, last_lane: Int) -> Int? {
+  run = probe.run.shifted(x)
+  for index in first_lane + probe.strip..=last_lane + probe.strip {
+    // A piece's last strip may be wider than what's left of the cloth.
+    lane = try @lanes.get(index)
+    if lane.end_of_overlap(run) is some(end) { return end - run.from }
+  }
+
+  none
+}

@@ -1,0 +1,66 @@
+import random
+import ./pieces { Piece }
+import ./samples { piece_of, random_star, rectangle }
+import ./spans { Span }
+
+const any_position = Window { span: Span(0, 0), repeat: 1 }
+const anywhere = Windows { along: any_position, across: any_position }
+
+fn Board.add(edit self, piece: Piece, windows: Windows = anywhere, lean: Lean = 1) -> Point {
+  shape = @shape_of(piece.outline)
+  corner = @find_room(shape, windows, lean)
+  @put(shape, corner)
+  corner
+}
+
+test "rectangles fit exactly, even between lanes" {
+  var board = Board(100_013, 7)
+  corners = List.filled_by(4, _ => board.add(rectangle(500, 33_333)))
+  expect corners == [Point(0, 0), Point(0, 33_340), Point(0, 66_680), Point(507, 0)]
+}
+
+test "a small piece goes into a large one's hollow" {
+  var board = Board(30, 2)
+  _ = board.add(piece_of([
+    (0, 0),
+    (10, 0),
+    (10, 20),
+    (20, 20),
+    (20, 0),
+    (30, 0),
+    (30, 30),
+    (0, 30),
+  ]))
+  expect board.add(rectangle(7, 18)) == Point(32, 0)
+  expect board.add(rectangle(6, 18)) == Point(12, 0)
+}
+
+test "a piece keeps to its windows, and leans to the side that it's asked to" {
+  var board = Board(100, 0)
+  windows = Windows {
+    along: Window { span: Span(-3, -2), repeat: 10 },
+    across: Window { span: Span(4, 5), repeat: 9 },
+  }
+
+  expect board.add(rectangle(20, 20), windows) == Point(7, 4)
+  expect board.add(rectangle(20, 20), windows, lean: -1) == Point(7, 77)
+}
+
+test "a gap may be far wider than the cloth" {
+  var board = Board(10, 100_000_000)
+  expect List.filled_by(2, _ => board.add(rectangle(3, 3))) == [Point(0, 0), Point(100_000_003, 0)]
+}
+
+test "pieces stay on the cloth and a gap apart, by exact geometry" (seed: u32) {
+  var rng = random.new(seed)
+  (width, gap) = (rng.between(200, 6000), rng.below(3) * rng.below(30))
+  var board = Board(width, gap), placed = List<List<Point>>()
+  for _ in 0..6 {
+    piece = random_star(edit rng, width / 3)
+    corner = board.add(piece, lean: rng.between(-300, 300))
+    outline = piece.outline.map(point => point.plus(corner))
+    expect outline.all(point => point.x >= 0 and 0 <= point.y <= width)
+    expect placed.all(other => polygons.are_apart(outline, other, gap))
+    placed.push(outline)
+  }
+}
