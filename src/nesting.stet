@@ -1,0 +1,114 @@
+// Lays out all of a job's pieces, one after another in a given order.
+import ./board { Board, Lean, Shape }
+import ./groups { Group, Pin }
+import ./job { Job }
+import ./matching { Matched }
+import ./geometry { Point }
+import ./pieces { Placement }
+
+// Something as it is when its group lies as it was matched, and when that's turned end for end.
+data BothWays<T> { straight: T, turned: T }
+
+fn BothWays.get(self, is_turned: Bool) -> read T {
+  if is_turned { @turned } else { @straight }
+}
+
+// The piece to lay next, as a group and one of its nodes.
+pub data Step { group: Size, node: Size, lean: Lean = 1 }
+
+// All that decides a layout. `is_turned` has an entry for each group.
+pub data Recipe { steps: List<Step>, is_turned: List<Bool> }
+
+// A recipe, and the corner that each of its steps led to.
+pub data Nest { recipe: Recipe, corners: List<Point> = [], length: Int = 0 }
+
+pub type Nester {
+  pub readonly job: Job,
+  groups: List<BothWays<Group>>,
+  shapes: List<BothWays<List<Shape>>>,
+}
+
+pub fn Nester.new(job: Job, matches: [Matched]) -> Nester {
+  board = Board(job.cloth.width, job.gap)
+  groups = matches.map(matched => {
+    straight = Group(job, matched)
+    BothWays { straight, turned: straight.turned(job) }
+  })
+
+  shapes = groups.map(group => BothWays {
+    straight: shapes_of(job, board, group.straight),
+    turned: shapes_of(job, board, group.turned),
+  })
+
+  Nester { job, groups, shapes }
+}
+
+fn shapes_of(job: Job, board: Board, group: Group) -> List<Shape> {
+  List.filled_by(group.pieces.size, node => {
+    placement = Placement { corner: Point(0, 0), facing: group.facings[node] }
+    board.shape_of(job.pieces[group.pieces[node]].outline_at(placement))
+  })
+}
+
+fn Nester.piece_index(self, step: Step) -> Size { @groups[step.group].straight.pieces[step.node] }
+
+pub fn Nester.size_of(self, step: Step) -> Point { @job.pieces[@piece_index(step)].size }
+
+pub fn Nester.largest_first(self) -> Recipe {
+  var steps = List<Step>()
+  for group, ways in @groups {
+    for node in 0..ways.straight.pieces.size { steps.push(Step { group, node }) }
+  }
+
+  steps.sort_by(step => -@size_of(step).x * @size_of(step).y)
+  Recipe { steps, is_turned: List.filled(@groups.size, false) }
+}
+
+// Returns none as soon as the layout is longer than `max_length`. `known` has the corners of the
+// first steps, if they've been found before. The board is only scratch space.
+pub fn Nester.lay_out(
+  self,
+  edit board: Board,
+  recipe: Recipe,
+  known: [Point] = [],
+  max_length: Int = Int.max_value(),
+) -> Nest? {
+  board.clear()
+  var nest = Nest { recipe }, pins = List.filled(@groups.size, List<Pin>())
+  for at, step in recipe.steps {
+    is_turned = recipe.is_turned[step.group]
+    shape = @shapes[step.group].get(is_turned)[step.node]
+    windows = @groups[step.group].get(is_turned).windows(step.node, pins[step.group])
+    corner = known.get(at) else board.find_room(shape, windows, step.lean)
+    nest.length = max(nest.length, corner.x + @size_of(step).x)
+    if nest.length > max_length { return none }
+
+    board.put(shape, corner)
+    pins[step.group].push(windows.pin(step.node, corner))
+    nest.corners.push(corner)
+  }
+
+  nest
+}
+
+// Returns the corners of the first steps that another recipe takes in just the same way.
+pub fn Nest.corners_shared_with(self, other: Recipe) -> [Point] {
+  for at, step in @recipe.steps {
+    if step != other.steps[at] or @recipe.is_turned[step.group] != other.is_turned[step.group] {
+      return @corners[..at]
+    }
+  }
+
+  @corners
+}
+
+// These are in the order of the job's pieces.
+pub fn Nester.placements(self, nest: Nest) -> List<Placement> {
+  var indexed = List<(Size, Placement)>()
+  for at, step in nest.recipe.steps {
+    facing = @groups[step.group].get(nest.recipe.is_turned[step.group]).facings[step.node]
+    indexed.push((@piece_index(step), Placement { corner: nest.corners[at], facing }))
+  }
+
+  indexed.sorted_by(entry => entry.0).map(entry => entry.1)
+}
