@@ -1,0 +1,78 @@
+// Searches for a short layout, by simulated annealing on the recipe that it's laid out from.
+import parallel
+import random { Rng }
+import ./board { Board, Lean }
+import ./job { Job }
+import ./layout { Layout }
+import ./matching
+import ./nesting { Nest, Nester, Recipe }
+
+// This doesn't depend on the machine's cores, so that a job has the same layout everywhere.
+const run_count = 4
+
+// At first, a layout that's worse by this share of its length is taken about a third of the time.
+const starting_temperature = 0.01
+
+const leans: [Lean] = [1, -1, 100, -100, 400, -400]
+
+// With few pieces there's little to try, and with many each try is slow.
+pub fn default_tries(job: Job) -> Size {
+  pairs = job.pieces.size * job.pieces.size
+  min(200 * pairs, 5_000_000 / pairs)
+}
+
+// Fails with `matching.Impossible` if there's no layout.
+pub fn plan(job: Job, tries: Size, seed: Int) -> Layout {
+  claim if succeeds { identical(result.job, job) }
+
+  nester = Nester(job, matching.match_seams(job))
+  placements = nester.placements(shortest_nest(nester, tries, seed))
+  Layout.checked(job, placements) catch fault { panic("the search broke a rule: {fault}") }
+}
+
+fn shortest_nest(nester: Nester, tries: Size, seed: Int) -> Nest {
+  var board = Board(nester.job.cloth.width, nester.job.gap)
+  start = nester.lay_out(edit board, nester.largest_first()) else panic("the length has no limit")
+  nests = parallel.filled_by(run_count, run => {
+    anneal(nester, start, tries.ceil_div(run_count), random.stream(seed, run))
+  })
+
+  nests.min_by(nest => nest.length) else panic("there's at least one run")
+}
+
+fn anneal(nester: Nester, start: Nest, tries: Size, take rng: Rng) -> Nest {
+  var board = Board(nester.job.cloth.width, nester.job.gap), current = start, best = start
+  for done in 0..tries {
+    // Drawing the longest acceptable length first lets a bad layout be dropped partway.
+    temperature = starting_temperature * F64(best.length) * F64(tries - done) / F64(tries)
+    allowance = (-temperature * (1.0 - rng.float()).ln()).to_int() else panic("the draw is finite")
+
+    recipe = varied(current.recipe, not nester.job.cloth.has_nap, edit rng)
+    known = current.corners_shared_with(recipe)
+    current = nester.lay_out(edit board, recipe, known, current.length + allowance) else continue
+    if current.length < best.length { best = current }
+  }
+
+  best
+}
+
+fn varied(take recipe: Recipe, may_turn: Bool, edit rng: Rng) -> Recipe {
+  loop {
+    at = rng.below(recipe.steps.size)
+    other = rng.below(recipe.steps.size)
+    match rng.below(if may_turn { 4 } else { 3 }) {
+      0 => recipe.steps.swap(at, other)
+      1 => {
+        step = recipe.steps.remove(at)
+        recipe.steps.insert(other, step)
+      }
+      2 => recipe.steps[at].lean = leans[rng.below(leans.size)]
+      else => {
+        group = recipe.steps[at].group
+        recipe.is_turned[group] = not recipe.is_turned[group]
+      }
+    }
+
+    if rng.chance(0.6) { return recipe }
+  }
+}

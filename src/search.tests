@@ -1,0 +1,59 @@
+import ./geometry { Point }
+import ./job { Cloth }
+import ./samples { job_of, napped_cloth, piece_of, plain_cloth, random_star, rectangle, seam_of }
+import ./small_worlds { can_match, small_job }
+
+test "the search finds a perfect fit that laying the largest first misses" {
+  job = job_of([50, 40, 35, 30, 25, 20].map(width => rectangle(30, width)))
+  expect plan(job, 0, 1).length == 90
+  expect plan(job, 200, 1).length == 60
+}
+
+test "a triangle is turned to save room, unless the cloth has nap" {
+  triangles = List.filled(2, piece_of([(0, 0), (100, 0), (0, 100)]))
+  expect plan(job_of(triangles, cloth: plain_cloth), 40, 1).length == 101
+  expect plan(job_of(triangles, cloth: napped_cloth), 40, 1).length == 200
+}
+
+test "the same seed gives the same layout" {
+  var rng = random.new(7)
+  job = job_of(List.filled_by(6, _ => random_star(edit rng, 50)), cloth: plain_cloth)
+  expect plan(job, 40, 3).placements == plan(job, 40, 3).placements
+}
+
+test "a small job is laid out just if its seams can be matched" (seed: u32) {
+  job = small_job(seed)
+  if can_match(job, List.filled_by(job.seams.size, index => Size(index))) {
+    expect plan(job, 12, seed).length <= plan(job, 0, seed).length
+  } else {
+    expect plan(job, 12, seed) fails matching.Impossible { .. }
+  }
+}
+
+// The seams are made to suit hidden positions, so they can always be matched.
+fn matchable_job(edit rng: Rng) -> Job {
+  cloth = Cloth {
+    width: rng.between(1500, 4000),
+    repeat: Point(rng.between(1, 300), rng.between(1, 300)),
+    has_nap: rng.chance(0.5),
+  }
+
+  tolerance = rng.below(20)
+  pieces = List.filled_by(5, _ => random_star(edit rng, rng.between(200, 550)))
+  hidden = pieces.map(_ => Point(rng.below(300), rng.below(300)))
+  seams = List.filled_by(rng.below(10), _ => {
+    (first, second) = (rng.below(5), rng.below(5))
+    slip = Point(rng.below(2 * tolerance + 1) - tolerance, rng.below(2 * tolerance + 1) - tolerance)
+    at = hidden[first].minus(hidden[second]).plus(slip).plus(cloth.repeat)
+    seam_of((first, 0, 0), (second, at.x, at.y))
+  })
+
+  job_of(pieces, seams, cloth, gap: rng.below(15), tolerance: tolerance)
+}
+
+test "odd shapes with loops of seams get a layout that passes the check" (seed: u32) {
+  var rng = random.new(seed)
+  job = matchable_job(edit rng)
+  layout = plan(job, 8, seed)
+  expect Layout.checked(job, layout.placements).length == layout.length
+}
