@@ -84,7 +84,7 @@ fn minimal_conflict(job: Job, seams: [Size], rules: Rules) -> Conflict? {
   if not conflict.is_certain { return conflict }
 
   var doubtful = List<Size>()
-  for seam in copy conflict.seams {
+  for seam in conflict.seams.reversed() {
     if not conflict.seams.has(seam) { continue }
     smaller = any_conflict(job, conflict.seams.filter(other => other != seam), rules) else continue
     if smaller.is_certain { conflict = smaller } else { doubtful.push(seam) }
