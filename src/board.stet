@@ -1,6 +1,7 @@
 // The cloth as it fills up, and where there's still room on it for a piece.
 import ./geometry { Bounds, Point }
 import ./groups { Windows }
+import ./lengths { round_number_up_to }
 import ./polygons
 import ./spans { Window }
 import ./strips { Run, Strip, cover, widened }
@@ -14,15 +15,9 @@ const lanes_per_stride = 8
 pub type Board { width: Int, gap: Int, pitch: Int, lanes: List<Strip>, boxes: List<Bounds> = [] }
 
 pub fn Board.new(width: Int, gap: Int) -> Board {
+  // With a round pitch, a tailor's measurements tend to fall between lanes, where nothing is lost.
   pitch = round_number_up_to(width / min_lanes)
   Board { width, gap, pitch, lanes: List.filled(width.ceil_div(pitch), Strip()) }
-}
-
-// With a round pitch, a tailor's measurements tend to fall between lanes, where nothing is lost.
-fn round_number_up_to(limit: Int) -> Int {
-  var power = 1
-  while power * 10 <= limit { power *= 10 }
-  if power * 5 <= limit { power * 5 } else if power * 2 <= limit { power * 2 } else { power }
 }
 
 // How many lanes a gap can reach on each side of a piece.

@@ -25,6 +25,8 @@ pub fn Point.cross(self, other: Point) -> Int { @x * other.y - @y * other.x }
 // An upright rectangle around something.
 pub data Bounds { low: Point, high: Point }
 
+pub fn Bounds.at(point: Point) -> Bounds { Bounds { low: point, high: point } }
+
 pub fn Bounds.including(self, point: Point) -> Bounds {
   Bounds {
     low: Point(min(@low.x, point.x), min(@low.y, point.y)),
@@ -44,7 +46,7 @@ pub data Edge { from: Point, to: Point }
 
 pub fn Edge.direction(self) -> Point { @to.minus(@from) }
 
-pub fn Edge.bounds(self) -> Bounds { Bounds { low: @from, high: @from }.including(@to) }
+pub fn Edge.bounds(self) -> Bounds { Bounds.at(@from).including(@to) }
 
 // Returns 1 or -1 for the two sides of the edge's line, and 0 for a point on it.
 fn Edge.side_of(self, point: Point) -> Int { @direction().cross(point.minus(@from)).sign() }

@@ -24,6 +24,13 @@ pub fn parse_length(text: Str) -> Int? {
 // Writes a length exactly, as a number of units.
 pub fn length_text(ticks: Int) -> Text { Units.units(ticks).text().without_trailing_zeros() }
 
+// Returns the largest of 1, 2, 5, 10, 20, 50 and so on that's within the limit, or else 1.
+pub fn round_number_up_to(limit: Int) -> Int {
+  var power = 1
+  while power * 10 <= limit { power *= 10 }
+  if power * 5 <= limit { power * 5 } else if power * 2 <= limit { power * 2 } else { power }
+}
+
 expect parse_length("0.0625") == 625 and parse_length("-3") == -30_000
 expect parse_length("12.30000001") == 123_000 and parse_length("10000") == 100_000_000
 expect length_text(1_500_000) == "150" and length_text(-2_500) == "-0.25" and length_text(0) == "0"

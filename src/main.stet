@@ -1,54 +1,85 @@
-// The command: it reads a job, plans its layout and reports on it.
+// The command: it reads a job, plans its layout, saves the diagram and reports on it.
 import cli
 import io
 import system
+import ./diagram
 import ./job { Job }
-import ./job_file { Mistake }
-import ./matching { Impossible }
+import ./job_file
+import ./layout { Layout }
 import ./report { layout_report, obstacle_report }
 import ./search
 
-const exit_no_layout: u8 = 1
-const exit_bad_input: u8 = 2
-const exit_output_lost: u8 = 3
-
-// Lays out garment pieces on checked cloth.
+// Lays out garment pieces on checked cloth, and saves a cutting diagram.
 data Options {
-  job: cli.File,  // the cloth, the pieces and the seams
-  tries: u32?,    // try N layouts; more may find a shorter one (default: to suit the job)
-  seed: u32 = 1,  // vary the search
+  job: cli.File,      // the cloth, the pieces and the seams
+  diagram: cli.File,  // the SVG image to save
+  tries: u32?,        // try N layouts; more may find a shorter one (default: to suit the job)
+  seed: u32 = 1,      // vary the search
 }
 
-Options is cli.Cli { job as "JOB" }
+Options is cli.Cli { job as "JOB", diagram as "DIAGRAM" }
+
+table Trouble | exit_code: u8 {
+  no_layout   | 1
+  bad_input   | 2
+  output_lost | 3
+}
+
+data Failure { trouble: Trouble, message: Text }
+
+fn Failure.new(trouble: Trouble, message: Str) -> Failure { Failure { trouble, message } }
 
 fn main() -> u8 {
   options = cli.read<Options>("cutplan") catch e { return cli.report(e) }
-  job = job_file.parse(io.read_text(options.job.path())) catch e {
-    return complain(exit_bad_input, match e {
-      io.Error(error) => "{error}"
-      Mistake(mistake) => mistake_text(options.job, mistake)
-    })
-  }
-
-  tries = if options.tries is some(count) { Size(count) } else { search.default_tries(job) }
-  layout = search.plan(job, tries, options.seed) catch e { return refuse(job, e) }
-  io.write_stdout(layout_report(layout)) catch e {
-    return complain(exit_output_lost, "the report was lost: {e}")
+  run(options) catch failure {
+    return io.report(failure.trouble.exit_code, "cutplan: {system.unquoted_line(failure.message)}")
   }
 
   0
 }
 
-fn mistake_text(file: cli.File, mistake: Mistake) -> Text {
-  place = if mistake.line is some(line) { ":{line}" } else { "" }
-  "{file.text()}{place}: {mistake.message}"
+fn run(options: Options) {
+  // No diagram is saved unless there's a layout, and every Layout has passed the check.
+  claim before io.save(_, _, _) { plan_or_explain returned _ }
+
+  layout = plan_or_explain(read_job(options), options)
+  io.save(options.diagram.path(), diagram.draw(layout)) catch e {
+    fail Failure(:output_lost, "the diagram wasn't saved: {e}")
+  }
+
+  io.write_stdout(layout_report(layout)) catch e {
+    fail Failure(:output_lost, "the report was lost: {e}")
+  }
 }
 
-fn refuse(job: Job, impossible: Impossible) -> u8 {
-  for obstacle in impossible.obstacles { io.print_error(obstacle_report(job, obstacle)) }
-  exit_no_layout
+fn read_job(options: Options) -> Job {
+  path = options.job.path()
+  text = io.read_text(path) catch e { fail Failure(:bad_input, "{e}") }
+  is_diagram = io.is_same_file(path, options.diagram.path()) catch e {
+    fail Failure(:bad_input, "{e}")
+  }
+
+  if is_diagram {
+    fail Failure(:bad_input, "the diagram would replace the job")
+  }
+
+  job_file.parse(text) catch mistake {
+    place = if mistake.line is some(line) { ":{line}" } else { "" }
+    fail Failure(:bad_input, "{options.job.text()}{place}: {mistake.message}")
+  }
 }
 
-fn complain(exit_code: u8, message: Str) -> u8 {
-  io.report(exit_code, "cutplan: {system.unquoted_line(message)}")
+fn plan_or_explain(job: Job, options: Options) -> Layout {
+  tries = if options.tries is some(count) { Size(count) } else { search.default_tries(job) }
+  search.plan(job, tries, options.seed) catch impossible {
+    for obstacle in impossible.obstacles { io.print_error(obstacle_report(job, obstacle)) }
+    is_stale = io.exists(options.diagram.path()) catch e { fail Failure(:bad_input, "{e}") }
+    warning = if is_stale {
+      "; {options.diagram.text()} is an older file, so don't cut from it"
+    } else {
+      ""
+    }
+
+    fail Failure(:no_layout, "no diagram was saved{warning}")
+  }
 }

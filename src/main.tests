@@ -1,5 +1,5 @@
 // These tests run the real main on a simulated machine.
-import server/scenarios { CommandResult, run_command }
+import server/scenarios { CommandResult, check_all_or_nothing, read_file, run_command, write_file }
 
 const skirt: Str = embed "../examples/skirt.txt"
 
@@ -9,7 +9,7 @@ fn with_job(job: Str, scene: fn()) {
 
 test "a layout is reported with its length and waste" with scenarios {
   with_job(skirt, () => {
-    expect run_command("job --tries 0") == CommandResult {
+    expect run_command("job out.svg --tries 0") == CommandResult {
       stdout: """
         Length used: 60 cm of cloth 140 cm wide
         Waste: 29.0% (2437.0 sq cm)
@@ -31,13 +31,14 @@ test "a layout is reported with its length and waste" with scenarios {
 
 test "contradictory seams are named" with scenarios {
   with_job(skirt.replace("repeat 5 4", "repeat 5 5").replace("nap no", "nap yes"), () => {
-    expect run_command("job") == CommandResult {
+    expect run_command("job out.svg") == CommandResult {
       exit_code: 1,
       stderr: """
         These matches are contradictory, with a tolerance of 0.2 cm:
           line 22: seam left-side (front.left with back.right)
           line 23: seam right-side (front.right with back.left)
 
+        cutplan: no diagram was saved
 
         """,
     }
@@ -52,7 +53,7 @@ test "cloth that's too narrow is explained" with scenarios {
   with_job(
     skirt.replace("140", width).replace("repeat 5 4", "repeat 5 32").replace("nap no", "nap yes"),
     () => {
-      outcome = run_command("job")
+      outcome = run_command("job out.svg")
       expect outcome.exit_code == 1 and outcome.stderr.starts_with(complaint)
     },
   )
@@ -60,17 +61,48 @@ test "cloth that's too narrow is explained" with scenarios {
 
 test "there's a warning if sewn pieces have to face opposite ways" with scenarios {
   with_job(skirt.replace("repeat 5 4", "repeat 5 5"), () => {
-    expect run_command("job --tries 0").stdout
+    expect run_command("job out.svg --tries 0").stdout
       .contains("Warning: at seam left-side, the pieces face")
   })
 }
 
 test "bad input is refused" with scenarios {
   with_job(skirt.replace("gap 0.5", "gap -1"), () => {
-    expect run_command("job")
+    expect run_command("job out.svg")
       == CommandResult { exit_code: 2, stderr: "cutplan: job:5: the gap can't be negative\n" }
-    expect run_command("lost")
+    expect run_command("lost out.svg")
       == CommandResult { exit_code: 2, stderr: "cutplan: \"lost\": no such file or folder\n" }
-    expect run_command("job --tries -1").exit_code == 2
+    expect run_command("job out.svg --tries -1").exit_code == 2
   })
+}
+
+test "the diagram has the outlines, their names and the totals" with scenarios {
+  with_job(skirt.replace("back", "<dos&é>"), () => {
+    expect run_command("job out.svg --tries 0").exit_code == 0
+    image = read_file("out.svg") else panic("no diagram")
+    expect image.contains(`points="0,44 0,6 20,0 60,0 60,50 20,50"`)
+    expect image.contains(">&lt;dos&amp;é&gt;</text>") and image.count("<circle") == 6
+    expect image.contains("Length used: 60 cm of cloth 140 cm wide. Waste: 29.0%")
+  })
+}
+
+test "a contradiction saves no diagram, and warns of an older one" with scenarios {
+  with_job(skirt + "seam twisted front.left front.pocket", () => {
+    expect run_command("job out.svg").exit_code == 1 and read_file("out.svg") is none
+    write_file("out.svg", "older")
+    expect run_command("job out.svg").stderr.contains("out.svg is an older file")
+    expect read_file("out.svg") == "older"
+  })
+}
+
+test "a diagram can't replace the job, or go in a missing folder" with scenarios {
+  with_job(skirt, () => {
+    expect run_command("job ./job").exit_code == 2 and read_file("job") == skirt
+    outcome = run_command("job nowhere/out.svg --tries 0")
+    expect outcome.exit_code == 3 and outcome.stdout == ""
+  })
+}
+
+test "whatever fails, there's a whole diagram or none" with scenarios {
+  with_job(skirt, () => check_all_or_nothing("job out.svg --tries 0"))
 }

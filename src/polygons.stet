@@ -11,7 +11,7 @@ pub fn bounds(polygon: [Point]) -> Bounds {
     result.low.x <= corner.x <= result.high.x and result.low.y <= corner.y <= result.high.y
   }
 
-  var around = Bounds { low: polygon[0], high: polygon[0] }
+  var around = Bounds.at(polygon[0])
   for corner in polygon { around = around.including(corner) }
   around
 }
@@ -76,8 +76,7 @@ pub fn outline_is_near(polygon: [Point], points: [Point], distance: Int) -> Bool
   edges(polygon).any(side => {
     around = side.bounds()
     points.any(point => {
-      not around.is_far_from(Bounds { low: point, high: point }, distance)
-        and side.is_near(point, distance)
+      not around.is_far_from(Bounds.at(point), distance) and side.is_near(point, distance)
     })
   })
 }

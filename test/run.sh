@@ -17,12 +17,14 @@ piece left
 piece right copies left
 seam top left.top right.top
 END
-"$PROGRAM" job > out
+"$PROGRAM" job good.svg > out
+grep -qF ">right</text>" good.svg
 grep -qF 'Length used: 10 inch of cloth 60 inch wide' out
 
 echo 'seam skewed left.top right.low' >> job
 code=0
-"$PROGRAM" job 2> err || code=$?
+"$PROGRAM" job bad.svg 2> err || code=$?
 test "$code" = 1
+test ! -e bad.svg
 grep -qF 'seam top' err
 grep -qF 'seam skewed' err

@@ -1,0 +1,186 @@
+// Draws a layout as an SVG image. The cloth is seen from its face, with its cut end on the left.
+import markup
+import ./geometry { Point }
+import ./labels { fit_label }
+import ./layout { Layout, landing }
+import ./lengths { length_text, round_number_up_to, ticks_per_unit }
+import ./report { length_line, seam_text, warnings, waste_line, with_unit }
+
+// These are in pixels.
+const left = 60.0
+const top = 130.0
+const cloth_height = 800.0
+const max_cloth_length = 20_000.0
+const min_page_width = 960.0
+const line_height = 20.0
+const label_size = 15.0
+
+const colors: [Str] = ["#9cc3e6", "#f2b8a0", "#a9d6a5", "#e3cf7f", "#c9b3e0", "#8fd3cd", "#f0b3c9"]
+
+// `scale` is in pixels for each tick.
+type Page { layout: read Layout, scale: F64 }
+
+fn Page.x(self, ticks: Int) -> F64 { left + F64(ticks) * @scale }
+
+fn Page.y(self, ticks: Int) -> F64 { top + F64(ticks) * @scale }
+
+fn px(pixels: F64) -> Text { pixels.to_fixed(2) }
+
+pub fn draw(layout: Layout) -> Text {
+  width = layout.job.cloth.width
+  page = Page {
+    layout,
+    scale: min(cloth_height / F64(width), max_cloth_length / F64(layout.length)),
+  }
+
+  notes = footnotes(layout)
+  notes_top = page.y(width) + 2.0 * line_height
+  page_width = px(max(page.x(layout.length) + left, min_page_width))
+  page_height = px(notes_top + F64(notes.size) * line_height)
+  labels = List.filled_by(layout.placements.size, index => page.label(index))
+
+  image: Html = """
+    <svg xmlns="http://www.w3.org/2000/svg" width="{page_width}" height="{page_height}"
+      viewBox="0 0 {page_width} {page_height}" font-family="sans-serif" font-size="14">
+    <rect width="100%" height="100%" fill="white"/>
+    <text x="{left}" y="36" font-size="22" font-weight="bold">Cutting diagram</text>
+    {paragraph(summary(layout), 62.0)}{page.cloth()}{page.rulers()}{labels}{page.marks()}</svg>
+
+    """
+  image.xml()
+}
+
+fn summary(layout: Layout) -> List<Text> {
+  job = layout.job
+  repeat =
+    "{with_unit(job, job.cloth.repeat.x)} along by {with_unit(job, job.cloth.repeat.y)} across"
+  nap = if job.cloth.has_nap { "The nap runs with the arrows" } else { "No nap" }
+  [
+    "{length_line(layout)}. {waste_line(layout)}.",
+    "Check: {repeat}. Gap: {with_unit(job, job.gap)}. Tolerance: {with_unit(job, job.tolerance)}. {nap}.",
+  ]
+}
+
+fn footnotes(layout: Layout) -> List<Text> {
+  var lines: List<Text> = [
+    "Cut in one layer, face up. Arrows show the grain, and numbers show the paired points.",
+  ]
+  lines.append(warnings(layout))
+  for index, seam in layout.job.seams { lines.push("{index + 1}. {seam_text(seam)}") }
+  lines
+}
+
+fn paragraph(lines: [Text], first_y: F64) -> List<Html> {
+  var texts = List<Html>()
+  for index, line in lines {
+    texts.push("<text x='{left}' y='{px(first_y + F64(index) * line_height)}'>{line}</text>\n")
+  }
+
+  texts
+}
+
+// This part is in the job's own units, so that the outlines are exact.
+fn Page.cloth(self) -> Html {
+  repeat = @layout.job.cloth.repeat
+  (along, across) = (length_text(repeat.x), length_text(repeat.y))
+  unit = @scale * F64(ticks_per_unit)
+  outlines = List.filled_by(@layout.placements.size, index => @outline(index))
+  """
+    <g transform="translate({left} {top}) scale({unit})" stroke-width="{1.0 / unit}">
+    <pattern id="check" patternUnits="userSpaceOnUse" width="{along}" height="{across}">
+    <rect width="{length_text(repeat.x / 2)}" height="{across}" fill="#654" opacity="0.12"/>
+    <rect width="{along}" height="{length_text(repeat.y / 2)}" fill="#654" opacity="0.12"/>
+    </pattern>
+    <rect width="{length_text(@layout.length)}" height="{length_text(@layout.job.cloth.width)}"
+      fill="url(#check)" stroke="#654"/>
+    {outlines}</g>
+
+    """
+}
+
+fn Page.corners(self, index: Size) -> List<Point> {
+  @layout.job.pieces[index].outline_at(@layout.placements[index])
+}
+
+fn Page.outline(self, index: Size) -> Html {
+  points = @corners(index).map(corner => "{length_text(corner.x)},{length_text(corner.y)}")
+  """
+    <polygon points="{points.join(" ")}" fill="{colors[index % colors.size]}" fill-opacity="0.65"
+      stroke="black"><title>{@layout.job.pieces[index].name}</title></polygon>
+
+    """
+}
+
+fn Page.rulers(self) -> List<Html> {
+  step = round_number_up_to(@ticks(120.0))
+  var marks = List<Html>()
+  for at in 0..=@layout.length by step {
+    x = px(@x(at))
+    marks.push("""
+      <line x1="{x}" y1="{top - 6.0}" x2="{x}" y2="{top}" stroke="#654"/>
+      <text x="{x}" y="{top - 10.0}" font-size="11" text-anchor="middle">{length_text(at)}</text>
+
+      """)
+  }
+
+  for at in 0..=@layout.job.cloth.width by step {
+    y = px(@y(at))
+    marks.push("""
+      <line x1="{left - 6.0}" y1="{y}" x2="{left}" y2="{y}" stroke="#654"/>
+      <text x="{left - 10.0}" y="{y}" dy="4" font-size="11" text-anchor="end">{length_text(at)}</text>
+
+      """)
+  }
+
+  marks
+}
+
+fn Page.ticks(self, pixels: F64) -> Int {
+  (pixels / @scale).ceil().to_int() else panic("the scale is positive")
+}
+
+fn Page.label(self, index: Size) -> Html {
+  job = @layout.job
+  piece = job.pieces[index]
+  points =
+    job.seams.flat_map(seam => [seam.first, seam.second].filter(point => point.piece == index))
+  marks = points.map(point => landing(job, @layout.placements, point))
+  label = fit_label(@corners(index), marks, piece.name.char_count(), @ticks(label_size))
+
+  box = label.box
+  x = px(@x((box.low.x + box.high.x) / 2))
+  y = px(@y((box.low.y + box.high.y - label.font_size) / 2))
+  font_size = F64(label.font_size) * @scale
+  is_forward = piece.grain_at(@layout.placements[index]).direction().x > 0
+  (tail, tip) = if is_forward { (box.low.x, box.high.x) } else { (box.high.x, box.low.x) }
+  """
+    <text transform="translate({x} {y}) rotate({if label.is_sideways { -90 } else { 0 }})" dy="0.35em"
+      font-size="{px(font_size)}" text-anchor="middle">{piece.name}</text>
+    {arrow(@x(tail), @x(tip), @y(box.high.y - label.font_size / 3), font_size / 4.0)}
+    """
+}
+
+fn arrow(tail: F64, tip: F64, y: F64, spread: F64) -> Html {
+  barb = if tail < tip { tip - 2.0 * spread } else { tip + 2.0 * spread }
+  path = [(tail, y), (tip, y), (barb, y - spread), (barb, y + spread), (tip, y)]
+  points = path.map(point => "{px(point.0)},{px(point.1)}").join(" ")
+  "<polyline points='{points}' stroke='black'/>\n"
+}
+
+fn Page.marks(self) -> List<Html> {
+  var marks = List<Html>()
+  for index, seam in @layout.job.seams {
+    for point in [seam.first, seam.second] {
+      at = landing(@layout.job, @layout.placements, point)
+      (x, y) = (px(@x(at.x)), px(@y(at.y)))
+      marks.push("""
+        <circle cx="{x}" cy="{y}" r="8" fill="#a12"><title>{point.name}</title></circle>
+        <text x="{x}" y="{y}" dy="0.35em" font-size="10" text-anchor="middle"
+          fill="white">{index + 1}</text>
+
+        """)
+    }
+  }
+
+  marks
+}
