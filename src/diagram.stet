@@ -44,7 +44,8 @@ pub fn draw(layout: Layout) -> Text {
       viewBox="0 0 {page_width} {page_height}" font-family="sans-serif" font-size="14">
     <rect width="100%" height="100%" fill="white"/>
     <text x="{left}" y="36" font-size="22" font-weight="bold">Cutting diagram</text>
-    {paragraph(summary(layout), 62.0)}{page.cloth()}{page.rulers()}{labels}{page.marks()}</svg>
+    {paragraph(summary(layout), 62.0)}{page.cloth()}{page.rulers()}{labels}{page.marks()}
+    {paragraph(notes, notes_top)}</svg>
 
     """
   image.xml()

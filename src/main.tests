@@ -83,6 +83,7 @@ test "the diagram has the outlines, their names and the totals" with scenarios {
     expect image.contains(`points="0,44 0,6 20,0 60,0 60,50 20,50"`)
     expect image.contains(">&lt;dos&amp;é&gt;</text>") and image.count("<circle") == 6
     expect image.contains("Length used: 60 cm of cloth 140 cm wide. Waste: 29.0%")
+    expect image.contains(">3. patch (front.pocket with pocket.corner)</text>")
   })
 }
 
