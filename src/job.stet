@@ -25,3 +25,5 @@ pub data Job {
     every seam in seams {
       seam.first.piece < pieces.size and seam.second.piece < pieces.size
     }
+
+pub fn Job.seam_indexes(self) -> List<Size> { List.filled_by(@seams.size, index => Size(index)) }

@@ -1,5 +1,5 @@
-// The rules that a layout has to keep. The search only proposes placements, and shares none of its
-// geometry with this check, which is the only way to make a Layout.
+// The rules that a layout has to keep. The search only proposes placements, and passing this
+// check is the only way to make a Layout.
 import ./geometry { Point }
 import ./job { Job, Seam, SeamPoint }
 import ./pieces { Placement }
@@ -56,7 +56,7 @@ pub fn Layout.checked(job: Job, placements: [Placement]) -> Layout {
 }
 
 // Returns the length of cloth that the pieces take, or none if one of them is over an edge.
-fn length_on_cloth(job: Job, placements: [Placement]) -> Int? {
+pub fn length_on_cloth(job: Job, placements: [Placement]) -> Int? {
   var length = 0
   for i, piece in job.pieces {
     near = placements[i].corner

@@ -16,13 +16,13 @@ test "a layout is reported with its length and waste" with scenarios {
 
         Piece   Along  Across  Facing
         front   0      0       forward
-        back    0      51.8    forward
-        pocket  2.8    102.8   forward
+        back    0      52      forward
+        pocket  3      103     forward
 
         Mark  Seam        Off along  Off across
-        1     left-side   0          0.2
-        2     right-side  0          0.2
-        3     patch       0.2        0.2
+        1     left-side   0          0
+        2     right-side  0          0
+        3     patch       0          0
 
         """,
     }

@@ -23,7 +23,7 @@ pub fn match_seams(job: Job, patience: Int = default_patience) -> List<Matched> 
   if not obstacles.is_empty() { fail Impossible { obstacles } }
 
   rules = Rules { may_turn: not job.cloth.has_nap, fits_width: true, patience }
-  for cluster in clusters(job, List.filled_by(job.seams.size, index => Size(index))) {
+  for cluster in clusters(job, job.seam_indexes()) {
     match decide(job, cluster, rules) {
       :solved(solution) => matched.push(Matched { cluster, solution })
       :impossible(_) | :undecided(_) => obstacles.append(find_obstacles(job, cluster.seams, rules))

@@ -69,7 +69,7 @@ test "a search that gives up says so" {
 test "the named seams can't be matched, each is needed, and the rest can be" (seed: u32) {
   job = small_job(seed)
   wide_job = Job { ..job, cloth: Cloth { ..job.cloth, width: 5 + job.cloth.repeat.y } }
-  var rest = List.filled_by(job.seams.size, index => Size(index))
+  var rest = job.seam_indexes()
   for obstacle in obstacles_of(job) {
     (judged, seams) = match obstacle {
       :contradiction(named) => (wide_job, named)

@@ -1,5 +1,5 @@
 // Garment pieces, and the only ways that one can lie on the cloth.
-import ./geometry { Edge, Point }
+import ./geometry { Bounds, Edge, Point }
 import ./polygons
 
 // A piece that has been squared up, so that its grain line points along the cloth's length.
@@ -90,6 +90,10 @@ pub fn Piece.landing(self, point: Point, placement: Placement) -> Point {
 
 pub fn Piece.outline_at(self, placement: Placement) -> List<Point> {
   @outline.map(corner => @landing(corner, placement))
+}
+
+pub fn Piece.bounds_at(self, placement: Placement) -> Bounds {
+  Bounds { low: placement.corner, high: placement.corner.plus(@size) }
 }
 
 pub fn Piece.grain_at(self, placement: Placement) -> Edge {

@@ -6,6 +6,7 @@ import ./job { Job }
 import ./layout { Layout }
 import ./matching
 import ./nesting { Nest, Nester, Recipe }
+import ./settling { settle }
 
 // This doesn't depend on the machine's cores, so that a job has the same layout everywhere.
 const run_count = 4
@@ -26,7 +27,8 @@ pub fn plan(job: Job, tries: Size, seed: Int) -> Layout {
   claim if succeeds { identical(result.job, job) }
 
   nester = Nester(job, matching.match_seams(job))
-  placements = nester.placements(shortest_nest(nester, tries, seed))
+  var placements = nester.placements(shortest_nest(nester, tries, seed))
+  settle(job, edit placements)
   Layout.checked(job, placements) catch fault { panic("the search broke a rule: {fault}") }
 }
 

@@ -23,7 +23,7 @@ test "the same seed gives the same layout" {
 
 test "a small job is laid out just if its seams can be matched" (seed: u32) {
   job = small_job(seed)
-  if can_match(job, List.filled_by(job.seams.size, index => Size(index))) {
+  if can_match(job, job.seam_indexes()) {
     expect plan(job, 12, seed).length <= plan(job, 0, seed).length
   } else {
     expect plan(job, 12, seed) fails matching.Impossible { .. }

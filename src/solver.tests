@@ -2,9 +2,7 @@ import ./clusters { clusters }
 import ./samples { job_of, plain_cloth, rectangle, seam_of }
 import ./small_worlds { can_match, small_job }
 
-fn all_clusters(job: Job) -> List<Cluster> {
-  clusters(job, List.filled_by(job.seams.size, i => Size(i)))
-}
+fn all_clusters(job: Job) -> List<Cluster> { clusters(job, job.seam_indexes()) }
 
 test "seams are matched just if trying every position matches them" (seed: u32) {
   job = small_job(seed)

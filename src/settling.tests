@@ -1,0 +1,23 @@
+import ./samples { job_of, rectangle, seam_of }
+
+// Each piece is sewn to the next at its corner.
+fn settled(lengths: [Int], corners: [(Int, Int)]) -> List<(Int, Int)> {
+  seams = List.filled_by(lengths.size - 1, i => seam_of((i, 0, 0), (i + 1, 0, 0)))
+  job = job_of(lengths.map(length => rectangle(length, 15)), seams, tolerance: 1)
+  var placements = corners.map(((x, y)) => Placement { corner: Point(x, y), facing: :forward })
+  settle(job, edit placements)
+  placements.map(placement => (placement.corner.x, placement.corner.y))
+}
+
+test "matches become exact where there's room" {
+  expect settled([50, 20, 20], [(0, 0), (9, 23), (18, 46)]) == [(0, 0), (10, 24), (20, 48)]
+}
+
+test "the tolerance stays in use where it saves cloth" {
+  expect settled([50, 41], [(0, 0), (9, 24)]) == [(0, 0), (9, 24)]
+}
+
+test "a piece isn't slid into its neighbor" {
+  expect settled([19, 20, 20], [(0, 0), (19, 0), (40, 0)]) == [(0, 0), (20, 0), (40, 0)]
+  expect settled([19, 21, 20], [(0, 0), (19, 0), (40, 0)]) == [(0, 0), (19, 0), (40, 0)]
+}
