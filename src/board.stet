@@ -66,17 +66,16 @@ pub fn Board.put(edit self, shape: Shape, corner: Point) {
   @boxes.insert(at, Bounds { low: corner, high: corner.plus(shape.size) })
 }
 
-// How strongly a piece is drawn to the near selvage, or if it's negative, to the far one. At 1000,
-// a step across counts as much as a step along.
-pub type Lean = Int where -1000 <= it <= 1000
+// The selvage that a piece keeps toward, when two places are equally far along.
+pub type Side = near | far
 
 // What a piece that's looking for room may do, and what it prefers.
-data Request { shape: read Shape, windows: Windows, lean: Lean }
+data Request { shape: read Shape, windows: Windows, side: Side }
 
 // Returns a free place inside the windows, as near to the cloth's start as it can find. The window
 // across has to allow some position on the cloth.
-pub fn Board.find_room(self, shape: Shape, windows: Windows, lean: Lean) -> Point {
-  request = Request { shape, windows, lean }
+pub fn Board.find_room(self, shape: Shape, windows: Windows, side: Side) -> Point {
+  request = Request { shape, windows, side }
   var found: Point? = none
   for y in @promising_ys(request) { found = @better_place(request, y, found) else found }
 
@@ -109,17 +108,17 @@ fn Board.promising_ys(self, request: Request) -> List<Int> {
 
   ys.sort()
   ys.dedup()
-  if request.lean < 0 { ys.reverse() }
+  if request.side is :far { ys.reverse() }
   ys
 }
 
 // Returns the first free place at this y, if that's on the cloth and beats `best`.
 fn Board.better_place(self, request: Request, y: Int, best: Point?) -> Point? {
   if y < 0 or y + request.shape.size.y > @width { return none }
-  limit = if best is some(rival) {
-    rival.x + (request.lean * (rival.y - y)).ceil_div(1000)
-  } else {
-    Int.max_value()
+  var limit = Int.max_value()
+  if best is some(rival) {
+    wins_tie = if request.side is :near { y < rival.y } else { y > rival.y }
+    limit = if wins_tie { rival.x + 1 } else { rival.x }
   }
 
   // Either test is enough. Boxes are exact for rectangles, and lanes let other shapes interlock.

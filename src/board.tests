@@ -6,9 +6,9 @@ import ./spans { Span }
 const any_position = Window { span: Span(0, 0), repeat: 1 }
 const anywhere = Windows { along: any_position, across: any_position }
 
-fn Board.add(edit self, piece: Piece, windows: Windows = anywhere, lean: Lean = 1) -> Point {
+fn Board.add(edit self, piece: Piece, windows: Windows = anywhere, side: Side = :near) -> Point {
   shape = @shape_of(piece.outline)
-  corner = @find_room(shape, windows, lean)
+  corner = @find_room(shape, windows, side)
   @put(shape, corner)
   corner
 }
@@ -35,7 +35,7 @@ test "a small piece goes into a large one's hollow" {
   expect board.add(rectangle(6, 18)) == Point(12, 0)
 }
 
-test "a piece keeps to its windows, and leans to the side that it's asked to" {
+test "a piece keeps to its windows, and to the side that it's asked to" {
   var board = Board(100, 0)
   windows = Windows {
     along: Window { span: Span(-3, -2), repeat: 10 },
@@ -43,7 +43,7 @@ test "a piece keeps to its windows, and leans to the side that it's asked to" {
   }
 
   expect board.add(rectangle(20, 20), windows) == Point(7, 4)
-  expect board.add(rectangle(20, 20), windows, lean: -1) == Point(7, 77)
+  expect board.add(rectangle(20, 20), windows, side: :far) == Point(7, 77)
 }
 
 test "a gap may be far wider than the cloth" {
@@ -57,7 +57,7 @@ test "pieces stay on the cloth and a gap apart, by exact geometry" (seed: u32) {
   var board = Board(width, gap), placed = List<List<Point>>()
   for _ in 0..6 {
     piece = random_star(edit rng, width / 3)
-    corner = board.add(piece, lean: rng.between(-300, 300))
+    corner = board.add(piece, side: Side.all[rng.below(2)])
     outline = piece.outline.map(point => point.plus(corner))
     expect outline.all(point => point.x >= 0 and 0 <= point.y <= width)
     expect placed.all(other => polygons.are_apart(outline, other, gap))

@@ -1,5 +1,5 @@
 // Lays out all of a job's pieces, one after another in a given order.
-import ./board { Board, Lean, Shape }
+import ./board { Board, Side, Shape }
 import ./groups { Group, Pin }
 import ./job { Job }
 import ./matching { Matched }
@@ -14,7 +14,7 @@ fn BothWays.get(self, is_turned: Bool) -> read T {
 }
 
 // The piece to lay next, as a group and one of its nodes.
-pub data Step { group: Size, node: Size, lean: Lean = 1 }
+pub data Step { group: Size, node: Size, side: Side = :near }
 
 // All that decides a layout. `is_turned` has an entry for each group.
 pub data Recipe { steps: List<Step>, is_turned: List<Bool> }
@@ -79,7 +79,7 @@ pub fn Nester.lay_out(
     is_turned = recipe.is_turned[step.group]
     shape = @shapes[step.group].get(is_turned)[step.node]
     windows = @groups[step.group].get(is_turned).windows(step.node, pins[step.group])
-    corner = known.get(at) else board.find_room(shape, windows, step.lean)
+    corner = known.get(at) else board.find_room(shape, windows, step.side)
     nest.length = max(nest.length, corner.x + @size_of(step).x)
     if nest.length > max_length { return none }
 

@@ -1,7 +1,7 @@
 // Searches for a short layout, by simulated annealing on the recipe that it's laid out from.
 import parallel
 import random { Rng }
-import ./board { Board, Lean }
+import ./board { Board }
 import ./job { Job }
 import ./layout { Layout }
 import ./matching
@@ -12,14 +12,12 @@ import ./settling { settle }
 const run_count = 4
 
 // At first, a layout that's worse by this share of its length is taken about a third of the time.
-const starting_temperature = 0.01
-
-const leans: [Lean] = [1, -1, 100, -100, 400, -400]
+const starting_temperature = 0.002
 
 // With few pieces there's little to try, and with many each try is slow.
 pub fn default_tries(job: Job) -> Size {
   pairs = job.pieces.size * job.pieces.size
-  min(200 * pairs, 5_000_000 / pairs)
+  min(200 * pairs, 12_000_000 / pairs)
 }
 
 // Fails with `matching.Impossible` if there's no layout.
@@ -69,7 +67,7 @@ fn varied(take recipe: Recipe, may_turn: Bool, edit rng: Rng) -> Recipe {
         step = recipe.steps.remove(at)
         recipe.steps.insert(other, step)
       }
-      2 => recipe.steps[at].lean = leans[rng.below(leans.size)]
+      2 => recipe.steps[at].side = if rng.chance(0.5) { :near } else { :far }
       else => {
         group = recipe.steps[at].group
         recipe.is_turned[group] = not recipe.is_turned[group]
