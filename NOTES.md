@@ -4,7 +4,8 @@
 - **May one of two matched pieces be turned end for end, on cloth without nap?** Their paired points
   would agree, but the check would run opposite ways along the rest of the seam. So pieces that seams
   tie together are only turned as a group to save room. They face opposite ways only if their points
-  can't be matched otherwise, and then the report warns of it.
+  can't be matched otherwise, and then the report and the diagram warn of it. With `nap yes`, the same
+  job is refused as a contradiction.
 - **Is the tolerance a straight distance, or one each way?** It's taken each way: the stripes along the
   cloth and the stripes across it may each be off by that much.
 
@@ -15,3 +16,18 @@
 4. Every pair of points lands on the same part of the check, within my tolerance.
 5. If my matches contradict each other, I get no diagram, and I'm told which seams are responsible.
    No innocent seam is blamed.
+
+## Other rules
+- Numbers run from -10,000 to 10,000 units. They're rounded to 0.0001 of a unit when they're read, and
+  again when a piece with a slanted grain line is squared up.
+- The gap is kept between pieces. A piece may touch a selvage or either end of the cloth.
+- A point may be less than 1 mm outside its outline. Further out, it's refused as a mistake.
+- The length used is rounded up to 0.01 of a unit. Waste is all the cloth in no piece, gaps included.
+- Matches are between pieces, so the cloth may begin at any part of the check.
+- Each contradiction is a set of seams that could be matched if any one of them were dropped. Those that
+  share no seam are all reported in one run.
+- Matches that only fail because the cloth is too narrow are reported as that.
+- The search for a way to match seams gives up after about a second on one tangle, as it may on a loop
+  of 20 or more pieces without nap. It then says so, names the seams that it suspects, and saves nothing.
+- If there's no layout, an older diagram of the same name is left alone, with a warning.
+- The same job, `--tries` and `--seed` give the same layout.

@@ -56,10 +56,8 @@ fn summary(layout: Layout) -> List<Text> {
   repeat =
     "{with_unit(job, job.cloth.repeat.x)} along by {with_unit(job, job.cloth.repeat.y)} across"
   nap = if job.cloth.has_nap { "The nap runs with the arrows" } else { "No nap" }
-  [
-    "{length_line(layout)}. {waste_line(layout)}.",
-    "Check: {repeat}. Gap: {with_unit(job, job.gap)}. Tolerance: {with_unit(job, job.tolerance)}. {nap}.",
-  ]
+  limits = "Gap: {with_unit(job, job.gap)}. Tolerance: {with_unit(job, job.tolerance)}"
+  ["{length_line(layout)}. {waste_line(layout)}.", "Check: {repeat}. {limits}. {nap}."]
 }
 
 fn footnotes(layout: Layout) -> List<Text> {
@@ -128,7 +126,8 @@ fn Page.rulers(self) -> List<Html> {
     y = px(@y(at))
     marks.push("""
       <line x1="{left - 6.0}" y1="{y}" x2="{left}" y2="{y}" stroke="#654"/>
-      <text x="{left - 10.0}" y="{y}" dy="4" font-size="11" text-anchor="end">{length_text(at)}</text>
+      <text x="{left - 10.0}" y="{y}" dy="4" font-size="11"
+        text-anchor="end">{length_text(at)}</text>
 
       """)
   }
@@ -155,8 +154,8 @@ fn Page.label(self, index: Size) -> Html {
   is_forward = piece.grain_at(@layout.placements[index]).direction().x > 0
   (tail, tip) = if is_forward { (box.low.x, box.high.x) } else { (box.high.x, box.low.x) }
   """
-    <text transform="translate({x} {y}) rotate({if label.is_sideways { -90 } else { 0 }})" dy="0.35em"
-      font-size="{px(font_size)}" text-anchor="middle">{piece.name}</text>
+    <text transform="translate({x} {y}) rotate({if label.is_sideways { -90 } else { 0 }})"
+      dy="0.35em" font-size="{px(font_size)}" text-anchor="middle">{piece.name}</text>
     {arrow(@x(tail), @x(tip), @y(box.high.y - label.font_size / 3), font_size / 4.0)}
     """
 }

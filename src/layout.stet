@@ -28,10 +28,19 @@ pub type Layout {
   }
 
   // Paired points land on the same part of the check.
-  claim every seam in @job.seams {
-    mismatch(@job, @placements, seam).x <= @job.tolerance
-      and mismatch(@job, @placements, seam).y <= @job.tolerance
-  }
+  claim every seam in @job.seams { is_matched(@job, @placements, seam) }
+
+// This doesn't call `mismatch`, so that a slip there can't hide from the claim.
+spec fn is_matched(job: Job, placements: [Placement], seam: Seam) -> Bool {
+  first = job.pieces[seam.first.piece].landing(seam.first.at, placements[seam.first.piece])
+  second = job.pieces[seam.second.piece].landing(seam.second.at, placements[seam.second.piece])
+  is_whole_repeats(first.x - second.x, job.cloth.repeat.x, job.tolerance)
+    and is_whole_repeats(first.y - second.y, job.cloth.repeat.y, job.tolerance)
+}
+
+spec fn is_whole_repeats(distance: Int, repeat: Int, tolerance: Int) -> Bool {
+  repeat > 0 and not (tolerance < distance.floor_mod(repeat) < repeat - tolerance)
+}
 
 pub type Fault = wrong_count | off_cloth | against_nap | mismatched | too_close
 

@@ -41,6 +41,7 @@ fn main() -> u8 {
 fn run(options: Options) {
   // No diagram is saved unless there's a layout, and every Layout has passed the check.
   claim before io.save(_, _, _) { plan_or_explain returned _ }
+  claim never uses files except [files.read, io.save]
 
   layout = plan_or_explain(read_job(options), options)
   io.save(options.diagram.path(), diagram.draw(layout)) catch e {
@@ -70,6 +71,8 @@ fn read_job(options: Options) -> Job {
 }
 
 fn plan_or_explain(job: Job, options: Options) -> Layout {
+  claim if succeeds { identical(result.job, job) }
+
   tries = if options.tries is some(count) { Size(count) } else { search.default_tries(job) }
   search.plan(job, tries, options.seed) catch impossible {
     for obstacle in impossible.obstacles { io.print_error(obstacle_report(job, obstacle)) }

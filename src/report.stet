@@ -26,7 +26,8 @@ pub fn warnings(layout: Layout) -> List<Text> {
   })
 
   opposed.map(seam => {
-    "Warning: at seam {seam.name}, the pieces face opposite ways, so the check may differ away from the paired points."
+    "Warning: at seam {seam.name}, the pieces face opposite ways, so the check may differ"
+      + " away from the paired points."
   })
 }
 

@@ -2,7 +2,7 @@
 // This slides pieces back to an exact match wherever there's room.
 import ./clusters { clusters }
 import ./geometry { Axis, Bounds, Point }
-import ./job { Job, Seam, SeamPoint }
+import ./job { Job, SeamPoint }
 import ./layout { landing, length_on_cloth, mismatch }
 import ./pieces { Placement }
 import ./polygons
