@@ -1,5 +1,6 @@
 // Exact geometry of points and straight edges. On the cloth, x runs along its length from the cut
 // end, and y runs across it from one selvage.
+import ./clearance { never_cross, point_is_clear }
 
 pub type Axis = along | across
 
@@ -57,6 +58,9 @@ pub fn Edge.has(self, point: Point) -> Bool {
 
 // Returns true if each edge passes right through the other. Touching doesn't count.
 pub fn Edge.crosses(self, other: Edge) -> Bool {
+  claim result or never_cross(self, other)
+
+  proof clearance.crossing_edges_straddle(self, other)
   @side_of(other.from) * @side_of(other.to) < 0 and other.side_of(@from) * other.side_of(@to) < 0
 }
 
@@ -66,6 +70,9 @@ pub fn Edge.meets(self, other: Edge) -> Bool {
 
 // Returns true if some part of the edge is less than `distance` from the point.
 pub fn Edge.is_near(self, point: Point, distance: Int) -> Bool {
+  claim result or point_is_clear(self, point, distance)
+
+  proof clearance.nearest_is_enough(self, point, distance)
   direction = @direction()
   from_start = point.minus(@from)
   from_end = point.minus(@to)
@@ -75,5 +82,6 @@ pub fn Edge.is_near(self, point: Point, distance: Int) -> Bool {
 
   // This is the distance to the line times the edge's length. Squaring avoids a square root.
   scaled = i128(direction.cross(from_start))
+  proof clearance.line_is_enough(self, point, distance, scaled, limit, direction.dot(direction))
   scaled * scaled < i128(limit) * i128(direction.dot(direction))
 }

@@ -1,7 +1,13 @@
 // Exact tests on polygons, each given as its corners in order, in either direction.
+import ./clearance {
+  never_cross, outlines_are_clear, outlines_never_cross, point_is_clear, points_are_clear,
+}
 import ./geometry { Bounds, Edge, Point }
 
 pub fn edges(polygon: [Point]) -> List<Edge> {
+  claim result.size == polygon.size
+  claim every i, edge in result { edge == clearance.side(polygon, i) }
+
   List.filled_by(polygon.size, i => Edge { from: polygon[i], to: polygon[(i + 1) % polygon.size] })
 }
 
@@ -72,27 +78,55 @@ pub fn contains(polygon: [Point], point: Point) -> Bool {
 }
 
 // Returns true if one of the points is less than `distance` from the polygon's outline.
-pub fn outline_is_near(polygon: [Point], points: [Point], distance: Int) -> Bool {
-  edges(polygon).any(side => {
-    around = side.bounds()
-    points.any(point => {
-      not around.is_far_from(Bounds.at(point), distance) and side.is_near(point, distance)
-    })
+pub fn outline_is_near(polygon: [Point], points: [Point], distance: Size) -> Bool {
+  claim result or points_are_clear(polygon, points, distance)
+
+  edges(polygon).any(side => passes_near(side, points, distance))
+}
+
+fn passes_near(side: Edge, points: [Point], distance: Size) -> Bool {
+  claim result or every point in points { point_is_clear(side, point, distance) }
+
+  around = side.bounds()
+  prove every point in points {
+    if clearance.are_far(around, Bounds.at(point), distance) {
+      point_is_clear(side, point, distance)
+    }
+  } by {
+    clearance.far_boxes_are_enough(
+      side,
+      Edge { from: point, to: point },
+      around,
+      Bounds.at(point),
+      distance,
+    )
+  }
+
+  points.any(point => {
+    not around.is_far_from(Bounds.at(point), distance) and side.is_near(point, distance)
   })
+}
+
+fn crosses_any(side: Edge, others: [Edge]) -> Bool {
+  claim result or every other in others { never_cross(side, other) }
+
+  around = side.bounds()
+  prove every other in others {
+    if clearance.are_far(around, other.bounds(), 0) { never_cross(side, other) }
+  } by {
+    clearance.far_boxes_are_enough(side, other, around, other.bounds(), 0)
+  }
+
+  others.any(other => not around.is_far_from(other.bounds(), 0) and side.crosses(other))
 }
 
 // Returns true if two simple polygons share any area.
 fn overlap(first: [Point], second: [Point]) -> Bool {
+  claim result or outlines_never_cross(first, second)
+
   first_sides = edges(first)
   second_sides = edges(second)
-  for side in first_sides {
-    around = side.bounds()
-    if second_sides.any(
-      other => not around.is_far_from(other.bounds(), 0) and side.crosses(other)
-    ) {
-      return true
-    }
-  }
+  if first_sides.any(side => crosses_any(side, second_sides)) { return true }
 
   // As no sides cross, they keep their order from one corner's y to the next. So one line just past
   // each corner finds any shared area, even if the outlines coincide or one is inside the other.
@@ -106,9 +140,17 @@ fn overlap(first: [Point], second: [Point]) -> Bool {
 
 // Returns true if two simple polygons share no area, and are at least `gap` apart everywhere. With
 // no gap, they may touch.
-pub fn are_apart(first: [Point], second: [Point], gap: Int) -> Bool {
-  if bounds(first).is_far_from(bounds(second), gap) { return true }
-  not (overlap(first, second)
-    or outline_is_near(first, second, gap)
-    or outline_is_near(second, first, gap))
+pub fn are_apart(first: [Point], second: [Point], gap: Size) -> Bool {
+  claim if result { outlines_are_clear(first, second, gap) }
+
+  (around_first, around_second) = (bounds(first), bounds(second))
+  if around_first.is_far_from(around_second, gap) {
+    proof clearance.far_outlines_are_clear(first, second, around_first, around_second, gap)
+    return true
+  }
+
+  if overlap(first, second) { return false }
+  if outline_is_near(first, second, gap) or outline_is_near(second, first, gap) { return false }
+  proof clearance.corners_are_enough(first, second, gap)
+  true
 }
