@@ -1,9 +1,10 @@
 // The rules that a layout has to keep. The search only proposes placements, and passing this
 // check is the only way to make a Layout.
+import ./clearance { outlines_are_clear }
 import ./geometry { Point }
 import ./job { Job, Seam, SeamPoint }
 import ./pieces { Placement }
-import ./polygons
+import ./polygons { are_apart }
 
 // There's one placement for each of the job's pieces, in the same order.
 pub type Layout {
@@ -12,7 +13,16 @@ pub type Layout {
   pub readonly length: Int,
 }
   claim @placements.size == @job.pieces.size
-  claim keeps_gap(@job, @placements)
+
+  // No two outlines cross, and no point of one is less than the gap from any point of another. That
+  // still lets one piece lie inside another, so each pair has also passed the test for shared area.
+  claim every i in 0..@placements.size {
+    every j in 0..i {
+      first = @job.pieces[i].outline_at(@placements[i])
+      second = @job.pieces[j].outline_at(@placements[j])
+      outlines_are_clear(first, second, @job.gap) and are_apart(first, second, @job.gap)
+    }
+  }
 
   // No piece runs off the cloth, or past the length that's reported.
   claim every i, piece in @job.pieces {
@@ -78,9 +88,20 @@ pub fn length_on_cloth(job: Job, placements: [Placement]) -> Int? {
 }
 
 fn keeps_gap(job: Job, placements: [Placement]) -> Bool {
+  require placements.size == job.pieces.size
+  claim if result {
+    every i in 0..placements.size {
+      every j in 0..i {
+        first = job.pieces[i].outline_at(placements[i])
+        second = job.pieces[j].outline_at(placements[j])
+        outlines_are_clear(first, second, job.gap) and are_apart(first, second, job.gap)
+      }
+    }
+  }
+
   outlines = List.filled_by(job.pieces.size, i => job.pieces[i].outline_at(placements[i]))
   for i, outline in outlines {
-    if not outlines[..i].all(other => polygons.are_apart(outline, other, job.gap)) { return false }
+    if not outlines[..i].all(other => are_apart(outline, other, job.gap)) { return false }
   }
 
   true

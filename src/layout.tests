@@ -1,5 +1,5 @@
 import ./pieces { Facing }
-import ./samples { job_of, plain_cloth, rectangle, seam_of }
+import ./samples { job_of, piece_of, plain_cloth, rectangle, seam_of }
 
 fn at(x: Int, y: Int, facing: Facing = :forward) -> Placement {
   Placement { corner: Point(x, y), facing }
@@ -22,6 +22,31 @@ test "a layout that breaks a rule is refused" {
   expect Layout.checked(job, [at(0, 0), at(0, 32, :turned)]) fails :against_nap
   expect Layout.checked(Job { ..job, cloth: plain_cloth }, [at(0, 0), at(0, 32, :turned)]).length
     == 40
+}
+
+test "any two pieces are kept apart, whatever comes between them" {
+  job = job_of(List.filled(4, rectangle(10, 10)), gap: 2)
+  (moved, other) = (each(0..4), each(0..4))
+  if moved == other { return }
+
+  var placements = List.filled_by(4, i => at(30 * i, 0))
+  placements[moved] = at(30 * other, 12)
+  expect Layout.checked(job, placements).placements == placements
+  placements[moved] = at(30 * other, each(0, 5, 11))
+  expect Layout.checked(job, placements) fails :too_close
+}
+
+test "a piece may not lie inside another, though their outlines keep the gap" {
+  (large, small) = (rectangle(40, 40), rectangle(10, 10))
+  expect Layout.checked(job_of([large, small], gap: 2), [at(0, 0), at(15, 15)]) fails :too_close
+  expect Layout.checked(job_of([small, large], gap: 2), [at(15, 15), at(0, 0)]) fails :too_close
+}
+
+test "the gap is measured to a piece as it's turned" {
+  triangle = piece_of([(0, 0), (40, 0), (0, 40)])
+  job = job_of([triangle, triangle], cloth: plain_cloth, gap: 2)
+  expect Layout.checked(job, [at(0, 0), at(3, 0, :turned)]).length == 43
+  expect Layout.checked(job, [at(0, 0), each(at(2, 0, :turned), at(3, 0))]) fails :too_close
 }
 
 test "paired points may be off by the tolerance each way, and no more" {

@@ -85,10 +85,21 @@ pub fn Piece.offset_of(self, point: Point, facing: Facing) -> Point {
 
 // Returns where one of the piece's points lands on the cloth.
 pub fn Piece.landing(self, point: Point, placement: Placement) -> Point {
+  // The claims about a layout call this, so it's pinned down here without any helper.
+  claim if placement.facing == :forward {
+    result.x == placement.corner.x + point.x and result.y == placement.corner.y + point.y
+  } else {
+    result.x == placement.corner.x + @size.x - point.x
+      and result.y == placement.corner.y + @size.y - point.y
+  }
+
   placement.corner.plus(@offset_of(point, placement.facing))
 }
 
 pub fn Piece.outline_at(self, placement: Placement) -> List<Point> {
+  claim result.size == @outline.size
+  claim every i, corner in @outline { result[i] == @landing(corner, placement) }
+
   @outline.map(corner => @landing(corner, placement))
 }
 
