@@ -1,3 +1,5 @@
+import random
+
 fn polygon_of(corners: [(Int, Int)]) -> List<Point> { corners.map(((x, y)) => Point(x, y)) }
 
 fn square(x: Int, y: Int, side: Int) -> List<Point> {
@@ -66,4 +68,102 @@ test "triangles are apart just if a side separates them" (
   if not is_simple(first) or not is_simple(second) { return }
   expect are_apart(first, second, 0)
     == (has_separating_side(first, second) or has_separating_side(second, first))
+}
+
+// Counts how often the outline winds around a point. It's none for a point on the outline.
+fn winding(polygon: [Point], point: Point) -> Int? {
+  var count = 0
+  for i, a in polygon {
+    b = polygon[(i + 1) % polygon.size]
+    lean = lean_of(a, b, point)
+    if lean == 0 and (a.x - point.x) * (b.x - point.x) + (a.y - point.y) * (b.y - point.y) <= 0 {
+      return none
+    }
+
+    if a.x <= point.x < b.x and lean > 0 { count += 1 }
+    if b.x <= point.x < a.x and lean < 0 { count -= 1 }
+  }
+
+  count
+}
+
+fn lean_of(a: Point, b: Point, c: Point) -> Int {
+  (b.x - a.x) * (c.y - a.y) - (b.y - a.y) * (c.x - a.x)
+}
+
+fn sides_cross(first: [Point], second: [Point]) -> Bool {
+  for i, a in first {
+    for j, c in second {
+      (b, d) = (first[(i + 1) % first.size], second[(j + 1) % second.size])
+      if lean_of(a, b, c) * lean_of(a, b, d) < 0 and lean_of(c, d, a) * lean_of(c, d, b) < 0 {
+        return true
+      }
+    }
+  }
+
+  false
+}
+
+const grid = 4
+
+// If no sides cross, any shared area is made of triangles with their corners on the grid. The
+// middle of each is on a grid that's three times as fine.
+fn share_a_point(first: [Point], second: [Point]) -> Bool {
+  enlarged =
+    [first, second].map(polygon => polygon.map(corner => Point(3 * corner.x, 3 * corner.y)))
+  any x in 0..3 * grid {
+    any y in 0..3 * grid {
+      enlarged.all(polygon => winding(polygon, Point(x, y)) is some(1 | -1))
+    }
+  }
+}
+
+fn random_corners(edit rng: random.Rng) -> List<Point> {
+  List.filled_by(3 + rng.below(4), _ => Point(rng.below(grid + 1), rng.below(grid + 1)))
+}
+
+fn random_polygon(edit rng: random.Rng) -> List<Point> {
+  loop {
+    corners = random_corners(edit rng)
+    if is_simple(corners) { return corners }
+  }
+}
+
+// It's proved that crossing sides are found. On so small a grid, the other pairs often touch, share
+// a side, or lie in each other's hollows.
+test "polygons whose sides don't cross are apart just if no point is inside both" (seed: u32) {
+  var rng = random.new(seed), compared = 0
+  while compared < 20 {
+    (first, second) = (random_polygon(edit rng), random_polygon(edit rng))
+    if sides_cross(first, second) { continue }
+    expect are_apart(first, second, 0) == not share_a_point(first, second)
+    compared += 1
+  }
+}
+
+// Each corner is on just its own two sides.
+fn has_lone_corners(polygon: [Point]) -> Bool {
+  polygon.all(corner => {
+    sides = List.filled_by(polygon.size, i => [polygon[i], polygon[(i + 1) % polygon.size]])
+    sides.count(side => winding(side, corner) is none) == 2
+  })
+}
+
+test "an outline is simple just if no sides cross, and no corner is on another side" (seed: u32) {
+  var rng = random.new(seed)
+  for _ in 0..20 {
+    corners = random_corners(edit rng)
+    expect is_simple(corners) == (has_lone_corners(corners) and not sides_cross(corners, corners))
+  }
+}
+
+test "a point that's clear of the outline is inside just if it's wound around" (seed: u32) {
+  var rng = random.new(seed)
+  polygon = random_polygon(edit rng).map(corner => Point(100 * corner.x, 100 * corner.y))
+  for x in 0..=100 * grid by 50 {
+    for y in 0..=100 * grid by 50 {
+      count = winding(polygon, Point(x, y)) else continue
+      expect contains(polygon, Point(x, y)) == (count != 0)
+    }
+  }
 }
