@@ -32,6 +32,11 @@ pub type Layout {
     }
   }
 
+  // The length is no more than the pieces need.
+  claim any i, piece in @job.pieces {
+    any corner in piece.outline { piece.landing(corner, @placements[i]).x == @length }
+  }
+
   // On cloth with nap, no piece is upside down.
   claim if @job.cloth.has_nap {
     every placement in @placements { placement.facing == :forward }
@@ -50,6 +55,13 @@ spec fn is_matched(job: Job, placements: [Placement], seam: Seam) -> Bool {
 
 spec fn is_whole_repeats(distance: Int, repeat: Int, tolerance: Int) -> Bool {
   repeat > 0 and not (tolerance < distance.floor_mod(repeat) < repeat - tolerance)
+}
+
+// `amount` is the least tolerance that would allow the distance.
+spec fn is_off_by(distance: Int, repeat: Int, amount: Int) -> Bool {
+  amount >= 0
+    and is_whole_repeats(distance, repeat, amount)
+    and (amount == 0 or not is_whole_repeats(distance, repeat, amount - 1))
 }
 
 pub type Fault = wrong_count | off_cloth | against_nap | mismatched | too_close
@@ -76,8 +88,26 @@ pub fn Layout.checked(job: Job, placements: [Placement]) -> Layout {
 
 // Returns the length of cloth that the pieces take, or none if one of them is over an edge.
 pub fn length_on_cloth(job: Job, placements: [Placement]) -> Int? {
+  require placements.size == job.pieces.size
+  claim if result is some(length) {
+    every i, piece in job.pieces {
+      0 <= placements[i].corner.x <= length - piece.size.x
+        and 0 <= placements[i].corner.y <= job.cloth.width - piece.size.y
+    }
+  }
+
+  claim if result is some(length) {
+    any i, piece in job.pieces { placements[i].corner.x + piece.size.x == length }
+  }
+
   var length = 0
   for i, piece in job.pieces {
+    invariant if i == 0 {
+      length == 0
+    } else {
+      any j in 0..i { placements[j].corner.x + job.pieces[j].size.x == length }
+    }
+
     near = placements[i].corner
     far = near.plus(piece.size)
     if near.x < 0 or near.y < 0 or far.y > job.cloth.width { return none }
@@ -109,6 +139,11 @@ fn keeps_gap(job: Job, placements: [Placement]) -> Bool {
 
 // Returns how far the check is off between a seam's two points, along and across.
 pub fn mismatch(job: Job, placements: [Placement], seam: Seam) -> Point {
+  spec first = job.pieces[seam.first.piece].landing(seam.first.at, placements[seam.first.piece])
+  spec second = job.pieces[seam.second.piece].landing(seam.second.at, placements[seam.second.piece])
+  claim is_off_by(first.x - second.x, job.cloth.repeat.x, result.x)
+  claim is_off_by(first.y - second.y, job.cloth.repeat.y, result.y)
+
   apart = landing(job, placements, seam.first).minus(landing(job, placements, seam.second))
   Point(off_repeat(apart.x, job.cloth.repeat.x), off_repeat(apart.y, job.cloth.repeat.y))
 }

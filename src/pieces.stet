@@ -12,6 +12,8 @@ pub type Piece {
 }
   claim @outline.size >= 3
   claim every corner in @outline { 0 <= corner.x <= @size.x and 0 <= corner.y <= @size.y }
+  claim any corner in @outline { corner.x == 0 }
+  claim any corner in @outline { corner.x == @size.x }
   claim @grain.from.y == @grain.to.y and @grain.from.x < @grain.to.x
 
 // A piece as the tailor drew it, anywhere on the page and at any angle.

@@ -17,6 +17,9 @@ pub fn bounds(polygon: [Point]) -> Bounds {
     result.low.x <= corner.x <= result.high.x and result.low.y <= corner.y <= result.high.y
   }
 
+  claim any corner in polygon { corner.x == result.low.x }
+  claim any corner in polygon { corner.x == result.high.x }
+
   var around = Bounds.at(polygon[0])
   for corner in polygon { around = around.including(corner) }
   around

@@ -9,8 +9,14 @@ import ./matching { Obstacle }
 pub fn with_unit(job: Job, ticks: Int) -> Text { "{length_text(ticks)} {job.unit.name}" }
 
 // The length is rounded up to a hundredth of a unit, so that it's always enough.
+fn length_to_cut(layout: Layout) -> Int {
+  claim result >= layout.length and 100 * (result - layout.length) < ticks_per_unit
+
+  layout.length.round_up(ticks_per_unit / 100)
+}
+
 pub fn length_line(layout: Layout) -> Text {
-  length = with_unit(layout.job, layout.length.round_up(ticks_per_unit / 100))
+  length = with_unit(layout.job, length_to_cut(layout))
   "Length used: {length} of cloth {with_unit(layout.job, layout.job.cloth.width)} wide"
 }
 
