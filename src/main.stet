@@ -29,6 +29,10 @@ data Failure { trouble: Trouble, message: Text }
 
 fn Failure.new(trouble: Trouble, message: Str) -> Failure { Failure { trouble, message } }
 
+// Only `run` writes a file, and only by the call that its claims describe.
+claim never uses files except [files.read, io.save]
+claim never uses io.save except [run]
+
 fn main() -> u8 {
   options = cli.read<Options>("cutplan") catch e { return cli.report(e) }
   run(options) catch failure {
@@ -39,9 +43,25 @@ fn main() -> u8 {
 }
 
 fn run(options: Options) {
-  // No diagram is saved unless there's a layout, and every Layout has passed the check.
-  claim before io.save(_, _, _) { plan_or_explain returned _ }
-  claim never uses files except [files.read, io.save]
+  // The layout is for the job that was read, and every Layout has passed the check.
+  claim before plan_or_explain(planned, _) {
+    last read_job(given) returned read and identical(given, options) and identical(read, planned)
+  }
+
+  // What's saved is the drawing of that layout, under the name that was asked for.
+  claim before io.save(path, image, _) {
+    last plan_or_explain returned laid
+      and image == diagram.draw(laid).bytes
+      and path == options.diagram.path()
+  }
+
+  // What's printed is the report on that same layout, once its diagram is safe.
+  claim before io.write_stdout(text) {
+    io.save returned _ and last plan_or_explain returned laid and text == layout_report(laid).bytes
+  }
+
+  claim plan_or_explain.calls.size <= 1
+  claim if succeeds { io.save returned _ and io.write_stdout returned _ }
 
   layout = plan_or_explain(read_job(options), options)
   io.save(options.diagram.path(), diagram.draw(layout)) catch e {
@@ -54,6 +74,12 @@ fn run(options: Options) {
 }
 
 fn read_job(options: Options) -> Job {
+  claim if succeeds {
+    last io.read_text(name, _) returned contents
+      and name == options.job.path()
+      and identical(result, job_file.parse(contents))
+  }
+
   path = options.job.path()
   text = io.read_text(path) catch e { fail Failure(:bad_input, "{e}") }
   is_diagram = io.is_same_file(path, options.diagram.path()) catch e {
