@@ -5,9 +5,9 @@ import ./geometry { Edge, Point }
 import ./job { Cloth, Job, Seam, SeamPoint }
 import ./pieces { Drawing, Piece }
 
-pub fn piece_of(corners: [(Int, Int)]) -> Piece {
+pub fn piece_of(corners: [(Int, Int)], name: Str = "piece") -> Piece {
   grain = Edge { from: Point(0, 0), to: Point(1, 0) }
-  Piece("piece", Drawing { outline: corners.map(((x, y)) => Point(x, y)), grain })
+  Piece(name, Drawing { outline: corners.map(((x, y)) => Point(x, y)), grain })
 }
 
 pub fn rectangle(length: Int, width: Int) -> Piece {

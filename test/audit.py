@@ -1,5 +1,5 @@
 #!/usr/bin/env python3
-"""Runs $PROGRAM on large generated jobs, and measures the saved diagrams as a tailor would.
+"""Runs $PROGRAM on generated jobs, and measures the saved diagrams as a tailor would.
 
 This shares no code with the planner, so it covers reading, turning and drawing too.
 """
@@ -10,32 +10,63 @@ import os
 import random
 import re
 import subprocess
-import xml.etree.ElementTree as ElementTree
+from dataclasses import dataclass
+
+from diagram_reader import Diagram
 
 WIDTH, REPEAT, GAP, TOLERANCE = 150, (7.5, 6), 0.5, 0.1
 ROUNDING = 0.001
-SVG = "{http://www.w3.org/2000/svg}"
 
 
-def make_piece(rng, corners, radius):
-    """Returns a wavy outline and the direction of its grain. Points are complex numbers."""
+@dataclass
+class Piece:
+    """Points are complex numbers, and `grain` is the grain line's direction."""
+
+    name: str
+    outline: list
+    grain: complex
+    points: dict
+
+
+@dataclass
+class Job:
+    """Each seam has a name, and then two points as (a piece's index, the point's name)."""
+
+    pieces: list
+    seams: list
+    has_nap: bool
+
+    def point_name(self, point):
+        return f"{self.pieces[point[0]].name}.{point[1]}"
+
+
+def wavy_piece(rng, name, corners, radius):
     size, lobes = radius * rng.uniform(0.3, 1), rng.randint(2, 5)
     angles = [math.tau * i / corners for i in range(corners)]
     outline = [cmath.rect(size * (1 + 0.3 * math.sin(lobes * angle)), angle) for angle in angles]
-    return outline, cmath.rect(1, rng.uniform(0, math.tau))
+    points = {"a": outline[0], "b": outline[5], "c": outline[2] / 2}
+    return Piece(name, outline, cmath.rect(1, rng.uniform(0, math.tau)), points)
 
 
-def job_text(pieces, seams, has_nap):
+def wavy_job(count, corners, radius, has_nap):
+    rng = random.Random(count)
+    pieces = [wavy_piece(rng, f"p{i}", corners, radius) for i in range(count)]
+    sewn = [i for i in range(1, count) if rng.random() < 0.7]
+    seams = [(f"s{i}", (rng.randrange(i), rng.choice("ac")), (i, "b")) for i in sewn]
+    return Job(pieces, seams, has_nap)
+
+
+def job_text(job):
     def text(point):
         return f"{point.real:.6f},{point.imag:.6f}"
 
     lines = ["units cm", f"width {WIDTH}", f"repeat {REPEAT[0]} {REPEAT[1]}", f"gap {GAP}"]
-    lines += [f"tolerance {TOLERANCE}", "nap yes" if has_nap else "nap no"]
-    for name, (outline, grain) in enumerate(pieces):
-        lines += [f"piece {name}", "outline " + " ".join(map(text, outline))]
-        lines += [f"grain 0,0 {text(1000 * grain)}"]
-        lines += [f"point a {text(outline[0])}", f"point b {text(outline[5])}"]
-    lines += [f"seam s {first}.a {second}.b" for first, second in seams]
+    lines += [f"tolerance {TOLERANCE}", "nap yes" if job.has_nap else "nap no"]
+    for piece in job.pieces:
+        lines += [f"piece {piece.name}", "outline " + " ".join(map(text, piece.outline))]
+        lines += [f"grain 0,0 {text(1000 * piece.grain)}"]
+        lines += [f"point {name} {text(at)}" for name, at in piece.points.items()]
+    lines += [f"seam {name} {job.point_name(a)} {job.point_name(b)}" for name, a, b in job.seams]
     return "\n".join(lines)
 
 
@@ -55,9 +86,12 @@ def straddles(a, b, c, d):
     return cross(b - a, c - a) * cross(b - a, d - a) < 0
 
 
+def is_inside(point, outline):
+    return abs(sum(cmath.phase((b - point) / (a - point)) for a, b in edges(outline))) >= 1
+
+
 def check_apart(first, second):
-    winding = sum(cmath.phase((b - first[0]) / (a - first[0])) for a, b in edges(second))
-    assert abs(winding) < 1, "one piece is inside another"
+    assert not is_inside(first[0], second), "one piece is inside another"
     for (a, b), (c, d) in itertools.product(edges(first), edges(second)):
         if abs(a - c) <= abs(a - b) + abs(c - d) + GAP:
             assert distance_to_edge(a, c, d) >= GAP - 1e-9, "two pieces are too close"
@@ -72,47 +106,132 @@ def check_gaps(outlines):
             check_apart(outlines[i], outlines[j])
 
 
-def shapes(image, tag):
-    return [
-        [complex(*map(float, pair.split(","))) for pair in shape.get("points").split()]
-        for shape in image.iter(SVG + tag)
-    ]
+def landing(job, diagram, index, point):
+    """Returns where a point of a piece belongs, going by its first corner and its arrow."""
+    piece = job.pieces[index]
+    turn = facing(diagram.arrows[index]) / piece.grain
+    return diagram.outlines[index][0] + (point - piece.outline[0]) * turn
 
 
-def audit(count, corners, radius, has_nap, tries):
-    rng = random.Random(count)
-    pieces = [make_piece(rng, corners, radius) for _ in range(count)]
-    seams = [(rng.randrange(i), i) for i in range(1, count) if rng.random() < 0.7]
-    with open("job", "w") as job:
-        job.write(job_text(pieces, seams, has_nap))
-    command = [os.environ["PROGRAM"], "job", "out.svg", "--tries", str(tries)]
-    report = subprocess.check_output(command, text=True)
+def facing(arrow):
+    return 1 if arrow[1].real > arrow[0].real else -1
 
-    length = float(re.search(r"Length used: (\S+)", report)[1])
-    image = ElementTree.parse("out.svg")
-    drawn, arrows = shapes(image, "polygon"), shapes(image, "polyline")
-    assert len(drawn) == len(arrows) == count
 
-    for (outline, grain), placed, arrow in zip(pieces, drawn, arrows):
-        facing = 1 if arrow[1].real > arrow[0].real else -1
-        assert facing == 1 or not has_nap, "a piece is against the nap"
-        for before, after in zip(outline, placed, strict=True):
-            expected = placed[0] + (before - outline[0]) * facing / grain
+def seam_point(job, diagram, point):
+    return landing(job, diagram, point[0], job.pieces[point[0]].points[point[1]])
+
+
+def mismatch(apart):
+    return [abs(math.remainder(*each)) for each in zip((apart.real, apart.imag), REPEAT)]
+
+
+def check_pieces(job, diagram, length):
+    assert len(diagram.outlines) == len(diagram.arrows) == len(job.pieces)
+    for index, (piece, placed) in enumerate(zip(job.pieces, diagram.outlines)):
+        assert facing(diagram.arrows[index]) == 1 or not job.has_nap, "a piece is against the nap"
+        for before, after in zip(piece.outline, placed, strict=True):
+            expected = landing(job, diagram, index, before)
             assert abs(after - expected) < ROUNDING, "a piece is off grain, or out of shape"
             assert 0 <= after.real <= length and 0 <= after.imag <= WIDTH, "a piece is off the cloth"
 
-    for first, second in seams:
-        apart = drawn[first][0] - drawn[second][5]
-        for distance, repeat in zip((apart.real, apart.imag), REPEAT):
-            assert abs(math.remainder(distance, repeat)) <= TOLERANCE + 1e-9, "a seam doesn't match"
+    check_gaps(diagram.outlines)
 
-    check_gaps(drawn)
-    assert length - max(point.real for outline in drawn for point in outline) < 0.01
-    used = sum(sum(cross(a, b) for a, b in edges(outline)) / 2 for outline, _ in pieces)
+
+def check_matches(job, diagram):
+    for _, first, second in job.seams:
+        # A corner is drawn exactly, but a point inside a piece has to be worked out here.
+        if first[1] == "a":
+            apart, slack = diagram.outlines[first[0]][0] - diagram.outlines[second[0]][5], 1e-9
+        else:
+            apart = seam_point(job, diagram, first) - seam_point(job, diagram, second)
+            slack = ROUNDING
+        assert max(mismatch(apart)) <= TOLERANCE + slack, "a seam doesn't match"
+
+
+def check_labels(job, diagram):
+    names = [piece.name for piece in job.pieces]
+    assert diagram.titles == [name for name, _ in diagram.names] == names
+    for (name, at), arrow, outline in zip(diagram.names, diagram.arrows, diagram.outlines):
+        tail, tip, *barbs, end = arrow
+        assert is_inside(at, outline), f"the name {name} isn't on its piece"
+        assert is_inside((tail + tip) / 2, outline), f"the arrow of {name} isn't on its piece"
+        assert tail.imag == tip.imag, "an arrow isn't along the cloth"
+        assert end == tip and all(0.5 < ((barb - tail) / (tip - tail)).real < 1 for barb in barbs)
+
+
+def check_marks(job, diagram):
+    expected = [(n, point) for n, (_, *points) in enumerate(job.seams, 1) for point in points]
+    for (number, title, at), (seam, point) in zip(diagram.marks, expected, strict=True):
+        assert (number, title) == (seam, job.point_name(point)), "a mark has the wrong number"
+        off_by = abs(at - seam_point(job, diagram, point))
+        assert off_by < ROUNDING + diagram.pixel / 100, "a mark isn't at its point"
+
+    assert [line for line, _ in diagram.prose if line[0].isdigit()] == [
+        f"{number}. {name} ({job.point_name(first)} with {job.point_name(second)})"
+        for number, (name, first, second) in enumerate(job.seams, 1)
+    ], "the key doesn't fit the marks"
+
+
+def check_cloth(diagram):
+    furthest = max(point.real for outline in diagram.outlines for point in outline)
+    assert diagram.cloth == complex(furthest, WIDTH), "the cloth is the wrong size"
+    along, across = REPEAT
+    assert diagram.repeat == complex(along, across), "the check has the wrong repeats"
+    assert diagram.stripes == [complex(along / 2, across), complex(along, across / 2)]
+
+
+def check_rulers(diagram):
+    along = [(n, [p.real for p in [at, *ends]]) for n, at, ends in diagram.ruler if at.imag < 0]
+    across = [(n, [p.imag for p in [at, *ends]]) for n, at, ends in diagram.ruler if at.real < 0]
+    assert len(along) + len(across) == len(diagram.ruler)
+    step = across[1][0]
+    for ruler, size in (along, diagram.cloth.real), (across, WIDTH):
+        assert [number for number, _ in ruler] == [step * i for i in range(int(size / step) + 1)]
+        for number, places in ruler:
+            assert all(abs(at - number) < diagram.pixel / 100 for at in places), "a ruler is wrong"
+
+
+def check_page(job, diagram, report):
+    length_line, waste_line = report.splitlines()[:2]
+    nap = "The nap runs with the arrows" if job.has_nap else "No nap"
+    assert [line for line, _ in diagram.prose[1:3]] == [
+        f"{length_line}. {waste_line}.",
+        f"Check: {REPEAT[0]} cm along by {REPEAT[1]} cm across. Gap: {GAP} cm."
+        f" Tolerance: {TOLERANCE} cm. {nap}.",
+    ]
+
+    heights = [at.imag for _, at in diagram.prose]
+    assert all(b - a > 14 * diagram.pixel for a, b in itertools.pairwise(heights)), "lines collide"
+    assert not any(0 <= height <= WIDTH for height in heights), "a line is written over the cloth"
+    assert diagram.cloth.real < diagram.page_end.real, "the cloth runs off the page"
+    assert WIDTH < heights[-1] < diagram.page_end.imag, "the key runs off the page"
+
+
+def check_totals(job, diagram, report, length):
+    assert length - diagram.cloth.real < 0.01
+    used = sum(sum(cross(a, b) for a, b in edges(piece.outline)) / 2 for piece in job.pieces)
     waste = float(re.search(r"Waste: (\S+)%", report)[1])
     assert abs(waste - 100 * (1 - used / (length * WIDTH))) < 0.1
 
 
-audit(count=20, corners=40, radius=30, has_nap=True, tries=1000)
-audit(count=8, corners=500, radius=40, has_nap=False, tries=1000)
-audit(count=1000, corners=12, radius=20, has_nap=False, tries=8)
+def audit(job, tries):
+    with open("job", "w") as file:
+        file.write(job_text(job))
+    command = [os.environ["PROGRAM"], "job", "out.svg", "--tries", str(tries)]
+    report = subprocess.check_output(command, text=True)
+    length = float(re.search(r"Length used: (\S+)", report)[1])
+
+    diagram = Diagram("out.svg")
+    check_pieces(job, diagram, length)
+    check_matches(job, diagram)
+    check_labels(job, diagram)
+    check_marks(job, diagram)
+    check_cloth(diagram)
+    check_rulers(diagram)
+    check_page(job, diagram, report)
+    check_totals(job, diagram, report, length)
+
+
+audit(wavy_job(count=20, corners=40, radius=30, has_nap=True), tries=1000)
+audit(wavy_job(count=8, corners=500, radius=40, has_nap=False), tries=1000)
+audit(wavy_job(count=1000, corners=12, radius=20, has_nap=False), tries=8)

@@ -1,0 +1,77 @@
+import ./job { Cloth, Job }
+import ./pieces { Placement }
+import ./samples { job_of, piece_of, seam_of }
+
+// The cloth is 100 cm wide, so a cm is 8 pixels, from a corner at 60,130. A triangle is at 0,0 and
+// a turned one at 30,50, both 40 cm by 30 cm. They're paired 5 cm along and 3 cm across.
+fn two_triangles() -> Text {
+  cm = ticks_per_unit
+  corners = [(0, 0), (40 * cm, 0), (0, 30 * cm)]
+  job = job_of(
+    [piece_of(corners, "front"), piece_of(corners, "back")],
+    [seam_of((0, 5 * cm, 3 * cm), (1, 5 * cm, 3 * cm))],
+    Cloth { width: 100 * cm, repeat: Point(6 * cm, 2 * cm), has_nap: false },
+  )
+
+  draw(Layout.checked(job, [
+    Placement { corner: Point(0, 0), facing: :forward },
+    Placement { corner: Point(30 * cm, 50 * cm), facing: :turned },
+  ]))
+}
+
+// Returns each element with this tag, as far as the next tag, with single spaces in it.
+fn elements(image: Str, tag: Str) -> List<Text> {
+  parts = image.split('<').filter(part => part.starts_with("{tag} "))
+  parts.map(part => part.words().list().join(" "))
+}
+
+fn attribute(element: Str, name: Str) -> Text {
+  rest = element.replace("'", "\"").cut_text(" {name}=\"").1 else panic("there's no {name}")
+  rest.cut('"').0
+}
+
+// Returns where each text with this content is.
+fn places_of(image: Str, content: Str) -> List<Text> {
+  texts = elements(image, "text").filter(text => text.ends_with(">{content}"))
+  texts.map(text => "{attribute(text, "x")},{attribute(text, "y")}")
+}
+
+test "a mark turns with its piece, and has its seam's number in the key" {
+  image = two_triangles()
+  expect elements(image, "circle").map(dot => "{attribute(dot, "cx")},{attribute(dot, "cy")}")
+    == ["100.00,154.00", "580.00,746.00"]
+  expect places_of(image, "1") == ["100.00,154.00", "580.00,746.00"]
+  expect image.contains(">1. seam (first with second)<")
+}
+
+test "each name is inside its own piece, whose arrow shows how it faces" {
+  image = two_triangles()
+  (index, name, is_turned) = each((0, "front", false), (1, "back", true))
+  [label] = elements(image, "text").filter(text => text.ends_with(">{name}")) else panic("one name")
+  [x, y, ..] = numbers(attribute(label, "transform")) else panic("a name is moved into place")
+  [tail, height, tip, ..] = numbers(attribute(elements(image, "polyline")[index], "points"))
+    else panic("an arrow has two ends")
+
+  expect (tip < tail) == is_turned
+  for (across_page, down_page) in [(x, y), (tail, height), (tip, height)] {
+    along = if is_turned { 620.0 - across_page } else { across_page - 60.0 }
+    across = if is_turned { 770.0 - down_page } else { down_page - 130.0 }
+    expect along > 0.0 and across > 0.0 and along / 320.0 + across / 240.0 < 1.0
+  }
+}
+
+fn numbers(text: Str) -> List<F64> {
+  text.split_in(ascii_set("(), ")).filter_map(word => word.to_float())
+}
+
+test "the check and the rulers are to scale" {
+  image = two_triangles()
+  expect image.contains(`translate(60 130) scale(8)`)
+  expect elements(image, "pattern")[0].contains(`width="6" height="2"`)
+  expect places_of(image, "70") == ["620.00,120", "50,690.00"]
+  expect places_of(image, "100") == ["50,930.00"]
+}
+
+test "the diagram warns that sewn pieces face opposite ways" {
+  expect two_triangles().contains(">Warning: at seam seam, the pieces face opposite ways")
+}
