@@ -213,6 +213,35 @@ def check_totals(job, diagram, report, length):
     waste = float(re.search(r"Waste: (\S+)%", report)[1])
     assert abs(waste - 100 * (1 - used / (length * WIDTH))) < 0.1
 
+    drawn = sum(cross(a, b) / 2 for outline in diagram.outlines for a, b in edges(outline))
+    area = float(re.search(r"\((\S+) sq cm\)", report)[1])
+    assert abs(area - (diagram.cloth.real * WIDTH - drawn)) < 0.051
+
+
+def check_tables(job, diagram, report):
+    _, pieces, seams = [[row.split() for row in part.splitlines()] for part in report.split("\n\n")]
+    assert pieces[0] == ["Piece", "Along", "Across", "Facing"]
+    drawn = zip(job.pieces, diagram.outlines, diagram.arrows)
+    for (name, along, across, way), (piece, outline, arrow) in zip(pieces[1:], drawn, strict=True):
+        assert (name, way) == (piece.name, "forward" if facing(arrow) == 1 else "turned")
+        assert float(along) == min(point.real for point in outline), "a place is misreported"
+        assert float(across) == min(point.imag for point in outline), "a place is misreported"
+
+    assert seams[0] == "Mark Seam Off along Off across".split()
+    numbered = enumerate(job.seams, 1)
+    for (mark, seam, *off_by), (number, (name, *points)) in zip(seams[1:], numbered, strict=True):
+        assert (int(mark), seam) == (number, name)
+        first, second = [seam_point(job, diagram, point) for point in points]
+        error = math.dist(map(float, off_by), mismatch(first - second))
+        assert error < ROUNDING, "a match is misreported"
+
+
+def check_facings(job, diagram, report):
+    """These jobs have no loop of seams, so sewn pieces never have to face opposite ways."""
+    for _, (first, _), (second, _) in job.seams:
+        assert facing(diagram.arrows[first]) == facing(diagram.arrows[second])
+    assert "Warning" not in report and not any("Warning" in line for line, _ in diagram.prose)
+
 
 def audit(job, tries):
     with open("job", "w") as file:
@@ -230,6 +259,8 @@ def audit(job, tries):
     check_rulers(diagram)
     check_page(job, diagram, report)
     check_totals(job, diagram, report, length)
+    check_tables(job, diagram, report)
+    check_facings(job, diagram, report)
 
 
 audit(wavy_job(count=20, corners=40, radius=30, has_nap=True), tries=1000)
