@@ -29,5 +29,7 @@
 - Matches that only fail because the cloth is too narrow are reported as that.
 - The search for a way to match seams gives up after about a second on one tangle, as it may on a loop
   of 20 or more pieces without nap. It then says so, names the seams that it suspects, and saves nothing.
+- A name and its arrow may overhang a small piece, but their middles stay on it. On a very narrow piece
+  that makes them small, and the diagram has to be zoomed.
 - If there's no layout, an older diagram of the same name is left alone, with a warning.
 - The same job, `--tries` and `--seed` give the same layout.

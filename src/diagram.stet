@@ -148,15 +148,14 @@ fn Page.label(self, index: Size) -> Html {
   label = fit_label(@corners(index), marks, piece.name.char_count(), @ticks(label_size))
 
   box = label.box
-  x = px(@x((box.low.x + box.high.x) / 2))
-  y = px(@y((box.low.y + box.high.y - label.font_size) / 2))
+  (x, y) = (px(@x(label.name_middle().x)), px(@y(label.name_middle().y)))
   font_size = F64(label.font_size) * @scale
   is_forward = piece.grain_at(@layout.placements[index]).direction().x > 0
   (tail, tip) = if is_forward { (box.low.x, box.high.x) } else { (box.high.x, box.low.x) }
   """
     <text transform="translate({x} {y}) rotate({if label.is_sideways { -90 } else { 0 }})"
       dy="0.35em" font-size="{px(font_size)}" text-anchor="middle">{piece.name}</text>
-    {arrow(@x(tail), @x(tip), @y(box.high.y - label.font_size / 3), font_size / 4.0)}
+    {arrow(@x(tail), @x(tip), @y(label.arrow_middle().y), font_size / 4.0)}
     """
 }
 

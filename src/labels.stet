@@ -5,12 +5,17 @@ import ./polygons
 // `box` holds the name and the arrow. A sideways name reads upward, to fit a narrow piece.
 pub data Label { box: Bounds, font_size: Int, is_sideways: Bool }
 
+pub fn Label.name_middle(self) -> Point {
+  Point((@box.low.x + @box.high.x) / 2, (@box.low.y + @box.high.y - @font_size) / 2)
+}
+
+pub fn Label.arrow_middle(self) -> Point { Point(@name_middle().x, @box.high.y - @font_size / 3) }
+
 const grid_steps = 20
 
-// Shrinks the label until it fits, clear of the seams' marks. If it never does, it goes as near to
-// the middle of the piece as it can.
+// Shrinks the label until it fits, clear of the seams' marks. If it never does, it overhangs.
 pub fn fit_label(outline: [Point], marks: [Point], letters: Int, full_size: Int) -> Label {
-  spots = spots_from_middle(outline)
+  spots = grid_spots(outline)
   for percent in [100, 85, 70, 55, 40] {
     for is_sideways in [false, true] {
       for spot in spots {
@@ -21,10 +26,33 @@ pub fn fit_label(outline: [Point], marks: [Point], letters: Int, full_size: Int)
     }
   }
 
-  label_at(spots.first() else outline[0], letters, full_size * 55 / 100, false)
+  overhanging_label(outline, letters, full_size * 55 / 100)
 }
 
-fn spots_from_middle(outline: [Point]) -> List<Point> {
+// The middles of the name and the arrow stay on the piece, however small that makes them, so that
+// they can't be taken for a neighbor's.
+fn overhanging_label(outline: [Point], letters: Int, largest: Int) -> Label {
+  spots = row_middles(outline)
+  var font_size = largest
+  while font_size > 0 {
+    margin = Point(font_size.ceil_div(8), font_size.ceil_div(8))
+    for spot in spots {
+      label = label_at(spot, letters, font_size, false)
+      core = Bounds {
+        low: label.name_middle().minus(margin),
+        high: label.arrow_middle().plus(margin),
+      }
+
+      if not meets_outline(core, outline) { return label }
+    }
+
+    font_size = font_size * 3 / 4
+  }
+
+  label_at(outline[0], letters, largest, false)  // The piece is only a few ticks wide.
+}
+
+fn grid_spots(outline: [Point]) -> List<Point> {
   around = polygons.bounds(outline)
   size = around.high.minus(around.low)
   var spots = List<Point>()
@@ -35,6 +63,23 @@ fn spots_from_middle(outline: [Point]) -> List<Point> {
     }
   }
 
+  from_middle(spots, around)
+}
+
+// A thin piece may slip between all the spots of the grid, but not between its rows.
+fn row_middles(outline: [Point]) -> List<Point> {
+  around = polygons.bounds(outline)
+  var spots = List<Point>()
+  for row in 1..grid_steps {
+    y = around.low.y + (around.high.y - around.low.y) * row / grid_steps
+    spots.append(polygons.middles_inside(outline, y))
+  }
+
+  from_middle(spots, around)
+}
+
+fn from_middle(spots: [Point], around: Bounds) -> List<Point> {
+  size = around.high.minus(around.low)
   middle = around.low.plus(Point(size.x / 2, size.y / 2))
   spots.sorted_by(spot => spot.minus(middle).dot(spot.minus(middle)))
 }

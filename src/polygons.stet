@@ -73,6 +73,13 @@ fn stretches_inside(sides: [Edge], y: Int) -> List<(Crossing, Crossing)> {
   List.filled_by(crossings.size / 2, i => (crossings[2 * i], crossings[2 * i + 1]))
 }
 
+// Returns the middle of each stretch of the line at y that's inside the polygon, to within a tick.
+pub fn middles_inside(polygon: [Point], y: Int) -> List<Point> {
+  stretches_inside(edges(polygon), y).map(((from, to)) => {
+    Point(Int(from.numerator / from.denominator + to.numerator / to.denominator) / 2, y)
+  })
+}
+
 // A point within half a tick of the outline may count as inside or outside.
 pub fn contains(polygon: [Point], point: Point) -> Bool {
   at = Crossing { numerator: point.x, denominator: 1 }

@@ -56,6 +56,22 @@ def wavy_job(count, corners, radius, has_nap):
     return Job(pieces, seams, has_nap)
 
 
+def trimmings_job():
+    """Loops, piping, bias binding and a thin facing, which are all too narrow for a label."""
+    def piece(name, corners, grain=1):
+        outline = [complex(*corner) for corner in corners]
+        return Piece(name, outline, grain, {"a": outline[0], "b": outline[5]})
+
+    def strip(length, width):
+        return [(0, 0), (1, 0), (length, 0), (length, width), (1, width), (0, width)]
+
+    pieces = [piece(f"loop-{i}", strip(12, 0.8)) for i in range(4)]
+    pieces += [piece(f"piping-{i}", strip(60, 0.6), 1j) for i in range(2)]
+    pieces += [piece(f"binding-{i}", strip(60, 1), cmath.rect(1, math.pi / 4)) for i in range(2)]
+    pieces += [piece("facing", [(0, 0), (60, 0), (60, 2), (2, 2), (2, 60), (0, 60)])]
+    return Job(pieces, [("join", (4, "a"), (5, "b"))], has_nap=False)
+
+
 def job_text(job):
     def text(point):
         return f"{point.real:.6f},{point.imag:.6f}"
@@ -263,6 +279,7 @@ def audit(job, tries):
     check_facings(job, diagram, report)
 
 
+audit(trimmings_job(), tries=100)
 audit(wavy_job(count=20, corners=40, radius=30, has_nap=True), tries=1000)
 audit(wavy_job(count=8, corners=500, radius=40, has_nap=False), tries=1000)
 audit(wavy_job(count=1000, corners=12, radius=20, has_nap=False), tries=8)
