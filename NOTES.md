@@ -26,7 +26,8 @@
 - Matches are between pieces, so the cloth may begin at any part of the check.
 - Each contradiction is a set of seams that could be matched if any one of them were dropped. Those that
   share no seam are all reported in one run.
-- Matches that only fail because the cloth is too narrow are reported as that.
+- Matches that only fail because the cloth is too narrow are reported as that, unless a piece is too
+  wide by itself. Then that piece is named, along with any contradictions.
 - The search for a way to match seams gives up after about a second on one tangle, as it may on a loop
   of 20 or more pieces without nap. It then says so, names the seams that it suspects, and saves nothing.
 - A name and its arrow may overhang a small piece, but their middles stay on it. On a very narrow piece

@@ -20,9 +20,8 @@ pub fn match_seams(job: Job, patience: Int = default_patience) -> List<Matched> 
     if piece.size.y > job.cloth.width { obstacles.push(:too_wide(index)) }
   }
 
-  if not obstacles.is_empty() { fail Impossible { obstacles } }
-
-  rules = Rules { may_turn: not job.cloth.has_nap, fits_width: true, patience }
+  // If a piece is too wide, no seam is to blame for the width, but seams can still contradict.
+  rules = Rules { may_turn: not job.cloth.has_nap, fits_width: obstacles.is_empty(), patience }
   for cluster in clusters(job, job.seam_indexes()) {
     match decide(job, cluster, rules) {
       :solved(solution) => matched.push(Matched { cluster, solution })
@@ -61,6 +60,7 @@ data Conflict { seams: List<Size>, is_certain: Bool }
 fn find_obstacles(job: Job, seams: [Size], rules: Rules) -> List<Obstacle> {
   var obstacles = List<Obstacle>(), remaining = copy seams
   for fits_width in [false, true] {
+    if fits_width and not rules.fits_width { break }
     while minimal_conflict(job, remaining, Rules { ..rules, fits_width }) is some(conflict) {
       remaining.retain(seam => not conflict.seams.has(seam))
       obstacles.push(

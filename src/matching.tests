@@ -59,6 +59,11 @@ test "cloth that's too narrow isn't called a contradiction" {
     == [:too_wide(0), :too_wide(1)]
 }
 
+test "a piece that's too wide doesn't hide a contradiction" {
+  expect obstacles_of(panels(2, ring(2, 1), Cloth { ..napped_cloth, width: 19 }))
+    == [:too_wide(0), :too_wide(1), :contradiction([0, 1])]
+}
+
 test "a search that gives up says so" {
   seams = ring(8, 0)[1..] + [seam_of((0, 1, 0), (1, 0, 0))]
   job = panels(8, seams, plain_cloth)
