@@ -1,6 +1,6 @@
 import ./job { Cloth, Job }
 import ./pieces { Placement }
-import ./samples { job_of, piece_of, seam_of }
+import ./samples { job_of, piece_of, rectangle, seam_of }
 
 // The cloth is 100 cm wide, so a cm is 8 pixels, from a corner at 60,130. A triangle is at 0,0 and
 // a turned one at 30,50, both 40 cm by 30 cm. They're paired 5 cm along and 3 cm across.
@@ -47,17 +47,34 @@ test "a mark turns with its piece, and has its seam's number in the key" {
 test "each name is inside its own piece, whose arrow shows how it faces" {
   image = two_triangles()
   (index, name, is_turned) = each((0, "front", false), (1, "back", true))
-  [label] = elements(image, "text").filter(text => text.ends_with(">{name}")) else panic("one name")
-  [x, y, ..] = numbers(attribute(label, "transform")) else panic("a name is moved into place")
   [tail, height, tip, ..] = numbers(attribute(elements(image, "polyline")[index], "points"))
     else panic("an arrow has two ends")
 
   expect (tip < tail) == is_turned
-  for (across_page, down_page) in [(x, y), (tail, height), (tip, height)] {
+  for (across_page, down_page) in [name_place(image, name), (tail, height), (tip, height)] {
     along = if is_turned { 620.0 - across_page } else { across_page - 60.0 }
     across = if is_turned { 770.0 - down_page } else { down_page - 130.0 }
     expect along > 0.0 and across > 0.0 and along / 320.0 + across / 240.0 < 1.0
   }
+}
+
+test "a name moves out from under a mark in the middle of its piece" {
+  cm = ticks_per_unit
+  job = job_of([rectangle(40 * cm, 30 * cm)], [seam_of((0, 20 * cm, 15 * cm), (0, 0, 0))], Cloth {
+    width: 100 * cm,
+    repeat: Point(cm, cm),
+    has_nap: true,
+  })
+
+  image = draw(Layout.checked(job, [Placement { corner: Point(0, 0), facing: :forward }]))
+  expect places_of(image, "1")[0] == "220.00,250.00"
+  expect (name_place(image, "piece").1 - 250.0).abs() > 8.0 + 15.0 / 2.0
+}
+
+fn name_place(image: Str, name: Str) -> (F64, F64) {
+  [label] = elements(image, "text").filter(text => text.ends_with(">{name}")) else panic("one name")
+  [x, y, ..] = numbers(attribute(label, "transform")) else panic("a name is moved into place")
+  (x, y)
 }
 
 fn numbers(text: Str) -> List<F64> {

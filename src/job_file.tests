@@ -56,7 +56,8 @@ test "a mistake in a setting is named" {
   expect mistake_with("150", "0") == "2: the width has to be more than 0"
   expect mistake_with("150", "1e9") == "2: `1e9` isn't a number from -10000 to 10000"
   expect mistake_with("6 4.5", "6") == "3: expected `repeat ALONG ACROSS`"
-  expect mistake_with("6 4.5", "6 0") == "3: a repeat has to be more than 0"
+  expect mistake_with("6 4.5", each("6 0", "0 4.5", "-6 4.5"))
+    == "3: a repeat has to be more than 0"
   expect mistake_with("gap 0.5", "gap -1") == "5: the gap can't be negative"
 }
 
@@ -78,6 +79,17 @@ test "a mistake in a piece is named" {
   expect mistake_with("copies left", "copies lining") == "14: no piece above is named lining"
   expect mistake_with("copies left", "copies left\npoint a 1,1")
     == "15: this piece takes its outline, grain and points from left"
+}
+
+test "a point may be less than a millimeter outside its piece, in any unit" {
+  (unit, allowed, refused) =
+    each(("mm", "0.99", "1"), ("cm", "0.099", "0.1"), ("inch", "0.039", "0.04"))
+  job = sample.replace("units cm", "units {unit}")
+  expect parse(job.replace("6.67,33.34", "-{allowed},9")) succeeds
+  expect parse(job.replace("6.67,33.34", "-{refused},9")) fails Mistake {
+    message: "point notch is outside its piece",
+    ..,
+  }
 }
 
 test "a mistake in a seam is named" {

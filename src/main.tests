@@ -2,6 +2,7 @@
 import server/scenarios { CommandResult, check_all_or_nothing, read_file, run_command, write_file }
 
 const skirt: Str = embed "../examples/skirt.txt"
+const jacket: Str = embed "../examples/jacket.txt"
 
 fn with_job(job: Str, scene: fn()) {
   scenarios.run(main, autostart: false, files: [("job", job)], scene)
@@ -106,4 +107,38 @@ test "a diagram can't replace the job, or go in a missing folder" with scenarios
 
 test "whatever fails, there's a whole diagram or none" with scenarios {
   with_job(skirt, () => check_all_or_nothing("job out.svg --tries 0"))
+}
+
+test "the same options give the same diagram, and another seed another" with scenarios {
+  with_job(jacket, () => {
+    images = ["", "--seed 1", "--seed 2"].map(seed => {
+      expect run_command("job out.svg --tries 8 {seed}").exit_code == 0
+      read_file("out.svg")
+    })
+
+    expect images[0] == images[1] and images[0] != images[2]
+  })
+}
+
+test "the smallest and largest numbers get a diagram" with scenarios {
+  (size, width) = each(("0.0001", "0.0001"), ("0.0001", "10000"), ("10000", "10000"))
+  (repeat, gap) = (each("0.0001", "10000"), each("0", "10000"))
+  job = """
+    units mm
+    width {width}
+    repeat {repeat} {repeat}
+    nap no
+    gap {gap}
+    tolerance 0
+    piece a
+      outline -{size},0 {size},0 0,{size}
+      grain -{size},0 {size},0
+      point tip 0,{size}
+    piece b copies a
+    seam s a.tip b.tip
+    """
+  with_job(job, () => {
+    expect run_command("job out.svg --tries 4").exit_code == 0
+    expect read_file("out.svg") is some(image) and image.count("<polygon") == 2
+  })
 }

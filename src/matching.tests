@@ -73,7 +73,7 @@ test "a search that gives up says so" {
 
 test "the named seams can't be matched, each is needed, and the rest can be" (seed: u32) {
   job = small_job(seed)
-  wide_job = Job { ..job, cloth: Cloth { ..job.cloth, width: 5 + job.cloth.repeat.y } }
+  wide_job = widened(job)
   var rest = job.seam_indexes()
   for obstacle in obstacles_of(job) {
     (judged, seams) = match obstacle {
@@ -94,4 +94,26 @@ test "the named seams can't be matched, each is needed, and the rest can be" (se
   }
 
   expect can_match(job, rest)
+}
+
+test "however soon the search gives up, it blames no innocent seam" (seed: u32) {
+  job = small_job(seed)
+  for patience in [0, 10, 30, 100] {
+    obstacles = obstacles_of(job, patience)
+    if obstacles.is_empty() { expect can_match(job, job.seam_indexes()) }
+    for obstacle in obstacles {
+      if obstacle is :contradiction(seams) { expect is_minimal_conflict(widened(job), seams) }
+      if obstacle is :narrow_cloth(seams) { expect is_minimal_conflict(job, seams) }
+    }
+  }
+}
+
+// On this cloth, each of a small job's pieces can reach every part of the check.
+fn widened(job: Job) -> Job {
+  Job { ..job, cloth: Cloth { ..job.cloth, width: 5 + job.cloth.repeat.y } }
+}
+
+fn is_minimal_conflict(job: Job, seams: [Size]) -> Bool {
+  not can_match(job, seams)
+    and seams.all(seam => can_match(job, seams.filter(other => other != seam)))
 }

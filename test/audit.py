@@ -173,6 +173,7 @@ def check_labels(job, diagram):
         assert is_inside((tail + tip) / 2, outline), f"the arrow of {name} isn't on its piece"
         assert tail.imag == tip.imag, "an arrow isn't along the cloth"
         assert end == tip and all(0.5 < ((barb - tail) / (tip - tail)).real < 1 for barb in barbs)
+        assert barbs[0].imag < tip.imag < barbs[1].imag, "an arrow has no head"
 
 
 def check_marks(job, diagram):
