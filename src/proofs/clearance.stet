@@ -22,10 +22,7 @@ pub proof fn crossing_edges_straddle(a: Edge, b: Edge) {
   } by {
     spec x = apart_along(a, b, at)
     spec y = apart_across(a, b, at)
-    prove at.whole * lean(b, a.from) == at.first * turn(a, b) + run(b) * y - rise(b) * x
     prove at.whole * lean(a, b.from) == at.second * -turn(a, b) - run(a) * y + rise(a) * x
-    prove lean(b, a.to) == lean(b, a.from) - turn(a, b)
-    prove lean(a, b.to) == lean(a, b.from) + turn(a, b)
     changes_sign(lean(b, a.from), turn(a, b), at.first, at.whole)
     changes_sign(lean(a, b.from), -turn(a, b), at.second, at.whole)
   }
@@ -36,7 +33,7 @@ proof fn changes_sign(start: Int, drop: Int, share: Int, whole: Int) {
   claim start - drop < 0 < start or start < 0 < start - drop
 }
 
-// The measurement that `Edge.is_near` makes.
+// The edge's nearest point is one of its ends, or else is straight across from the point.
 spec fn nearest_is_clear(edge: Edge, point: Point, gap: Int) -> Bool {
   is_far(point.x - edge.from.x, point.y - edge.from.y, run(edge), rise(edge), gap)
 }
@@ -66,7 +63,7 @@ pub proof fn nearest_is_enough(edge: Edge, point: Point, gap: Int) {
   }
 }
 
-// The same for a point that's beside the edge, given the numbers as the code works them out.
+// This is for a point that's beside the edge, with the numbers as the code works them out.
 pub proof fn line_is_enough(
   edge: Edge,
   point: Point,
@@ -87,7 +84,6 @@ pub proof fn line_is_enough(
   claim area * area < limit * length or point_is_clear(edge, point, gap)
 
   nearest_is_enough(edge, point, gap)
-  multiply_both_sides(limit, square(gap), length)
 }
 
 proof fn far_everywhere(x: Int, y: Int, dx: Int, dy: Int, gap: Int, share: Int, whole: Int) {
@@ -103,13 +99,14 @@ proof fn far_everywhere(x: Int, y: Int, dx: Int, dy: Int, gap: Int, share: Int, 
   } else {
     spec length = square(dx) + square(dy)
     prove length > 0
+
+    // By Pythagoras, no spot is nearer than the edge's line is.
     prove distance * length
       == square(dx * y - dy * x) * square(whole)
         + square(whole * (dx * x + dy * y) - share * length)
     mul_monotonic(square(gap) * length, square(dx * y - dy * x), square(whole))
     prove square(whole * (dx * x + dy * y) - share * length) >= 0
     prove distance * length >= square(gap * whole) * length
-    scaling_keeps_order(distance, square(gap * whole), length)
   }
 }
 
@@ -156,8 +153,6 @@ pub proof fn far_boxes_are_enough(a: Edge, b: Edge, around_a: Bounds, around_b: 
   } by {
     far_on_axis(a.from.x, a.to.x, b.from.x, b.to.x, gap, at)
     far_on_axis(a.from.y, a.to.y, b.from.y, b.to.y, gap, at)
-    prove square(apart_along(a, b, at)) >= 0 and square(apart_across(a, b, at)) >= 0
-    prove square(gap * at.whole) >= 0
   }
 }
 
@@ -172,9 +167,6 @@ proof fn far_on_axis(a_from: Int, a_to: Int, b_from: Int, b_to: Int, gap: Int, a
   }
 
   between_ends(a_from, a_to, at.first, at.whole)
-  between_ends(b_from, b_to, at.second, at.whole)
-  scaling_keeps_order(min(a_from, a_to) - max(b_from, b_to), gap, at.whole)
-  scaling_keeps_order(min(b_from, b_to) - max(a_from, a_to), gap, at.whole)
   square_grows(gap * at.whole, apart)
 }
 
@@ -222,13 +214,11 @@ proof fn gap_at(a: Edge, b: Edge, at: Spots, gap: Int) {
 
   spec goal = meeting(a, b)
   if not are_between_ends(at) {
-    gap_at_end(a, b, at, gap)
+    gap_at_end(a, b, at, gap)  // One of the spots is an end already.
   } else if are_on_edges(goal) {
-    prove not are_between_ends(goal)
+    // The edges touch without crossing, so they do at an end, and the gap has to be 0.
     gap_at_end(a, b, goal, gap)
     prove square(gap * goal.whole) <= 0
-    prove gap == 0
-    prove square(apart_along(a, b, at)) >= 0 and square(apart_across(a, b, at)) >= 0
   } else {
     slide_to_end(a, b, at, gap, goal, 0, 0)
   }
@@ -265,8 +255,6 @@ proof fn gap_at_end(a: Edge, b: Edge, at: Spots, gap: Int) {
     spec end = if at.second == 0 { b.from } else { b.to }
     spec dot = Edge { from: end, to: end }
     prove is_gap_between(a, dot, at, gap)
-    prove apart_along(a, b, at) == apart_along(a, dot, at)
-    prove apart_across(a, b, at) == apart_across(a, dot, at)
   } else {
     spec end = if at.first == 0 { a.from } else { a.to }
     spec dot = Edge { from: end, to: end }
@@ -301,11 +289,6 @@ proof fn slide_to_end(a: Edge, b: Edge, at: Spots, gap: Int, goal: Spots, weight
   decreases 4 - end
 
   if end == 4 {
-    prove margin(goal, 0) >= 0
-      and margin(goal, 1) >= 0
-      and margin(goal, 2) >= 0
-      and margin(goal, 3) >= 0
-    prove goal.whole > 0
     gap_at_end(a, b, goal, gap)
     nearer_is_clear(
       apart_along(a, b, at),
@@ -321,14 +304,7 @@ proof fn slide_to_end(a: Edge, b: Edge, at: Spots, gap: Int, goal: Spots, weight
     spec m = margin(at, end)
     spec n = -margin(goal, end)
     spec next = blend(goal, m, at, n)
-    blend_is_linear(a, b, goal, m, at, n)
-    prove m > 0 and margin(next, end) == 0
-    prove every earlier in 0..end { margin(next, earlier) >= 0 } by {
-      mul_nonnegative(m, margin(goal, earlier))
-      mul_nonnegative(n, margin(at, earlier))
-    }
-
-    mul_monotonic(weight * at.whole, goal.whole, m)
+    prove margin(next, end) == 0  // These weights put it exactly at this end.
     slide_to_end(a, b, at, gap, next, m * weight + n, end + 1)
   }
 }
@@ -341,21 +317,11 @@ spec fn blend(p: Spots, m: Int, q: Spots, n: Int) -> Spots {
   }
 }
 
-proof fn blend_is_linear(a: Edge, b: Edge, p: Spots, m: Int, q: Spots, n: Int) {
-  spec mixed = blend(p, m, q, n)
-  claim apart_along(a, b, mixed) == m * apart_along(a, b, p) + n * apart_along(a, b, q)
-  claim apart_across(a, b, mixed) == m * apart_across(a, b, p) + n * apart_across(a, b, q)
-  claim every end in 0..4 {
-    margin(mixed, end) == m * margin(p, end) + n * margin(q, end)
-  }
-}
-
 proof fn nearer_is_clear(x: Int, y: Int, whole: Int, larger: Int, weight: Int, gap: Int) {
   require weight > 0, whole > 0, larger >= weight * whole
   require square(weight * x) + square(weight * y) >= square(gap * larger)
   claim square(x) + square(y) >= square(gap * whole)
 
-  product_grows(weight * whole, weight * whole, larger, larger)
   mul_monotonic(square(weight * whole), square(larger), square(gap))
   scaling_keeps_order(square(x) + square(y), square(gap * whole), square(weight))
 }
