@@ -49,27 +49,44 @@ searches for longer, and `--seed 2` searches differently.
 
 ## How sure it is
 
-**Checked on every run.** The finished layout is checked in exact arithmetic: every piece is there, on
-the cloth, a gap away from the others and with the nap, and every pair of points matches. It's proved
-that no diagram is saved unless the job's layout has passed that check.
+**Checked on every run.** The search isn't proved. Its finished layout is checked in exact arithmetic,
+and if that fails, the command stops with an internal error and saves nothing.
 
-**Proved.**
-- In a layout that passes, every corner is within the cloth's width and the layout's length, no piece
-  is turned on cloth with nap, and paired points are a whole number of repeats apart, within the
-  tolerance.
-- Once a piece is squared up to its grain line, placing it keeps that line along the cloth, and never
-  stretches the piece or flips it over.
+**Proved.** In any layout that passes the check:
+- Each piece is there once. Every corner is within the cloth's width and the layout's length, and some
+  corner reaches that length.
+- For every two pieces, no side of one crosses a side of the other, and no point of one outline is less
+  than the gap from any point of the other.
+- No piece is turned on cloth with nap.
+- Paired points are a whole number of repeats apart, within the tolerance.
+- Each piece, as it was squared up to its grain line, has that line along the cloth, and is neither
+  stretched nor flipped over.
+
+And of the command:
+- It only ever saves the drawing of such a layout, for the job in the file that you named, and under the
+  name that you gave. It changes no other file.
+- The report is on that same layout, and is printed after the diagram is saved.
+- The length to cut is worked out to be enough, with less than 0.01 of a unit to spare, and each
+  match's distances along and across are worked out exactly. Printing them is only tested.
+
+The proofs start at the job as it's been read and squared up, and stop at the calls that draw and
+report. They don't say that a layout is found, or that the command never stops on an internal error.
 
 **Only tested.**
-- The geometry by which the check finds overlaps and measures gaps.
+- That one piece isn't lying inside another, or with `gap 0`, overlapping it where their outlines only
+  touch. It's proved that every pair is put to this test. The test itself is compared with trying every
+  point, on small shapes.
+- That a job which can be laid out is, and how short the layout is.
 - That seams are called contradictory just when they are, and that each one named is needed for the
   contradiction. This is compared with trying every position, on small jobs.
-- Reading the job, squaring pieces up, how short the layout is, the report and the diagram.
-  test/audit.py measures the saved diagrams of jobs with up to 1,000 pieces.
+- Reading the job, squaring pieces up, the waste, and what the diagram and the report show.
+  test/audit.py measures jobs of up to 1,000 pieces against their own text: the outlines, names, arrows,
+  marks, key, check and rulers, and every figure in the report. It reads the SVG, and doesn't render it.
 
 ## How it works
 
 `job_file` reads the job. `matching` and `solver` decide whether the seams can be matched, and `groups`
 turns their answer into the positions that each piece may take. `search` tries orders of the pieces,
 which `nesting` lays out on a `board`. `settling` makes matches exact where there's room, `layout`
-checks the result, and `report` and `diagram` show it. NOTES.md has the finer rules.
+checks the result, and `report` and `diagram` show it. `clearance` says what keeping the gap means, for
+the proofs. NOTES.md has the finer rules.
