@@ -92,3 +92,16 @@ test "the check and the rulers are to scale" {
 test "the diagram warns that sewn pieces face opposite ways" {
   expect two_triangles().contains(">Warning: at seam seam, the pieces face opposite ways")
 }
+
+test "a point that's in two seams shows both their numbers" {
+  cm = ticks_per_unit
+  job = job_of(
+    List.filled(3, rectangle(20 * cm, 20 * cm)),
+    [seam_of((0, cm, cm), (1, cm, cm)), seam_of((0, cm, cm), (2, cm, cm))],
+    Cloth { width: 100 * cm, repeat: Point(cm, cm), has_nap: true },
+  )
+
+  placements = List.filled_by(3, i => Placement { corner: Point(0, i * 30 * cm), facing: :forward })
+  image = draw(Layout.checked(job, placements))
+  expect places_of(image, "1")[0] != places_of(image, "2")[0]
+}
