@@ -72,6 +72,16 @@ def trimmings_job():
     return Job(pieces, [("join", (4, "a"), (5, "b"))], has_nap=False)
 
 
+def patchwork_job(count):
+    """Small patches, each sewn at a corner or its middle, and many to the same point."""
+    rng = random.Random(count)
+    pieces = [wavy_piece(rng, f"patch-{i}", corners=8, radius=5) for i in range(count)]
+    for piece in pieces:
+        piece.points["c"] = 0j
+    ends = [((rng.randrange(min(i, 3)), rng.choice("ac")), (i, "b")) for i in range(1, count)]
+    return Job(pieces, [(f"s{i}", *points) for i, points in enumerate(ends)], has_nap=True)
+
+
 def job_text(job):
     def text(point):
         return f"{point.real:.6f},{point.imag:.6f}"
@@ -189,6 +199,23 @@ def check_marks(job, diagram):
     ], "the key doesn't fit the marks"
 
 
+def check_nothing_is_hidden(diagram):
+    """The numbers are drawn last, on solid discs."""
+    for (a, radius), (b, other_radius) in itertools.combinations(diagram.discs, 2):
+        assert abs(a - b) >= radius + other_radius, "one number hides another"
+
+    points = [at for _, _, at in diagram.marks]
+    labels = [at for _, at in diagram.names] + [arrow[1] for arrow in diagram.arrows]
+    for index, (middle, radius) in enumerate(diagram.discs):
+        others = points[:index] + points[index + 1:]
+        assert all(abs(at - middle) > radius for at in others), "a number hides another's point"
+        assert all(abs(at - middle) > radius for at in labels), "a number hides a name or an arrow"
+        assert middle.real + radius <= diagram.page_end.real, "a number is off the page"
+        assert middle.real >= -ROUNDING and -ROUNDING <= middle.imag <= WIDTH + ROUNDING, (
+            "a number is among the rulers or the key"
+        )
+
+
 def check_cloth(diagram):
     furthest = max(point.real for outline in diagram.outlines for point in outline)
     assert diagram.cloth == complex(furthest, WIDTH), "the cloth is the wrong size"
@@ -272,6 +299,7 @@ def audit(job, tries):
     check_matches(job, diagram)
     check_labels(job, diagram)
     check_marks(job, diagram)
+    check_nothing_is_hidden(diagram)
     check_cloth(diagram)
     check_rulers(diagram)
     check_page(job, diagram, report)
@@ -281,6 +309,7 @@ def audit(job, tries):
 
 
 audit(trimmings_job(), tries=100)
+audit(patchwork_job(count=60), tries=100)
 audit(wavy_job(count=20, corners=40, radius=30, has_nap=True), tries=1000)
 audit(wavy_job(count=8, corners=500, radius=40, has_nap=False), tries=1000)
 audit(wavy_job(count=1000, corners=12, radius=20, has_nap=False), tries=8)

@@ -38,8 +38,8 @@ class Diagram:
         self.titles = [title.text for title in group.iter(SVG + "title")]
         self.arrows = [list(map(self.on_cloth, points(p))) for p in page.findall(SVG + "polyline")]
 
-        # A text belongs to the ruler's line or the mark's dot that's just before it.
-        self.ruler, self.marks, self.names, self.prose = [], [], [], []
+        # A text belongs to the ruler's line or the mark's disc that's just before it.
+        self.ruler, self.marks, self.discs, self.names, self.prose = [], [], [], [], []
         for before, text in zip(page, page[1:]):
             if text.tag != SVG + "text":
                 continue
@@ -48,8 +48,9 @@ class Diagram:
                 ends = [self.on_cloth(pair(before, "x" + n, "y" + n)) for n in "12"]
                 self.ruler.append((float(text.text), at, ends))
             elif before.tag == SVG + "circle":
-                assert at == self.on_cloth(pair(before, "cx", "cy")), "a number is off its dot"
+                assert at == self.on_cloth(pair(before, "cx", "cy")), "a number is off its disc"
                 self.marks.append((int(text.text), before[0].text, at))
+                self.discs.append((at, float(before.get("r")) * self.pixel))
             elif text.get("transform"):
                 self.names.append((text.text, self.on_cloth(transform(text, "rotate")[0])))
             else:
