@@ -32,5 +32,7 @@
   of 20 or more pieces without nap. It then says so, names the seams that it suspects, and saves nothing.
 - A name and its arrow may overhang a small piece, but their middles stay on it. On a very narrow piece
   that makes them small, and the diagram has to be zoomed.
+- A seam's number is drawn on its point. If it would hide a label, another number or another point, it's
+  moved aside, and a line leads from it to a dot on the point.
 - If there's no layout, an older diagram of the same name is left alone, with a warning.
 - The same job, `--tries` and `--seed` give the same layout.

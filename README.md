@@ -88,5 +88,6 @@ report. They don't say that a layout is found, or that the command never stops o
 `job_file` reads the job. `matching` and `solver` decide whether the seams can be matched, and `groups`
 turns their answer into the positions that each piece may take. `search` tries orders of the pieces,
 which `nesting` lays out on a `board`. `settling` makes matches exact where there's room, `layout`
-checks the result, and `report` and `diagram` show it. `clearance` says what keeping the gap means, for
+checks the result, and `report` and `diagram` show it. `labels` and `marks` find room for the
+diagram's names and numbers. `clearance` says what keeping the gap means, for
 the proofs. NOTES.md has the finer rules.

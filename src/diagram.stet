@@ -1,9 +1,10 @@
 // Draws a layout as an SVG image. The cloth is seen from its face, with its cut end on the left.
 import markup
-import ./geometry { Point }
-import ./labels { fit_label }
+import ./geometry { Bounds, Point }
+import ./labels { Label, fit_label }
 import ./layout { Layout, landing }
 import ./lengths { length_text, round_number_up_to, ticks_per_unit }
+import ./marks { disc_middles, disc_radius }
 import ./report { length_line, seam_text, warnings, waste_line, with_unit }
 
 // These are in pixels.
@@ -33,18 +34,23 @@ pub fn draw(layout: Layout) -> Text {
     scale: min(cloth_height / F64(width), max_cloth_length / F64(layout.length)),
   }
 
+  labels = List.filled_by(layout.placements.size, index => page.fitted_label(index))
+  names = List.filled_by(labels.size, index => page.name_and_arrow(index, labels[index]))
+  all_marks = page.marks(labels)
+  right = all_marks.map(mark => mark.disc.x).max() else 0.0
+
   notes = footnotes(layout)
   notes_top = page.y(width) + 2.0 * line_height
-  page_width = px(max(page.x(layout.length) + left, min_page_width))
+  page_width = px(max(max(page.x(layout.length), right) + left, min_page_width))
   page_height = px(notes_top + F64(notes.size) * line_height)
-  labels = List.filled_by(layout.placements.size, index => page.label(index))
 
   image: Html = """
     <svg xmlns="http://www.w3.org/2000/svg" width="{page_width}" height="{page_height}"
       viewBox="0 0 {page_width} {page_height}" font-family="sans-serif" font-size="14">
     <rect width="100%" height="100%" fill="white"/>
     <text x="{left}" y="36" font-size="22" font-weight="bold">Cutting diagram</text>
-    {paragraph(summary(layout), 62.0)}{page.cloth()}{page.rulers()}{labels}{page.marks()}
+    {paragraph(summary(layout), 62.0)}{page.cloth()}{page.rulers()}{names}
+    {all_marks.filter_map(pointer)}{all_marks.map(disc)}
     {paragraph(notes, notes_top)}</svg>
 
     """
@@ -139,14 +145,17 @@ fn Page.ticks(self, pixels: F64) -> Int {
   (pixels / @scale).ceil().to_int() else panic("the scale is positive")
 }
 
-fn Page.label(self, index: Size) -> Html {
+fn Page.fitted_label(self, index: Size) -> Label {
   job = @layout.job
   piece = job.pieces[index]
   points =
     job.seams.flat_map(seam => [seam.first, seam.second].filter(point => point.piece == index))
-  marks = points.map(point => landing(job, @layout.placements, point))
-  label = fit_label(@corners(index), marks, piece.name.char_count(), @ticks(label_size))
+  landings = points.map(point => landing(job, @layout.placements, point))
+  fit_label(@corners(index), landings, piece.name.char_count(), @ticks(label_size))
+}
 
+fn Page.name_and_arrow(self, index: Size, label: Label) -> Html {
+  piece = @layout.job.pieces[index]
   box = label.box
   (x, y) = (px(@x(label.name_middle().x)), px(@y(label.name_middle().y)))
   font_size = F64(label.font_size) * @scale
@@ -166,20 +175,58 @@ fn arrow(tail: F64, tip: F64, y: F64, spread: F64) -> Html {
   "<polyline points='{points}' stroke='black'/>\n"
 }
 
-fn Page.marks(self) -> List<Html> {
-  var marks = List<Html>()
-  for index, seam in @layout.job.seams {
-    for point in [seam.first, seam.second] {
-      at = landing(@layout.job, @layout.placements, point)
-      (x, y) = (px(@x(at.x)), px(@y(at.y)))
-      marks.push("""
-        <circle cx="{x}" cy="{y}" r="8" fill="#a12"><title>{point.name}</title></circle>
-        <text x="{x}" y="{y}" dy="0.35em" font-size="10" text-anchor="middle"
-          fill="white">{index + 1}</text>
+// A place on the page, in pixels.
+data Spot { x: F64, y: F64 }
 
-        """)
+// A paired point, and the middle of the disc that holds its seam's number.
+data Mark { number: Int, name: Text, point: Spot, disc: Spot }
+
+fn Page.marks(self, labels: [Label]) -> List<Mark> {
+  job = @layout.job
+  ends = job.seams.flat_map(seam => [seam.first, seam.second])
+  landings = ends.map(end => landing(job, @layout.placements, end))
+  pixels = landings.map(at => @pixel_at(at))
+  boxes =
+    labels.map(label => Bounds { low: @pixel_at(label.box.low), high: @pixel_at(label.box.high) })
+  middles = disc_middles(pixels, boxes, @whole_pixels(job.cloth.width))
+  List.filled_by(ends.size, i => {
+    point = Spot { x: @x(landings[i].x), y: @y(landings[i].y) }
+    aside = Spot { x: left + F64(middles[i].x), y: top + F64(middles[i].y) }
+    Mark {
+      number: i / 2 + 1,
+      name: ends[i].name,
+      point,
+      disc: if middles[i] == pixels[i] { point } else { aside },
     }
-  }
+  })
+}
 
-  marks
+fn Page.pixel_at(self, point: Point) -> Point {
+  Point(@whole_pixels(point.x), @whole_pixels(point.y))
+}
+
+fn Page.whole_pixels(self, ticks: Int) -> Int {
+  (F64(ticks) * @scale).round().to_int() else panic("the scale is finite")
+}
+
+// If a number isn't on its point, a line leads from it to a dot there.
+fn pointer(mark: Mark) -> Html? {
+  if mark.disc == mark.point { return none }
+  (x, y) = (px(mark.point.x), px(mark.point.y))
+  line: Html = """
+    <path d="M {px(mark.disc.x)},{px(mark.disc.y)} L {x},{y}" stroke="#a12"/>
+    <circle cx="{x}" cy="{y}" r="1.5" fill="#a12"/>
+
+    """
+  line
+}
+
+fn disc(mark: Mark) -> Html {
+  (x, y) = (px(mark.disc.x), px(mark.disc.y))
+  """
+    <circle cx="{x}" cy="{y}" r="{disc_radius}" fill="#a12"><title>{mark.name}</title></circle>
+    <text x="{x}" y="{y}" dy="0.35em" font-size="10" text-anchor="middle"
+      fill="white">{mark.number}</text>
+
+    """
 }

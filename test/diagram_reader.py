@@ -38,6 +38,10 @@ class Diagram:
         self.titles = [title.text for title in group.iter(SVG + "title")]
         self.arrows = [list(map(self.on_cloth, points(p))) for p in page.findall(SVG + "polyline")]
 
+        # A disc that isn't on its point has a line from its middle to that point.
+        lines = [re.findall(r"(\S+),(\S+)", path.get("d")) for path in page.findall(SVG + "path")]
+        leads_to = dict([self.on_cloth(complex(float(x), float(y))) for x, y in ends] for ends in lines)
+
         # A text belongs to the ruler's line or the mark's disc that's just before it.
         self.ruler, self.marks, self.discs, self.names, self.prose = [], [], [], [], []
         for before, text in zip(page, page[1:]):
@@ -49,7 +53,7 @@ class Diagram:
                 self.ruler.append((float(text.text), at, ends))
             elif before.tag == SVG + "circle":
                 assert at == self.on_cloth(pair(before, "cx", "cy")), "a number is off its disc"
-                self.marks.append((int(text.text), before[0].text, at))
+                self.marks.append((int(text.text), before[0].text, leads_to.get(at, at)))
                 self.discs.append((at, float(before.get("r")) * self.pixel))
             elif text.get("transform"):
                 self.names.append((text.text, self.on_cloth(transform(text, "rotate")[0])))
