@@ -77,6 +77,31 @@ test "bad input is refused" with scenarios {
   })
 }
 
+// With a repeat of 0.3333 these pieces are 902 repeats apart, and on this cloth that's 0.03 cm off.
+test "a fine check's repeat isn't rounded until a match is out of tolerance" with scenarios {
+  job = """
+    units cm
+    width 100
+    repeat 0.33333333 4
+    nap yes
+    gap 0.5
+    tolerance 0.01
+    piece a
+      outline 0,0 300,0 300,90 0,90
+      grain 0,0 1,0
+      point top 0,0
+    piece b copies a
+    seam side a.top b.top
+    """
+  with_job(job, () => {
+    expect run_command("job out.svg --tries 0") == CommandResult {
+      exit_code: 2,
+      stderr: "cutplan: job:3: a repeat can have up to four decimal places, since rounding it"
+        + " would add up from check to check\n",
+    }
+  })
+}
+
 test "the diagram has the outlines, their names and the totals" with scenarios {
   with_job(skirt.replace("back", "<dos&é>"), () => {
     expect run_command("job out.svg --tries 0").exit_code == 0
