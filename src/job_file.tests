@@ -61,6 +61,22 @@ test "a mistake in a setting is named" {
   expect mistake_with("gap 0.5", "gap -1") == "5: the gap can't be negative"
 }
 
+type Places = Int where 1 <= it <= 9
+
+test "a repeat is read exactly if it can be, and otherwise refused" (digits: u32, places: Places) {
+  scale = Int(10).pow(places)
+  number = 1 + Int(digits) % (max_units * scale)
+  written = "{number / scale}.{(number % scale).zero_pad(places)}"
+  is_along = each(true, false)
+  job = sample.replace("6 4.5", if is_along { "{written} 4.5" } else { "6 {written}" })
+  if number * 10_000 % scale == 0 {
+    repeat = parse(job).cloth.repeat
+    expect (if is_along { repeat.x } else { repeat.y }) * scale == number * 10_000
+  } else {
+    expect parse(job) fails Mistake { line: some(3), .. }
+  }
+}
+
 test "a mistake in a piece is named" {
   expect parse(sample.cut_text("piece").0) fails Mistake { message: "there are no pieces", .. }
   expect mistake_with("piece left", "") == "9: `outline` belongs below a `piece` line"
