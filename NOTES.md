@@ -19,7 +19,8 @@
 
 ## Other rules
 - Numbers run from -10,000 to 10,000 units. They're rounded to 0.0001 of a unit when they're read, and
-  again when a piece with a slanted grain line is squared up.
+  again when a piece with a slanted grain line is squared up. A repeat is never rounded, since the
+  error would add up along the cloth. One that needs more than four decimal places is refused.
 - The gap is kept between pieces. A piece may touch a selvage or either end of the cloth.
 - A point may be less than 1 mm outside its outline. Further out, it's refused as a mistake.
 - The length used is rounded up to 0.01 of a unit. Waste is all the cloth in no piece, gaps included.

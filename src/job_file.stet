@@ -1,7 +1,7 @@
 // Reads the text of a job. README.md describes the format.
 import ./geometry { Edge, Point }
 import ./job { Cloth, Job, Seam, SeamPoint }
-import ./lengths { Unit, max_units, parse_length }
+import ./lengths { Unit, is_exactly, max_units, parse_length }
 import ./pieces { Drawing, Piece }
 import ./polygons
 
@@ -108,6 +108,12 @@ fn read_repeat(line: Line) -> Point {
   [along, across] = line.values else fail line.expected("ALONG ACROSS")
   repeat = Point(line.length(along), line.length(across))
   if repeat.x <= 0 or repeat.y <= 0 { fail line.mistake("a repeat has to be more than 0") }
+  if not is_exactly(along, repeat.x) or not is_exactly(across, repeat.y) {
+    fail line.mistake(
+      "a repeat can have up to four decimal places, since rounding it would add up from check to check"
+    )
+  }
+
   repeat
 }
 

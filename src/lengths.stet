@@ -21,6 +21,11 @@ pub fn parse_length(text: Str) -> Int? {
   (units * F64(ticks_per_unit)).round().to_int(-max_ticks, max_ticks)
 }
 
+// Returns true if the text is that many ticks without any rounding.
+pub fn is_exactly(text: Str, ticks: Int) -> Bool {
+  text.to_float() == F64(ticks) / F64(ticks_per_unit)
+}
+
 // Writes a length exactly, as a number of units.
 pub fn length_text(ticks: Int) -> Text { Units.units(ticks).text().without_trailing_zeros() }
 
