@@ -1,3 +1,4 @@
+import ./geometry { Point }
 import ./job { Cloth, Seam }
 import ./samples { job_of, napped_cloth, plain_cloth, rectangle, seam_of }
 import ./small_worlds { can_match, small_job }
@@ -49,6 +50,15 @@ test "a piece is turned if nothing else matches, but never against the nap" {
   expect match_seams(panels(3, seams, plain_cloth))[0].solution.facings
     == [:forward, :turned, :turned]
   expect obstacles_of(panels(3, seams)) == [:contradiction([0, 1])]
+}
+
+test "a flap that has to be turned doesn't get another piece turned" {
+  body = [(0, 4, 1, 4), (1, 3, 2, 4), (1, 1, 3, 0), (0, 2, 3, 4), (2, 5, 3, 1)].map(
+    ((first, x, second, other_x)) => seam_of((first, x, 0), (second, other_x, 0))
+  )
+  flap = [seam_of((0, 0, 0), (4, 0, 5)), seam_of((0, 0, 5), (4, 0, 0))]
+  job = panels(5, body + flap, Cloth { ..plain_cloth, repeat: Point(6, 20) }, tolerance: 1)
+  expect match_seams(job)[0].solution.facings.count(facing => facing == :turned) == 1
 }
 
 test "cloth that's too narrow isn't called a contradiction" {
