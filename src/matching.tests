@@ -1,5 +1,7 @@
+import random
 import ./geometry { Point }
 import ./job { Cloth, Seam }
+import ./pieces { Facing, Placement }
 import ./samples { job_of, napped_cloth, plain_cloth, rectangle, seam_of }
 import ./small_worlds { can_match, small_job }
 
@@ -116,6 +118,55 @@ test "however soon the search gives up, it blames no innocent seam" (seed: u32) 
       if obstacle is :narrow_cloth(seams) { expect is_minimal_conflict(job, seams) }
     }
   }
+}
+
+// Returns a job of one cluster, and the placements that its seams were made to suit.
+fn job_with_answer(edit rng: random.Rng) -> (Job, List<Placement>) {
+  cloth = Cloth { ..plain_cloth, repeat: Point(rng.between(4, 7), 20) }
+  hidden = List.filled_by(8, _ => Placement {
+    corner: Point(rng.below(7), 0),
+    facing: if rng.chance(0.2) { :turned } else { :forward },
+  })
+
+  piece = rectangle(20, 20)
+  seams = List.filled_by(28, i => {
+    second = 1 + i % 7
+    first = rng.below(second)
+
+    // A turn doesn't move a point that's halfway across, so most pieces have a choice of ways.
+    at = Point(
+      rng.below(20),
+      if hidden[first].facing == hidden[second].facing { 10 } else { rng.below(20) },
+    )
+    apart = piece.landing(at, hidden[first]).minus(hidden[second].corner)
+    offset = Point((apart.x + rng.below(3) - 1).floor_mod(cloth.repeat.x), apart.y)
+    other = piece.offset_of(offset, hidden[second].facing)
+    seam_of((first, at.x, at.y), (second, other.x, other.y))
+  })
+
+  (panels(8, seams, cloth, tolerance: 1), hidden)
+}
+
+test "no answer has pieces facing opposite ways at only some of the same seams" (seed: u32) {
+  var rng = random.new(seed)
+  for _ in 0..50 {
+    (job, hidden) = job_with_answer(edit rng)
+    [matched] = match_seams(job) else panic("the seams tie every piece together")
+    var facings = hidden.map(placement => placement.facing)
+    enough = opposed_seams(job, facings)
+    for node, member in matched.cluster.members {
+      facings[member.piece] = matched.solution.facings[node]
+    }
+
+    found = opposed_seams(job, facings)
+    expect found == enough or not found.has_all(enough)
+  }
+}
+
+fn opposed_seams(job: Job, facings: [Facing]) -> Set<Size> {
+  Set.of(job.seam_indexes().filter(index => {
+    facings[job.seams[index].first.piece] != facings[job.seams[index].second.piece]
+  }))
 }
 
 // On this cloth, each of a small job's pieces can reach every part of the check.
