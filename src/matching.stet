@@ -24,7 +24,8 @@ pub fn match_seams(job: Job, patience: Int = default_patience) -> List<Matched> 
   rules = Rules { may_turn: not job.cloth.has_nap, fits_width: obstacles.is_empty(), patience }
   for cluster in clusters(job, job.seam_indexes()) {
     match decide(job, cluster, rules) {
-      :solved(solution) => matched.push(Matched { cluster, solution })
+      :solved(solution) =>
+        matched.push(without_needless_turns(job, Matched { cluster, solution }, rules))
       :impossible(_) | :undecided(_) => obstacles.append(find_obstacles(job, cluster.seams, rules))
     }
   }
@@ -50,6 +51,26 @@ fn decide(job: Job, cluster: Cluster, rules: Rules) -> Verdict {
     :impossible(seams) => :impossible(seams)
     :gave_up => :undecided(suspects)
   }
+}
+
+// The first answer that the search finds may turn more pieces than it has to. So this tries to undo
+// each turn, without making any new one.
+fn without_needless_turns(job: Job, take matched: Matched, rules: Rules) -> Matched {
+  nodes = List.filled_by(matched.cluster.members.size, node => Size(node))
+  for node in nodes {
+    if matched.is_aligned(node) { continue }
+    aligned = nodes.filter(other => other == node or matched.is_aligned(other))
+    if solver.solve(job, matched.cluster, rules, aligned) is :solved(better) {
+      matched.solution = better
+    }
+  }
+
+  matched
+}
+
+fn Matched.is_aligned(self, node: Size) -> Bool {
+  parent = @cluster.members[node].parent else return true
+  @solution.facings[node] == @solution.facings[parent]
 }
 
 // Seams that can't all be matched, or if it isn't certain, that the search failed to match.

@@ -37,13 +37,16 @@ data Choice { value: Int, last: Int, blamed: Set<Size> }
 type Solver {
   job: read Job,
   cluster: read Cluster,
+  aligned: Set<Size>,
   decisions: List<Decision>,
   facing_decisions: Map<Size, Size>,
   solution: Solution,
 }
 
-pub fn solve(job: Job, cluster: Cluster, rules: Rules) -> Outcome {
-  var solver = Solver(job, cluster, rules), choices = List<Choice>(), patience = rules.patience
+// Even if pieces may turn, the `aligned` members have to face the same way as their parents.
+pub fn solve(job: Job, cluster: Cluster, rules: Rules, aligned: [Size] = []) -> Outcome {
+  var solver = Solver(job, cluster, rules, aligned)
+  var choices = List<Choice>(), patience = rules.patience
   while choices.size < solver.decisions.size {
     var choice = solver.first_choice(choices.size)
     while choice.value > choice.last {
@@ -66,7 +69,7 @@ pub fn solve(job: Job, cluster: Cluster, rules: Rules) -> Outcome {
   :solved(solver.solution)
 }
 
-fn Solver.new(job: Job, cluster: Cluster, rules: Rules) -> Solver {
+fn Solver.new(job: Job, cluster: Cluster, rules: Rules, aligned: [Size]) -> Solver {
   decisions = list_decisions(job, cluster, rules)
   var facing_decisions = Map<Size, Size>()
   for at, decision in decisions {
@@ -80,7 +83,7 @@ fn Solver.new(job: Job, cluster: Cluster, rules: Rules) -> Solver {
     across: Links(count + 1),
   }
 
-  Solver { job, cluster, decisions, facing_decisions, solution }
+  Solver { job, cluster, aligned: Set.of(aligned), decisions, facing_decisions, solution }
 }
 
 // The first member always faces forward, since turning the whole cloth changes no match.
@@ -137,6 +140,11 @@ fn Solution.links(self, axis: Axis) -> edit Links {
 }
 
 fn Solver.first_choice(self, at: Size) -> Choice {
+  if @decisions[at] is :facing(node, parent) and @aligned.has(node) {
+    blamed = Set.of([parent].filter_map(member => @facing_decisions.get(member)))
+    return Choice { value: 0, last: 0, blamed }
+  }
+
   tie = @tie(at) else return Choice { value: 0, last: 1, blamed: Set() }
   repeat = @job.cloth.repeat.on(tie.axis)
 
