@@ -83,6 +83,13 @@ test "a search that gives up says so" {
   expect obstacles_of(job, patience: 5_000) == [:undecided([0, 1, 2, 3, 4, 5, 6, 7])]
 }
 
+// Only a turn matches the flap, which is quickly found. It's the ring that the search can't decide.
+test "giving up on a ring doesn't blame a flap that's sewn to it" {
+  flap = [seam_of((0, 0, 0), (8, 3, 0)), seam_of((0, 3, 0), (8, 0, 0))]
+  job = panels(9, ring(8, 0)[1..] + [seam_of((0, 1, 0), (1, 0, 0))] + flap, plain_cloth)
+  expect obstacles_of(job, patience: 5_000) == [:undecided([0, 1, 2, 3, 4, 5, 6, 7])]
+}
+
 test "the named seams can't be matched, each is needed, and the rest can be" (seed: u32) {
   job = small_job(seed)
   wide_job = widened(job)
