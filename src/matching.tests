@@ -127,6 +127,19 @@ test "however soon the search gives up, it blames no innocent seam" (seed: u32) 
   }
 }
 
+test "seams that the search gives up on aren't matched when they're given alone" (seed: u32) {
+  var rng = random.new(seed)
+  for job in [small_job(seed), job_with_answer(edit rng).0] {
+    for patience in [0, 10, 30, 100, 300, 1000] {
+      for obstacle in obstacles_of(job, patience) {
+        :undecided(named) = obstacle else continue
+        alone = Job { ..job, seams: named.map(index => job.seams[index]) }
+        expect not obstacles_of(alone, patience).is_empty()
+      }
+    }
+  }
+}
+
 // Returns a job of one cluster, and the placements that its seams were made to suit.
 fn job_with_answer(edit rng: random.Rng) -> (Job, List<Placement>) {
   cloth = Cloth { ..plain_cloth, repeat: Point(rng.between(4, 7), 20) }
