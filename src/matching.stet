@@ -1,7 +1,7 @@
 // Matches all of a job's seams, or finds the ones that are responsible.
 import ./clusters { Cluster, clusters }
 import ./job { Job }
-import ./solver { Rules, Solution, default_patience }
+import ./solver { Outcome, Rules, Solution, default_patience }
 
 pub data Matched { cluster: Cluster, solution: Solution }
 
@@ -26,7 +26,7 @@ pub fn match_seams(job: Job, patience: Int = default_patience) -> List<Matched> 
     match decide(job, cluster, rules) {
       :solved(solution) =>
         matched.push(without_needless_turns(job, Matched { cluster, solution }, rules))
-      :impossible(_) | :undecided(_) => obstacles.append(find_obstacles(job, cluster.seams, rules))
+      :impossible(_) | :gave_up => obstacles.append(find_obstacles(job, cluster.seams, rules))
     }
   }
 
@@ -34,22 +34,14 @@ pub fn match_seams(job: Job, patience: Int = default_patience) -> List<Matched> 
   matched
 }
 
-type Verdict = solved(Solution) | impossible(List<Size>) | undecided(List<Size>)
-
 // Sewn pieces that face opposite ways have their checks running opposite ways along the seam, so
 // that's only tried as a last resort.
-fn decide(job: Job, cluster: Cluster, rules: Rules) -> Verdict {
-  suspects = match solver.solve(job, cluster, Rules { ..rules, may_turn: false }) {
-    :solved(solution) => return :solved(solution)
-    :impossible(seams) => seams
-    :gave_up => return :undecided(cluster.seams)
-  }
-
-  if not rules.may_turn { return :impossible(suspects) }
-  match solver.solve(job, cluster, rules) {
-    :solved(solution) => :solved(solution)
-    :impossible(seams) => :impossible(seams)
-    :gave_up => :undecided(suspects)
+fn decide(job: Job, cluster: Cluster, rules: Rules) -> Outcome {
+  unturned = solver.solve(job, cluster, Rules { ..rules, may_turn: false })
+  if rules.may_turn and unturned is :impossible(_) {
+    solver.solve(job, cluster, rules)
+  } else {
+    unturned
   }
 }
 
@@ -102,6 +94,7 @@ fn find_obstacles(job: Job, seams: [Size], rules: Rules) -> List<Obstacle> {
 // Drops each seam that the conflict doesn't need, so that no innocent one is left.
 fn minimal_conflict(job: Job, seams: [Size], rules: Rules) -> Conflict? {
   var conflict = try any_conflict(job, seams, rules)
+  if not conflict.is_certain { conflict = tangle_among(job, conflict.seams, rules) }
   if not conflict.is_certain { return conflict }
 
   var doubtful = List<Size>()
@@ -114,12 +107,24 @@ fn minimal_conflict(job: Job, seams: [Size], rules: Rules) -> Conflict? {
   Conflict { ..conflict, is_certain: not doubtful.any(seam => conflict.seams.has(seam)) }
 }
 
+// Narrows down seams that the search gave up on. Those that can't be matched without a turn are
+// quick to find, but they're only named if the search fails on them alone too.
+fn tangle_among(job: Job, seams: [Size], rules: Rules) -> Conflict {
+  var remaining = copy seams
+  while any_conflict(job, remaining, Rules { ..rules, may_turn: false }) is some(suspects) {
+    if any_conflict(job, suspects.seams, rules) is some(conflict) { return conflict }
+    remaining.retain(seam => not suspects.seams.has(seam))
+  }
+
+  Conflict { seams, is_certain: false }
+}
+
 fn any_conflict(job: Job, seams: [Size], rules: Rules) -> Conflict? {
   for cluster in clusters(job, seams) {
     match decide(job, cluster, rules) {
       :solved(_) => {}
       :impossible(blamed) => return Conflict { seams: blamed, is_certain: true }
-      :undecided(suspects) => return Conflict { seams: suspects, is_certain: false }
+      :gave_up => return Conflict { seams: cluster.seams, is_certain: false }
     }
   }
 
