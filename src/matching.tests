@@ -90,6 +90,18 @@ test "giving up on a ring doesn't blame a flap that's sewn to it" {
   expect obstacles_of(job, patience: 5_000) == [:undecided([0, 1, 2, 3, 4, 5, 6, 7])]
 }
 
+// A ring that's `slip` too long. A second pair of points along a seam rules out a turn there, so
+// the more of them that are dropped, the longer the search takes.
+fn braced_ring(count: Size, slip: Int) -> Job {
+  braces = List.filled_by(count - 1, i => seam_of((i + 1, 0, 3), ((i + 2) % count, 0, 3)))
+  panels(count, [seam_of((0, slip, 0), (1, 0, 0))] + ring(count, 0)[1..] + braces, plain_cloth)
+}
+
+test "a sure contradiction isn't called undecided because it couldn't be narrowed down" {
+  [obstacle] = obstacles_of(braced_ring(8, 1), patience: 8_000) else panic("there's one loop")
+  expect obstacle is not :undecided(_)
+}
+
 test "the named seams can't be matched, each is needed, and the rest can be" (seed: u32) {
   job = small_job(seed)
   wide_job = widened(job)
