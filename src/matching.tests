@@ -152,6 +152,18 @@ test "seams that the search gives up on aren't matched when they're given alone"
   }
 }
 
+test "a ring is called undecided only if the search can't decide it" (seed: u32) {
+  var rng = random.new(seed)
+  job = braced_ring(rng.between(3, 10), rng.between(1, 5))
+  rules = Rules { may_turn: true, fits_width: false, patience: rng.below(12_000) }
+  obstacles = obstacles_of(job, rules.patience)
+  expect not obstacles.is_empty()
+  for obstacle in obstacles {
+    :undecided(named) = obstacle else continue
+    expect clusters(job, named).any(cluster => solver.solve(job, cluster, rules) is :gave_up)
+  }
+}
+
 // Returns a job of one cluster, and the placements that its seams were made to suit.
 fn job_with_answer(edit rng: random.Rng) -> (Job, List<Placement>) {
   cloth = Cloth { ..plain_cloth, repeat: Point(rng.between(4, 7), 20) }
