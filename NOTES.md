@@ -29,8 +29,11 @@
   share no seam are all reported in one run.
 - Matches that only fail because the cloth is too narrow are reported as that, unless a piece is too
   wide by itself. Then that piece is named, along with any contradictions.
-- The search for a way to match seams gives up after about a second on one tangle, as it may on a loop
-  of 20 or more pieces without nap. It then says so, names the seams that it suspects, and saves nothing.
+- A search for a way to match seams gives up after about a second, as it may on a loop of 20 or more
+  pieces without nap. Nothing is saved, and the message says that no way was found. It names seams that
+  the search gives up on by themselves.
+- Narrowing a contradiction down takes a search for each seam, so it can take tens of seconds on such a
+  loop. If one gives up, the message says that the seams can't all be matched, and some may be innocent.
 - A name and its arrow may overhang a small piece, but their middles stay on it. On a very narrow piece
   that makes them small, and the diagram has to be zoomed.
 - A seam's number is drawn on its point. If it would hide a label, another number or another point, it's

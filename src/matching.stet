@@ -10,6 +10,7 @@ pub type Obstacle =
   | too_wide(Size)
   | contradiction(List<Size>)  // These can't be matched on cloth of any width.
   | narrow_cloth(List<Size>)   // Matching these would push a piece over the selvage.
+  | unnarrowed(List<Size>)     // These can't all be matched, but some may be innocent.
   | undecided(List<Size>)      // The search for a way to match these gave up.
 
 pub data Impossible { obstacles: List<Obstacle> }
@@ -65,8 +66,10 @@ fn Matched.is_aligned(self, node: Size) -> Bool {
   @solution.facings[node] == @solution.facings[parent]
 }
 
-// Seams that can't all be matched, or if it isn't certain, that the search failed to match.
-data Conflict { seams: List<Size>, is_certain: Bool }
+// Seams that the search failed to match, and how much it found out about them.
+data Conflict { seams: List<Size>, finding: Finding }
+
+type Finding = gave_up | impossible | each_is_needed
 
 // Sets each conflict aside and looks for another, so that one run shows unrelated mistakes too. The
 // cloth's width is only blamed for what's left after the true contradictions.
@@ -76,15 +79,12 @@ fn find_obstacles(job: Job, seams: [Size], rules: Rules) -> List<Obstacle> {
     if fits_width and not rules.fits_width { break }
     while minimal_conflict(job, remaining, Rules { ..rules, fits_width }) is some(conflict) {
       remaining.retain(seam => not conflict.seams.has(seam))
-      obstacles.push(
-        if not conflict.is_certain {
-          :undecided(conflict.seams)
-        } else if fits_width {
-          :narrow_cloth(conflict.seams)
-        } else {
-          :contradiction(conflict.seams)
-        }
-      )
+      obstacles.push(match conflict.finding {
+        :gave_up => :undecided(conflict.seams)
+        :impossible => :unnarrowed(conflict.seams)
+        :each_is_needed if fits_width => :narrow_cloth(conflict.seams)
+        :each_is_needed => :contradiction(conflict.seams)
+      })
     }
   }
 
@@ -94,17 +94,18 @@ fn find_obstacles(job: Job, seams: [Size], rules: Rules) -> List<Obstacle> {
 // Drops each seam that the conflict doesn't need, so that no innocent one is left.
 fn minimal_conflict(job: Job, seams: [Size], rules: Rules) -> Conflict? {
   var conflict = try any_conflict(job, seams, rules)
-  if not conflict.is_certain { conflict = tangle_among(job, conflict.seams, rules) }
-  if not conflict.is_certain { return conflict }
+  if conflict.finding is :gave_up { conflict = tangle_among(job, conflict.seams, rules) }
+  if conflict.finding is :gave_up { return conflict }
 
   var doubtful = List<Size>()
   for seam in conflict.seams.reversed() {
     if not conflict.seams.has(seam) { continue }
     smaller = any_conflict(job, conflict.seams.filter(other => other != seam), rules) else continue
-    if smaller.is_certain { conflict = smaller } else { doubtful.push(seam) }
+    if smaller.finding is :impossible { conflict = smaller } else { doubtful.push(seam) }
   }
 
-  Conflict { ..conflict, is_certain: not doubtful.any(seam => conflict.seams.has(seam)) }
+  if doubtful.any(seam => conflict.seams.has(seam)) { return conflict }
+  Conflict { ..conflict, finding: :each_is_needed }
 }
 
 // Narrows down seams that the search gave up on. Those that can't be matched without a turn are
@@ -116,15 +117,15 @@ fn tangle_among(job: Job, seams: [Size], rules: Rules) -> Conflict {
     remaining.retain(seam => not suspects.seams.has(seam))
   }
 
-  Conflict { seams, is_certain: false }
+  Conflict { seams, finding: :gave_up }
 }
 
 fn any_conflict(job: Job, seams: [Size], rules: Rules) -> Conflict? {
   for cluster in clusters(job, seams) {
     match decide(job, cluster, rules) {
       :solved(_) => {}
-      :impossible(blamed) => return Conflict { seams: blamed, is_certain: true }
-      :gave_up => return Conflict { seams: cluster.seams, is_certain: false }
+      :impossible(blamed) => return Conflict { seams: blamed, finding: :impossible }
+      :gave_up => return Conflict { seams: cluster.seams, finding: :gave_up }
     }
   }
 

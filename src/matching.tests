@@ -99,7 +99,7 @@ fn braced_ring(count: Size, slip: Int) -> Job {
 
 test "a sure contradiction isn't called undecided because it couldn't be narrowed down" {
   [obstacle] = obstacles_of(braced_ring(8, 1), patience: 8_000) else panic("there's one loop")
-  expect obstacle is not :undecided(_)
+  expect obstacle == :unnarrowed([0, 1, 2, 3, 4, 5, 6, 7, 8, 9])
 }
 
 test "the named seams can't be matched, each is needed, and the rest can be" (seed: u32) {

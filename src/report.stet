@@ -84,6 +84,10 @@ pub fn obstacle_report(job: Job, obstacle: Obstacle) -> Text {
       "These matches are contradictory, with a tolerance of {tolerance}:\n{seam_list(job, seams)}"
     }
     :narrow_cloth(seams) => "These matches need cloth wider than {width}:\n{seam_list(job, seams)}"
+    :unnarrowed(seams) => {
+      "These seams can't all be matched on this cloth, though some of them may not be to blame:\n"
+        + seam_list(job, seams)
+    }
     :undecided(seams) => {
       "No way was found to match these seams, though there were too many ways to try them all:\n"
         + seam_list(job, seams)

@@ -52,3 +52,12 @@ test "giving up isn't worded as a contradiction" {
 
     """
 }
+
+test "a contradiction that wasn't narrowed down doesn't blame every seam in it" {
+  job = job_of([rectangle(9, 9)], [seam_of((0, 0, 0), (0, 1, 1))])
+  expect obstacle_report(job, :unnarrowed([0])) == """
+    These seams can't all be matched on this cloth, though some of them may not be to blame:
+      line 1: seam seam (first with second)
+
+    """
+}
