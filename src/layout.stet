@@ -32,7 +32,7 @@ pub type Layout {
     }
   }
 
-  // The length is no more than the pieces need.
+  // No cloth is left bare at the far end.
   claim any i, piece in @job.pieces {
     any corner in piece.outline { piece.landing(corner, @placements[i]).x == @length }
   }
@@ -44,6 +44,13 @@ pub type Layout {
 
   // Paired points land on the same part of the check.
   claim every seam in @job.seams { is_matched(@job, @placements, seam) }
+
+// Bare cloth at the cut end breaks no rule, so it's `search.plan` that claims this, and not Layout.
+pub spec fn begins_at_cut_end(layout: Layout) -> Bool {
+  any i, piece in layout.job.pieces {
+    any corner in piece.outline { piece.landing(corner, layout.placements[i]).x == 0 }
+  }
+}
 
 // This doesn't call `mismatch`, so that a slip there can't hide from the claim.
 spec fn is_matched(job: Job, placements: [Placement], seam: Seam) -> Bool {

@@ -5,7 +5,7 @@ import system
 import ./diagram
 import ./job { Job }
 import ./job_file
-import ./layout { Layout }
+import ./layout { Layout, begins_at_cut_end }
 import ./report { layout_report, obstacle_report }
 import ./search
 
@@ -97,7 +97,7 @@ fn read_job(options: Options) -> Job {
 }
 
 fn plan_or_explain(job: Job, options: Options) -> Layout {
-  claim if succeeds { identical(result.job, job) }
+  claim if succeeds { identical(result.job, job) and begins_at_cut_end(result) }
 
   tries = if options.tries is some(count) { Size(count) } else { search.default_tries(job) }
   search.plan(job, tries, options.seed) catch impossible {

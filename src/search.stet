@@ -3,7 +3,7 @@ import parallel
 import random { Rng }
 import ./board { Board }
 import ./job { Job }
-import ./layout { Layout }
+import ./layout { Layout, begins_at_cut_end }
 import ./matching
 import ./nesting { Nest, Nester, Recipe }
 import ./settling { settle }
@@ -22,7 +22,7 @@ pub fn default_tries(job: Job) -> Size {
 
 // Fails with `matching.Impossible` if there's no layout.
 pub fn plan(job: Job, tries: Size, seed: Int) -> Layout {
-  claim if succeeds { identical(result.job, job) }
+  claim if succeeds { identical(result.job, job) and begins_at_cut_end(result) }
 
   nester = Nester(job, matching.match_seams(job))
   var placements = nester.placements(shortest_nest(nester, tries, seed))
