@@ -2,10 +2,12 @@
 import parallel
 import random { Rng }
 import ./board { Board }
+import ./geometry { Point }
 import ./job { Job }
 import ./layout { Layout, begins_at_cut_end }
 import ./matching
 import ./nesting { Nest, Nester, Recipe }
+import ./pieces { Placement }
 import ./settling { settle }
 
 // This doesn't depend on the machine's cores, so that a job has the same layout everywhere.
@@ -27,7 +29,18 @@ pub fn plan(job: Job, tries: Size, seed: Int) -> Layout {
   nester = Nester(job, matching.match_seams(job))
   var placements = nester.placements(shortest_nest(nester, tries, seed))
   settle(job, edit placements)
-  Layout.checked(job, placements) catch fault { panic("the search broke a rule: {fault}") }
+  Layout.checked(job, moved_to_cut_end(placements)) catch fault {
+    panic("the search broke a rule: {fault}")
+  }
+}
+
+// Settling may slide the first piece along. Moving all the pieces back together changes no match.
+fn moved_to_cut_end(placements: [Placement]) -> List<Placement> {
+  claim any placement in result { placement.corner.x == 0 }
+
+  first = placements.min_by(placement => placement.corner.x) else panic("a job has pieces")
+  shift = Point(first.corner.x, 0)
+  placements.map(placement => Placement { ..placement, corner: placement.corner.minus(shift) })
 }
 
 fn shortest_nest(nester: Nester, tries: Size, seed: Int) -> Nest {
