@@ -64,7 +64,8 @@ and if that fails, the command stops with an internal error and saves nothing.
 
 And of the command:
 - It only ever saves the drawing of such a layout, for the job in the file that you named, and under the
-  name that you gave. It changes no other file.
+  name that you gave. It changes no other file, and saves nothing unless it has found that this name
+  isn't the job's own file.
 - That layout begins at the cut end, so no cloth is left bare at either end.
 - The report is on that same layout, and is printed after the diagram is saved.
 - The length to cut is worked out to be enough, with less than 0.01 of a unit to spare, and each

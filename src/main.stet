@@ -80,6 +80,13 @@ fn read_job(options: Options) -> Job {
       and identical(result, job_file.parse(contents))
   }
 
+  // The diagram is only saved after this succeeds, so it doesn't replace the job.
+  claim if succeeds {
+    last io.is_same_file(source, target) returned false
+      and source == options.job.path()
+      and target == options.diagram.path()
+  }
+
   path = options.job.path()
   text = io.read_text(path) catch e { fail Failure(:bad_input, "{e}") }
   is_diagram = io.is_same_file(path, options.diagram.path()) catch e {
