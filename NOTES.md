@@ -5,9 +5,19 @@
   would agree, but the check would run opposite ways along the rest of the seam. So pieces that seams
   tie together are only turned as a group to save room. They face opposite ways only if their points
   can't be matched otherwise, and then the report and the diagram warn of it. With `nap yes`, the same
-  job is refused as a contradiction.
+  job is refused as a contradiction. This can go a long way: a skirt whose gores don't add up to a whole
+  number of repeats may be laid out with several of them upside down.
 - **Is the tolerance a straight distance, or one each way?** It's taken each way: the stripes along the
   cloth and the stripes across it may each be off by that much.
+- **Should `tolerance 0` allow for rounding?** Points on a piece with a slanted grain line are rounded
+  to 0.0001 of a unit. So two seams between bias pieces can be called contradictory when they'd match
+  exactly, and the tailor has to give a tolerance such as 0.001. The alternative is to let every such
+  match be off by a little more than the tolerance.
+- **May the diagram replace a file that isn't a diagram?** It replaces any file but the job, as `cp`
+  would, so `cutplan skirt.txt jacket.txt` destroys the jacket's job. The alternative is to refuse a
+  name that doesn't end in .svg.
+- **Is it acceptable to give up on a long loop of seams?** The spec expects a layout or a contradiction,
+  but deciding which can take too long (see below). The alternative is an option to search for longer.
 
 ## Rules that must always hold
 1. Every piece is laid out once, in its own shape. No two overlap, or come closer than my cutting gap.

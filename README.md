@@ -38,6 +38,7 @@ searches for longer, and `--seed 2` searches differently.
     seam center left-front.middle right-front.middle
 
 - All six settings are needed. A name is one word, and `#` begins a comment.
+- A `repeat` can have up to four decimal places.
 - Draw each piece face up, on a page of its own, with x to the right and **y downward**.
 - `outline` lists the corners of the cutting line in order, with the seam allowance included. Give a
   curve as several corners, on as many `outline` lines as you like.
@@ -81,15 +82,17 @@ report. They don't say that a layout is found, or that the command never stops o
 - That a job which can be laid out is, and how short the layout is.
 - That seams are called contradictory just when they are, and that each one named is needed for the
   contradiction. This is compared with trying every position, on small jobs.
+- That sewn pieces face opposite ways only where they have to, and what's said when the search gives up.
 - Reading the job, squaring pieces up, the waste, and what the diagram and the report show.
   test/audit.py measures jobs of up to 1,000 pieces against their own text: the outlines, names, arrows,
-  marks, key, check and rulers, and every figure in the report. It reads the SVG, and doesn't render it.
+  marks, key, check and rulers, every figure in the report, and that no number hides another. It reads
+  the SVG, and doesn't render it.
 
 ## How it works
 
 `job_file` reads the job. `matching` and `solver` decide whether the seams can be matched, and `groups`
 turns their answer into the positions that each piece may take. `search` tries orders of the pieces,
 which `nesting` lays out on a `board`. `settling` makes matches exact where there's room, `layout`
-checks the result, and `report` and `diagram` show it. `labels` and `marks` find room for the
-diagram's names and numbers. `clearance` says what keeping the gap means, for
-the proofs. NOTES.md has the finer rules.
+checks the result, and `report` and `diagram` show it. `labels` and `marks` find room for the diagram's
+names and numbers. `clearance` says what keeping the gap means, for the proofs. NOTES.md has the finer
+rules.
