@@ -67,6 +67,79 @@ test "there's a warning if sewn pieces have to face opposite ways" with scenario
   })
 }
 
+// Each gore is 11 cm from seam to seam, on a 4 cm check without nap.
+fn gored_skirt(count: Size, tolerance: Str) -> Text {
+  var job = """
+    units cm
+    width 140
+    repeat 5 4
+    nap no
+    gap 0.5
+    tolerance {tolerance}
+    piece g1
+    outline 3,0 12,0 15,60 0,60
+    grain 6,10 6,50
+    point l 2,20
+    point r 13,20
+
+    """
+  for gore in 2..=count { job.add("piece g{gore} copies g1\n") }
+  for gore in 1..=count { job.add("seam s{gore} g{gore}.r g{gore % count + 1}.l\n") }
+  job
+}
+
+fn expect_every_gore_seam_blamed(count: Size, tolerance: Str) {
+  seams = List.filled_by(count, i => {
+    "  line {11 + count + i}: seam s{i + 1} (g{i + 1}.r with g{(i + 1) % count + 1}.l)\n"
+  })
+
+  with_job(gored_skirt(count, tolerance), () => {
+    expect run_command("job plan.svg") == CommandResult {
+      exit_code: 1,
+      stderr: "These matches are contradictory, with a tolerance of {tolerance} cm:\n"
+        + "{seams.join("")}\ncutplan: no diagram was saved\n",
+    }
+
+    expect read_file("plan.svg") is none
+  })
+}
+
+test "a gore isn't laid upside down to force a match" with scenarios {
+  expect_every_gore_seam_blamed(6, "0.1")
+}
+
+test "a sewn piece isn't laid upside down to fit narrow cloth" with scenarios {
+  job = """
+    units cm
+    width 21
+    repeat 10 16
+    nap no
+    gap 0.5
+    tolerance 0.1
+    piece a
+    outline 0,0 20,0 20,20 0,20
+    grain 10,2 10,18
+    point p 3,10
+    piece b
+    outline 0,0 20,0 20,20 0,20
+    grain 10,2 10,18
+    point p 17,10
+    seam side a.p b.p
+    """
+  with_job(job, () => {
+    expect run_command("job plan.svg") == CommandResult {
+      exit_code: 1,
+      stderr: """
+        These matches need cloth wider than 21 cm:
+          line 15: seam side (a.p with b.p)
+
+        cutplan: no diagram was saved
+
+        """,
+    }
+  })
+}
+
 test "bad input is refused" with scenarios {
   with_job(skirt.replace("gap 0.5", "gap -1"), () => {
     expect run_command("job out.svg")
