@@ -42,6 +42,11 @@ pub type Layout {
     every placement in @placements { placement.facing == :forward }
   }
 
+  // With or without nap, pieces that are sewn together face the same way.
+  claim every seam in @job.seams {
+    @placements[seam.first.piece].facing == @placements[seam.second.piece].facing
+  }
+
   // Paired points land on the same part of the check.
   claim every seam in @job.seams { is_matched(@job, @placements, seam) }
 

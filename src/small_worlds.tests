@@ -24,8 +24,8 @@ pub fn small_job(seed: Int) -> Job {
 
 data Spot { x: Int, y: Int, is_turned: Bool }
 
-// Returns true if the pieces can lie so that these seams match. They may overlap, since a piece can
-// always be moved further down the cloth by whole repeats.
+// Returns true if the pieces can lie so that these seams match, with sewn pieces facing the same
+// way. They may overlap, since a piece can always be moved further down the cloth by whole repeats.
 pub fn can_match(job: Job, seams: [Size]) -> Bool {
   var spots = List<Spot>()
   can_finish(job, seams, edit spots)
@@ -37,6 +37,7 @@ fn can_finish(job: Job, seams: [Size], edit spots: List<Spot>) -> Bool {
     seam = job.seams[index]
     if seam.first.piece == spots.size or seam.second.piece == spots.size { is_next_sewn = true }
     if max(seam.first.piece, seam.second.piece) != spots.size - 1 { continue }
+    if spots[seam.first.piece].is_turned != spots[seam.second.piece].is_turned { return false }
     (x, y) = lands_at(job, spots, seam.first)
     (other_x, other_y) = lands_at(job, spots, seam.second)
     if not looks_same(x - other_x, job.cloth.repeat.x, job.tolerance) { return false }
