@@ -108,6 +108,10 @@ test "a gore isn't laid upside down to force a match" with scenarios {
   expect_every_gore_seam_blamed(6, "0.1")
 }
 
+test "a long ring without nap is called contradictory, and isn't given up on" with scenarios {
+  expect_every_gore_seam_blamed(21, "0.01")
+}
+
 test "a sewn piece isn't laid upside down to fit narrow cloth" with scenarios {
   job = """
     units cm
