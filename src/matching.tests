@@ -127,6 +127,18 @@ test "the named seams can't be matched, each is needed, and the rest can be" (se
   expect can_match(job, rest)
 }
 
+test "nap changes nothing about matching, even how soon the search gives up" (seed: u32) {
+  var rng = random.new(seed)
+  count = rng.between(2, 30)
+  gores = panels(count, ring(count, rng.below(10)), tolerance: rng.below(2))
+  for job in [small_job(seed), gores] {
+    flipped = Job { ..job, cloth: Cloth { ..job.cloth, has_nap: not job.cloth.has_nap } }
+    for patience in [0, 100, 10_000] {
+      expect obstacles_of(job, patience) == obstacles_of(flipped, patience)
+    }
+  }
+}
+
 test "however soon the search gives up, it blames no innocent seam" (seed: u32) {
   job = small_job(seed)
   for patience in [0, 10, 30, 100] {
