@@ -1,12 +1,6 @@
 # Notes
 
 ## Open questions about the spec
-- **May one of two matched pieces be turned end for end, on cloth without nap?** Their paired points
-  would agree, but the check would run opposite ways along the rest of the seam. So pieces that seams
-  tie together are only turned as a group to save room. They face opposite ways only if their points
-  can't be matched otherwise, and then the report and the diagram warn of it. With `nap yes`, the same
-  job is refused as a contradiction. This can go a long way: a skirt whose gores don't add up to a whole
-  number of repeats may be laid out with several of them upside down.
 - **Is the tolerance a straight distance, or one each way?** It's taken each way: the stripes along the
   cloth and the stripes across it may each be off by that much.
 - **Should `tolerance 0` allow for rounding?** Points on a piece with a slanted grain line are rounded
@@ -16,8 +10,6 @@
 - **May the diagram replace a file that isn't a diagram?** It replaces any file but the job, as `cp`
   would, so `cutplan skirt.txt jacket.txt` destroys the jacket's job. The alternative is to refuse a
   name that doesn't end in .svg.
-- **Is it acceptable to give up on a long loop of seams?** The spec expects a layout or a contradiction,
-  but deciding which can take too long (see below). The alternative is an option to search for longer.
 
 ## Rules that must always hold
 1. Every piece is laid out once, in its own shape. No two overlap, or come closer than my cutting gap.
@@ -26,6 +18,8 @@
 4. Every pair of points lands on the same part of the check, within my tolerance.
 5. If my matches contradict each other, I get no diagram, and I'm told which seams are responsible.
    No innocent seam is blamed.
+6. Pieces that are sewn together always face the same way, with or without nap.
+7. Nap never changes whether my seams can be matched, or which are blamed.
 
 ## Other rules
 - Numbers run from -10,000 to 10,000 units. They're rounded to 0.0001 of a unit when they're read, and
@@ -39,11 +33,11 @@
   share no seam are all reported in one run.
 - Matches that only fail because the cloth is too narrow are reported as that, unless a piece is too
   wide by itself. Then that piece is named, along with any contradictions.
-- A search for a way to match seams gives up after about a second, as it may on a loop of 20 or more
-  pieces without nap. Nothing is saved, and the message says that no way was found. It names seams that
-  the search gives up on by themselves.
+- A search for a way to match seams gives up after about a second, as it may when many loops of seams
+  cross and the tolerance is a large part of the repeat. Nothing is saved, and the message says that no
+  way was found. It names all the seams that were being matched together, without blaming any.
 - Narrowing a contradiction down takes a search for each seam, so it can take tens of seconds on such a
-  loop. If one gives up, the message says that the seams can't all be matched, and some may be innocent.
+  tangle. If one gives up, the message says that the seams can't all be matched, and some may be innocent.
 - A name and its arrow may overhang a small piece, but their middles stay on it. On a very narrow piece
   that makes them small, and the diagram has to be zoomed.
 - A seam's number is drawn on its point. If it would hide a label, another number or another point, it's

@@ -47,6 +47,8 @@ searches for longer, and `--seed 2` searches differently.
 - `piece B copies A` and `piece B mirrors A` take everything from an earlier piece. Pieces are cut in
   one layer, and the planner never flips one over by itself.
 - `seam` pairs two points, which may be on one piece. Use several lines to pair more along one seam.
+- Pieces that seams tie together, directly or through others, all face the same way. Without nap they
+  may be turned together to save room, as may an unsewn piece. A turn is never used to make a match.
 
 ## How sure it is
 
@@ -58,7 +60,7 @@ and if that fails, the command stops with an internal error and saves nothing.
   corner reaches that length.
 - For every two pieces, no side of one crosses a side of the other, and no point of one outline is less
   than the gap from any point of the other.
-- No piece is turned on cloth with nap.
+- No piece is turned on cloth with nap. On any cloth, pieces that are sewn together face the same way.
 - Paired points are a whole number of repeats apart, within the tolerance.
 - Each piece, as it was squared up to its grain line, has that line along the cloth, and is neither
   stretched nor flipped over.
@@ -82,7 +84,8 @@ report. They don't say that a layout is found, or that the command never stops o
 - That a job which can be laid out is, and how short the layout is.
 - That seams are called contradictory just when they are, and that each one named is needed for the
   contradiction. This is compared with trying every position, on small jobs.
-- That sewn pieces face opposite ways only where they have to, and what's said when the search gives up.
+- That nap never changes whether seams can be matched or which are blamed, and what's said when the
+  search gives up.
 - Reading the job, squaring pieces up, the waste, and what the diagram and the report show.
   test/audit.py measures jobs of up to 1,000 pieces against their own text: the outlines, names, arrows,
   marks, key, check and rulers, every figure in the report, and that no number hides another. It reads

@@ -3,13 +3,13 @@ import ./pieces { Placement }
 import ./samples { job_of, piece_of, rectangle, seam_of }
 
 // The cloth is 100 cm wide, so a cm is 8 pixels, from a corner at 60,130. A triangle is at 0,0 and
-// a turned one at 30,50, both 40 cm by 30 cm. They're paired 5 cm along and 3 cm across.
+// a turned one at 30,50, both 40 cm by 30 cm. Each has a dart that pairs 5,3 with 11,5.
 fn two_triangles() -> Text {
   cm = ticks_per_unit
   corners = [(0, 0), (40 * cm, 0), (0, 30 * cm)]
   job = job_of(
     [piece_of(corners, "front"), piece_of(corners, "back")],
-    [seam_of((0, 5 * cm, 3 * cm), (1, 5 * cm, 3 * cm))],
+    [0, 1].map(piece => seam_of((piece, 5 * cm, 3 * cm), (piece, 11 * cm, 5 * cm))),
     Cloth { width: 100 * cm, repeat: Point(6 * cm, 2 * cm), has_nap: false },
   )
 
@@ -39,8 +39,9 @@ fn places_of(image: Str, content: Str) -> List<Text> {
 test "a mark turns with its piece, and has its seam's number in the key" {
   image = two_triangles()
   expect elements(image, "circle").map(dot => "{attribute(dot, "cx")},{attribute(dot, "cy")}")
-    == ["100.00,154.00", "580.00,746.00"]
-  expect places_of(image, "1") == ["100.00,154.00", "580.00,746.00"]
+    == ["100.00,154.00", "148.00,170.00", "580.00,746.00", "532.00,730.00"]
+  expect places_of(image, "1") == ["100.00,154.00", "148.00,170.00"]
+  expect places_of(image, "2") == ["580.00,746.00", "532.00,730.00"]
   expect image.contains(">1. seam (first with second)<")
 }
 
@@ -87,10 +88,6 @@ test "the check and the rulers are to scale" {
   expect elements(image, "pattern")[0].contains(`width="6" height="2"`)
   expect places_of(image, "70") == ["620.00,120", "50,690.00"]
   expect places_of(image, "100") == ["50,930.00"]
-}
-
-test "the diagram warns that sewn pieces face opposite ways" {
-  expect two_triangles().contains(">Warning: at seam seam, the pieces face opposite ways")
 }
 
 test "a point that's in two seams shows both their numbers" {

@@ -12,7 +12,7 @@ type Limits = List<List<Int?>>
 // Its nodes are positions in `pieces`, and then one more for the selvage.
 pub type Group {
   pub readonly pieces: List<Size>,
-  pub readonly facings: List<Facing>,
+  pub readonly facing: Facing,
   repeat: Point,
   along: Limits,
   across: Limits,
@@ -22,7 +22,7 @@ pub fn Group.new(job: Job, matched: Matched) -> Group {
   node_count = matched.cluster.members.size + 1
   Group {
     pieces: matched.cluster.members.map(member => member.piece),
-    facings: matched.solution.facings,
+    facing: :forward,
     repeat: job.cloth.repeat,
     along: List.filled_by(node_count, node => matched.solution.along.furthest_from(node)),
     across: List.filled_by(node_count, node => matched.solution.across.furthest_from(node)),
@@ -34,7 +34,7 @@ pub fn Group.turned(self, job: Job) -> Group {
   sizes = @pieces.map(piece => job.pieces[piece].size) + [Point(0, job.cloth.width)]
   Group {
     ..self,
-    facings: @facings.map(facing => facing.opposite()),
+    facing: @facing.opposite(),
     along: turned_limits(@along, sizes.map(size => size.x)),
     across: turned_limits(@across, sizes.map(size => size.y)),
   }

@@ -23,7 +23,7 @@ test "pieces that go anywhere in their windows, in any order, all match" (seed: 
         rng.choice(ys) else panic("the window misses the cloth"),
       )
       pins.push(windows.pin(node, corner))
-      placements[piece] = Placement { corner, facing: group.facings[node] }
+      placements[piece] = Placement { corner, facing: group.facing }
     }
   }
 

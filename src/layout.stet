@@ -76,7 +76,7 @@ spec fn is_off_by(distance: Int, repeat: Int, amount: Int) -> Bool {
     and (amount == 0 or not is_whole_repeats(distance, repeat, amount - 1))
 }
 
-pub type Fault = wrong_count | off_cloth | against_nap | mismatched | too_close
+pub type Fault = wrong_count | off_cloth | against_nap | opposed | mismatched | too_close
 
 pub fn Layout.checked(job: Job, placements: [Placement]) -> Layout {
   claim if succeeds {
@@ -90,6 +90,10 @@ pub fn Layout.checked(job: Job, placements: [Placement]) -> Layout {
 
   length = length_on_cloth(job, placements) else fail Fault.off_cloth
   for seam in job.seams {
+    if placements[seam.first.piece].facing != placements[seam.second.piece].facing {
+      fail Fault.opposed
+    }
+
     off_by = mismatch(job, placements, seam)
     if off_by.x > job.tolerance or off_by.y > job.tolerance { fail Fault.mismatched }
   }

@@ -60,6 +60,17 @@ test "paired points may be off by the tolerance each way, and no more" {
   }
 }
 
+test "sewn pieces may only turn together, even if their points would match either way" {
+  job = job_of(List.filled(3, rectangle(20, 20)), [seam_of((0, 10, 10), (1, 10, 10))], plain_cloth)
+  (first, second) = (each(Facing.all), each(Facing.all))
+  placements = [at(0, 0, first), at(20, 0, second), at(40, 0, each(Facing.all))]
+  if first == second {
+    expect Layout.checked(job, placements).placements == placements
+  } else {
+    expect Layout.checked(job, placements) fails :opposed
+  }
+}
+
 test "a paired point turns with its piece" {
   seam = seam_of((0, 0, 0), (1, 3, 2))
   expect mismatch(two_panels(), [at(0, 0), at(47, 38, :turned)], seam) == Point(4, 2)

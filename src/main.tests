@@ -31,7 +31,8 @@ test "a layout is reported with its length and waste" with scenarios {
 }
 
 test "contradictory seams are named" with scenarios {
-  with_job(skirt.replace("repeat 5 4", "repeat 5 5").replace("nap no", "nap yes"), () => {
+  nap = each("nap no", "nap yes")
+  with_job(skirt.replace("repeat 5 4", "repeat 5 5").replace("nap no", nap), () => {
     expect run_command("job out.svg") == CommandResult {
       exit_code: 1,
       stderr: """
@@ -58,13 +59,6 @@ test "cloth that's too narrow is explained" with scenarios {
       expect outcome.exit_code == 1 and outcome.stderr.starts_with(complaint)
     },
   )
-}
-
-test "there's a warning if sewn pieces have to face opposite ways" with scenarios {
-  with_job(skirt.replace("repeat 5 4", "repeat 5 5"), () => {
-    expect run_command("job out.svg --tries 0").stdout
-      .contains("Warning: at seam left-side, the pieces face")
-  })
 }
 
 // Each gore is 11 cm from seam to seam, on a 4 cm check without nap.

@@ -1,7 +1,7 @@
 // Matches all of a job's seams, or finds the ones that are responsible.
 import ./clusters { Cluster, clusters }
 import ./job { Job }
-import ./solver { Outcome, Rules, Solution, default_patience }
+import ./solver { Rules, Solution, default_patience }
 
 pub data Matched { cluster: Cluster, solution: Solution }
 
@@ -22,48 +22,16 @@ pub fn match_seams(job: Job, patience: Int = default_patience) -> List<Matched> 
   }
 
   // If a piece is too wide, no seam is to blame for the width, but seams can still contradict.
-  rules = Rules { may_turn: not job.cloth.has_nap, fits_width: obstacles.is_empty(), patience }
+  rules = Rules { fits_width: obstacles.is_empty(), patience }
   for cluster in clusters(job, job.seam_indexes()) {
-    match decide(job, cluster, rules) {
-      :solved(solution) =>
-        matched.push(without_needless_turns(job, Matched { cluster, solution }, rules))
+    match solver.solve(job, cluster, rules) {
+      :solved(solution) => matched.push(Matched { cluster, solution })
       :impossible(_) | :gave_up => obstacles.append(find_obstacles(job, cluster.seams, rules))
     }
   }
 
   if not obstacles.is_empty() { fail Impossible { obstacles } }
   matched
-}
-
-// Sewn pieces that face opposite ways have their checks running opposite ways along the seam, so
-// that's only tried as a last resort.
-fn decide(job: Job, cluster: Cluster, rules: Rules) -> Outcome {
-  unturned = solver.solve(job, cluster, Rules { ..rules, may_turn: false })
-  if rules.may_turn and unturned is :impossible(_) {
-    solver.solve(job, cluster, rules)
-  } else {
-    unturned
-  }
-}
-
-// The first answer that the search finds may turn more pieces than it has to. So this tries to undo
-// each turn, without making any new one.
-fn without_needless_turns(job: Job, take matched: Matched, rules: Rules) -> Matched {
-  nodes = List.filled_by(matched.cluster.members.size, node => Size(node))
-  for node in nodes {
-    if matched.is_aligned(node) { continue }
-    aligned = nodes.filter(other => other == node or matched.is_aligned(other))
-    if solver.solve(job, matched.cluster, rules, aligned) is :solved(better) {
-      matched.solution = better
-    }
-  }
-
-  matched
-}
-
-fn Matched.is_aligned(self, node: Size) -> Bool {
-  parent = @cluster.members[node].parent else return true
-  @solution.facings[node] == @solution.facings[parent]
 }
 
 // Seams that the search failed to match, and how much it found out about them.
@@ -94,7 +62,6 @@ fn find_obstacles(job: Job, seams: [Size], rules: Rules) -> List<Obstacle> {
 // Drops each seam that the conflict doesn't need, so that no innocent one is left.
 fn minimal_conflict(job: Job, seams: [Size], rules: Rules) -> Conflict? {
   var conflict = try any_conflict(job, seams, rules)
-  if conflict.finding is :gave_up { conflict = tangle_among(job, conflict.seams, rules) }
   if conflict.finding is :gave_up { return conflict }
 
   var doubtful = List<Size>()
@@ -108,21 +75,9 @@ fn minimal_conflict(job: Job, seams: [Size], rules: Rules) -> Conflict? {
   Conflict { ..conflict, finding: :each_is_needed }
 }
 
-// Narrows down seams that the search gave up on. Those that can't be matched without a turn are
-// quick to find, but they're only named if the search fails on them alone too.
-fn tangle_among(job: Job, seams: [Size], rules: Rules) -> Conflict {
-  var remaining = copy seams
-  while any_conflict(job, remaining, Rules { ..rules, may_turn: false }) is some(suspects) {
-    if any_conflict(job, suspects.seams, rules) is some(conflict) { return conflict }
-    remaining.retain(seam => not suspects.seams.has(seam))
-  }
-
-  Conflict { seams, finding: :gave_up }
-}
-
 fn any_conflict(job: Job, seams: [Size], rules: Rules) -> Conflict? {
   for cluster in clusters(job, seams) {
-    match decide(job, cluster, rules) {
+    match solver.solve(job, cluster, rules) {
       :solved(_) => {}
       :impossible(blamed) => return Conflict { seams: blamed, finding: :impossible }
       :gave_up => return Conflict { seams: cluster.seams, finding: :gave_up }

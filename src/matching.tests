@@ -1,7 +1,6 @@
 import random
 import ./geometry { Point }
 import ./job { Cloth, Seam }
-import ./pieces { Facing, Placement }
 import ./samples { job_of, napped_cloth, plain_cloth, rectangle, seam_of }
 import ./small_worlds { can_match, small_job }
 
@@ -43,24 +42,13 @@ test "separate contradictions are all named, and the seam between them isn't" {
     == [:contradiction([0, 1, 2]), :contradiction([4, 5])]
 }
 
-test "a piece is turned if nothing else matches, but never against the nap" {
+test "seams that only a turn would match are contradictory, with or without nap" {
   seams = [
     seam_of((0, 0, 0), (1, 3, 0)),
     seam_of((0, 3, 0), (1, 0, 0)),
     seam_of((1, 0, 0), (2, 0, 0)),
   ]
-  expect match_seams(panels(3, seams, plain_cloth))[0].solution.facings
-    == [:forward, :turned, :turned]
-  expect obstacles_of(panels(3, seams)) == [:contradiction([0, 1])]
-}
-
-test "a flap that has to be turned doesn't get another piece turned" {
-  body = [(0, 4, 1, 4), (1, 3, 2, 4), (1, 1, 3, 0), (0, 2, 3, 4), (2, 5, 3, 1)].map(
-    ((first, x, second, other_x)) => seam_of((first, x, 0), (second, other_x, 0))
-  )
-  flap = [seam_of((0, 0, 0), (4, 0, 5)), seam_of((0, 0, 5), (4, 0, 0))]
-  job = panels(5, body + flap, Cloth { ..plain_cloth, repeat: Point(6, 20) }, tolerance: 1)
-  expect match_seams(job)[0].solution.facings.count(facing => facing == :turned) == 1
+  expect obstacles_of(panels(3, seams, each(plain_cloth, napped_cloth))) == [:contradiction([0, 1])]
 }
 
 test "cloth that's too narrow isn't called a contradiction" {
@@ -76,30 +64,38 @@ test "a piece that's too wide doesn't hide a contradiction" {
     == [:too_wide(0), :too_wide(1), :contradiction([0, 1])]
 }
 
-test "a search that gives up says so" {
-  seams = ring(8, 0)[1..] + [seam_of((0, 1, 0), (1, 0, 0))]
-  job = panels(8, seams, plain_cloth)
-  expect obstacles_of(job) == [:contradiction([0, 1, 2, 3, 4, 5, 6, 7])]
-  expect obstacles_of(job, patience: 5_000) == [:undecided([0, 1, 2, 3, 4, 5, 6, 7])]
+// Each piece is paired with every other, half a repeat apart. With this tolerance, that only keeps
+// two from being on the same part of the check. There are four parts, so a fifth piece doesn't fit,
+// but the search has to try every order of the others to find that out.
+fn tangle(count: Size, more: [Seam] = []) -> Job {
+  var seams = List<Seam>()
+  for second in 0..count {
+    for first in 0..second { seams.push(seam_of((first, 2, 0), (second, 0, 0))) }
+  }
+
+  panels(count, seams + more, Cloth { ..plain_cloth, repeat: Point(4, 1) }, tolerance: 1)
 }
 
-// Only a turn matches the flap, which is quickly found. It's the ring that the search can't decide.
-test "giving up on a ring doesn't blame a flap that's sewn to it" {
+test "a search that gives up says so" {
+  job = tangle(5)
+  expect obstacles_of(job) == [:contradiction(job.seam_indexes())]
+  expect obstacles_of(job, patience: 100) == [:undecided(job.seam_indexes())]
+}
+
+test "a ring and a flap that's sewn to it are separate contradictions" {
   flap = [seam_of((0, 0, 0), (8, 3, 0)), seam_of((0, 3, 0), (8, 0, 0))]
   job = panels(9, ring(8, 0)[1..] + [seam_of((0, 1, 0), (1, 0, 0))] + flap, plain_cloth)
-  expect obstacles_of(job, patience: 5_000) == [:undecided([0, 1, 2, 3, 4, 5, 6, 7])]
+  expect obstacles_of(job, patience: 5_000)
+    == [:contradiction([8, 9]), :contradiction([0, 1, 2, 3, 4, 5, 6, 7])]
 }
 
-// A ring that's `slip` too long. A second pair of points along a seam rules out a turn there, so
-// the more of them that are dropped, the longer the search takes.
-fn braced_ring(count: Size, slip: Int) -> Job {
-  braces = List.filled_by(count - 1, i => seam_of((i + 1, 0, 3), ((i + 2) % count, 0, 3)))
-  panels(count, [seam_of((0, slip, 0), (1, 0, 0))] + ring(count, 0)[1..] + braces, plain_cloth)
-}
+// A second pair of points between two pieces rules out some of the orders, so the search takes
+// longer once it's dropped.
+fn braced_tangle(count: Size) -> Job { tangle(count, [seam_of((0, 1, 0), (1, 0, 0))]) }
 
 test "a sure contradiction isn't called undecided because it couldn't be narrowed down" {
-  [obstacle] = obstacles_of(braced_ring(8, 1), patience: 8_000) else panic("there's one loop")
-  expect obstacle == :unnarrowed([0, 1, 2, 3, 4, 5, 6, 7, 8, 9])
+  job = braced_tangle(5)
+  expect obstacles_of(job, patience: 1_350) == [:unnarrowed(job.seam_indexes())]
 }
 
 test "the named seams can't be matched, each is needed, and the rest can be" (seed: u32) {
@@ -153,7 +149,7 @@ test "however soon the search gives up, it blames no innocent seam" (seed: u32) 
 
 test "seams that the search gives up on aren't matched when they're given alone" (seed: u32) {
   var rng = random.new(seed)
-  for job in [small_job(seed), job_with_answer(edit rng).0] {
+  for job in [small_job(seed), job_with_answer(edit rng)] {
     for patience in [0, 10, 30, 100, 300, 1000] {
       for obstacle in obstacles_of(job, patience) {
         :undecided(named) = obstacle else continue
@@ -164,10 +160,10 @@ test "seams that the search gives up on aren't matched when they're given alone"
   }
 }
 
-test "a ring is called undecided only if the search can't decide it" (seed: u32) {
+test "a tangle is called undecided only if the search can't decide it" (seed: u32) {
   var rng = random.new(seed)
-  job = braced_ring(rng.between(3, 10), rng.between(1, 5))
-  rules = Rules { may_turn: true, fits_width: false, patience: rng.below(12_000) }
+  job = braced_tangle(rng.between(5, 8))
+  rules = Rules { fits_width: false, patience: rng.below(12_000) }
   obstacles = obstacles_of(job, rules.patience)
   expect not obstacles.is_empty()
   for obstacle in obstacles {
@@ -176,53 +172,24 @@ test "a ring is called undecided only if the search can't decide it" (seed: u32)
   }
 }
 
-// Returns a job of one cluster, and the placements that its seams were made to suit.
-fn job_with_answer(edit rng: random.Rng) -> (Job, List<Placement>) {
+// Returns a job of one cluster, whose seams were made to suit hidden positions.
+fn job_with_answer(edit rng: random.Rng) -> Job {
   cloth = Cloth { ..plain_cloth, repeat: Point(rng.between(4, 7), 20) }
-  hidden = List.filled_by(8, _ => Placement {
-    corner: Point(rng.below(7), 0),
-    facing: if rng.chance(0.2) { :turned } else { :forward },
-  })
-
-  piece = rectangle(20, 20)
+  hidden = List.filled_by(8, _ => rng.below(7))
   seams = List.filled_by(28, i => {
     second = 1 + i % 7
     first = rng.below(second)
-
-    // A turn doesn't move a point that's halfway across, so most pieces have a choice of ways.
-    at = Point(
-      rng.below(20),
-      if hidden[first].facing == hidden[second].facing { 10 } else { rng.below(20) },
-    )
-    apart = piece.landing(at, hidden[first]).minus(hidden[second].corner)
-    offset = Point((apart.x + rng.below(3) - 1).floor_mod(cloth.repeat.x), apart.y)
-    other = piece.offset_of(offset, hidden[second].facing)
-    seam_of((first, at.x, at.y), (second, other.x, other.y))
+    x = rng.below(20)
+    other_x = (hidden[first] + x - hidden[second] + rng.below(3) - 1).floor_mod(cloth.repeat.x)
+    seam_of((first, x, 10), (second, other_x, 10))
   })
 
-  (panels(8, seams, cloth, tolerance: 1), hidden)
+  panels(8, seams, cloth, tolerance: 1)
 }
 
-test "no answer has pieces facing opposite ways at only some of the same seams" (seed: u32) {
+test "many loops of seams are matched if they were made to have an answer" (seed: u32) {
   var rng = random.new(seed)
-  for _ in 0..50 {
-    (job, hidden) = job_with_answer(edit rng)
-    [matched] = match_seams(job) else panic("the seams tie every piece together")
-    var facings = hidden.map(placement => placement.facing)
-    enough = opposed_seams(job, facings)
-    for node, member in matched.cluster.members {
-      facings[member.piece] = matched.solution.facings[node]
-    }
-
-    found = opposed_seams(job, facings)
-    expect found == enough or not found.has_all(enough)
-  }
-}
-
-fn opposed_seams(job: Job, facings: [Facing]) -> Set<Size> {
-  Set.of(job.seam_indexes().filter(index => {
-    facings[job.seams[index].first.piece] != facings[job.seams[index].second.piece]
-  }))
+  for _ in 0..50 { expect match_seams(job_with_answer(edit rng)).size == 1 }
 }
 
 // On this cloth, each of a small job's pieces can reach every part of the check.

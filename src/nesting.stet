@@ -44,10 +44,8 @@ pub fn Nester.new(job: Job, matches: [Matched]) -> Nester {
 }
 
 fn shapes_of(job: Job, board: Board, group: Group) -> List<Shape> {
-  List.filled_by(group.pieces.size, node => {
-    placement = Placement { corner: Point(0, 0), facing: group.facings[node] }
-    board.shape_of(job.pieces[group.pieces[node]].outline_at(placement))
-  })
+  placement = Placement { corner: Point(0, 0), facing: group.facing }
+  group.pieces.map(piece => board.shape_of(job.pieces[piece].outline_at(placement)))
 }
 
 fn Nester.piece_index(self, step: Step) -> Size { @groups[step.group].straight.pieces[step.node] }
@@ -106,7 +104,7 @@ pub fn Nest.corners_shared_with(self, other: Recipe) -> [Point] {
 pub fn Nester.placements(self, nest: Nest) -> List<Placement> {
   var indexed = List<(Size, Placement)>()
   for at, step in nest.recipe.steps {
-    facing = @groups[step.group].get(nest.recipe.is_turned[step.group]).facings[step.node]
+    facing = @groups[step.group].get(nest.recipe.is_turned[step.group]).facing
     indexed.push((@piece_index(step), Placement { corner: nest.corners[at], facing }))
   }
 

@@ -26,19 +26,8 @@ pub fn waste_line(layout: Layout) -> Text {
   "Waste: {percent.to_fixed(1)}% ({area.to_fixed(1)} sq {layout.job.unit.name})"
 }
 
-pub fn warnings(layout: Layout) -> List<Text> {
-  opposed = layout.job.seams.filter(seam => {
-    layout.placements[seam.first.piece].facing != layout.placements[seam.second.piece].facing
-  })
-
-  opposed.map(seam => {
-    "Warning: at seam {seam.name}, the pieces face opposite ways, so the check may differ"
-      + " away from the paired points."
-  })
-}
-
 pub fn layout_report(layout: Layout) -> Text {
-  var report = lines_text([length_line(layout), waste_line(layout)] + warnings(layout))
+  var report = lines_text([length_line(layout), waste_line(layout)])
   report += "\n{piece_table(layout)}"
   if not layout.job.seams.is_empty() { report += "\n{seam_table(layout)}" }
   report

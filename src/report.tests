@@ -16,7 +16,7 @@ test "each figure in the report is under its own heading" {
     ["front", "back", "flap"].map(name => piece_of(corners, name)),
     [
       Seam { ..seam_of((0, 0, 0), (1, 0, 0)), name: "side" },
-      Seam { ..seam_of((1, 0, 0), (2, 0, 0)), name: "patch" },
+      Seam { ..seam_of((2, 0, 0), (2, 54_000, 43_000)), name: "patch" },
     ],
     Cloth { width: 50 * inch, repeat: Point(5 * inch, 4 * inch), has_nap: false },
     tolerance: inch / 2,
@@ -30,7 +30,6 @@ test "each figure in the report is under its own heading" {
   expect layout_report(layout) == """
     Length used: 34.7 inch of cloth 50 inch wide
     Waste: 82.7% (1435.0 sq inch)
-    Warning: at seam patch, the pieces face opposite ways, so the check may differ away from the paired points.
 
     Piece  Along  Across  Facing
     front  0      0       forward

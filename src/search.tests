@@ -16,6 +16,19 @@ test "a triangle is turned to save room, unless the cloth has nap" {
   expect plan(job_of(triangles, cloth: napped_cloth), 40, 1).length == 200
 }
 
+test "sewn pieces are turned together to save room" {
+  triangles = List.filled(4, piece_of([(0, 0), (100, 0), (0, 48)]))
+  seams = [seam_of((0, 0, 0), (1, 0, 0)), seam_of((2, 0, 0), (3, 0, 0))]
+  layout = plan(job_of(triangles, seams, plain_cloth), 200, 1)
+  expect layout.placements.map(placement => placement.facing) is [
+    :forward,
+    :forward,
+    :turned,
+    :turned,
+  ] | [:turned, :turned, :forward, :forward]
+  expect layout.length < plan(job_of(triangles, seams, napped_cloth), 200, 1).length
+}
+
 test "the same seed gives the same layout" {
   var rng = random.new(7)
   job = job_of(List.filled_by(6, _ => random_star(edit rng, 50)), cloth: plain_cloth)

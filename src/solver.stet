@@ -1,32 +1,31 @@
 // Decides whether all the seams of a cluster can be matched at once, before anything is laid out.
 //
-// A seam lets its two pieces be any whole number of repeats apart. Once that number is chosen, and
-// the way that each piece faces, the seam is just a link between two positions. So this searches
-// through those choices. At a dead end it jumps back to the latest choice that had a part in it.
+// A seam lets its two pieces be any whole number of repeats apart. Once that number is chosen, the
+// seam is just a link between two positions. So this searches through those choices. At a dead end
+// it jumps back to the latest choice that had a part in it.
+//
+// Nap plays no part, and every piece is taken to face forward. Sewn pieces may only turn together,
+// and that's like turning the whole cloth, which changes no match.
 import ./clusters { Cluster }
 import ./geometry { Axis }
 import ./job { Job }
 import ./links { Links }
-import ./pieces { Facing }
 import ./spans { Span }
 
 // The problem is NP-complete, so the search gives up after about a second of going back.
 pub const default_patience = 50_000_000
 
-pub data Rules { may_turn: Bool, fits_width: Bool, patience: Int = default_patience }
+pub data Rules { fits_width: Bool, patience: Int = default_patience }
 
 // The links' nodes are the cluster's members, and then one more for the selvage at y = 0. Positions
 // that satisfy them match every seam, and still do if any piece is moved by whole repeats.
-pub data Solution { facings: List<Facing>, along: Links, across: Links }
+pub data Solution { along: Links, across: Links }
 
 // `impossible` holds seams that can't all be matched, though some of them may be innocent.
 pub type Outcome = solved(Solution) | impossible(List<Size>) | gave_up
 
 // Each holds nodes, apart from `index`, which is one of the job's seams.
-type Decision =
-  | facing(node: Size, parent: Size)
-  | seam(index: Size, first: Size, second: Size, axis: Axis)
-  | width(node: Size)
+type Decision = seam(index: Size, first: Size, second: Size, axis: Axis) | width(node: Size)
 
 // The distance from one node to another has to be in the span, give or take whole repeats.
 data Tie { from: Size, to: Size, axis: Axis, span: Span }
@@ -34,18 +33,10 @@ data Tie { from: Size, to: Size, axis: Axis, span: Span }
 // A decision that's being tried with `value`. `blamed` has the decisions that ruled out its others.
 data Choice { value: Int, last: Int, blamed: Set<Size> }
 
-type Solver {
-  job: read Job,
-  cluster: read Cluster,
-  aligned: Set<Size>,
-  decisions: List<Decision>,
-  facing_decisions: Map<Size, Size>,
-  solution: Solution,
-}
+type Solver { job: read Job, cluster: read Cluster, decisions: List<Decision>, solution: Solution }
 
-// Even if pieces may turn, the `aligned` members have to face the same way as their parents.
-pub fn solve(job: Job, cluster: Cluster, rules: Rules, aligned: [Size] = []) -> Outcome {
-  var solver = Solver(job, cluster, rules, aligned)
+pub fn solve(job: Job, cluster: Cluster, rules: Rules) -> Outcome {
+  var solver = Solver(job, cluster, rules)
   var choices = List<Choice>(), patience = rules.patience
   while choices.size < solver.decisions.size {
     var choice = solver.first_choice(choices.size)
@@ -69,24 +60,12 @@ pub fn solve(job: Job, cluster: Cluster, rules: Rules, aligned: [Size] = []) -> 
   :solved(solver.solution)
 }
 
-fn Solver.new(job: Job, cluster: Cluster, rules: Rules, aligned: [Size]) -> Solver {
-  decisions = list_decisions(job, cluster, rules)
-  var facing_decisions = Map<Size, Size>()
-  for at, decision in decisions {
-    if decision is :facing(node, _) { facing_decisions[node] = at }
-  }
-
+fn Solver.new(job: Job, cluster: Cluster, rules: Rules) -> Solver {
   count = cluster.members.size
-  solution = Solution {
-    facings: List.filled(count, Facing.forward),
-    along: Links(count + 1),
-    across: Links(count + 1),
-  }
-
-  Solver { job, cluster, aligned: Set.of(aligned), decisions, facing_decisions, solution }
+  solution = Solution { along: Links(count + 1), across: Links(count + 1) }
+  Solver { job, cluster, decisions: list_decisions(job, cluster, rules), solution }
 }
 
-// The first member always faces forward, since turning the whole cloth changes no match.
 fn list_decisions(job: Job, cluster: Cluster, rules: Rules) -> List<Decision> {
   var decisions = List<Decision>(), nodes = Map<Size, Size>()
   for node, member in cluster.members { nodes[member.piece] = node }
@@ -94,8 +73,7 @@ fn list_decisions(job: Job, cluster: Cluster, rules: Rules) -> List<Decision> {
     index => (index, nodes[job.seams[index].first.piece], nodes[job.seams[index].second.piece])
   )
 
-  for node, member in cluster.members {
-    if rules.may_turn and member.parent is some(parent) { decisions.push(:facing(node, parent)) }
+  for node in 0..cluster.members.size {
     for (index, first, second) in ends {
       if max(first, second) != node { continue }
       for axis in Axis.all { decisions.push(:seam(index, first, second, axis)) }
@@ -107,17 +85,11 @@ fn list_decisions(job: Job, cluster: Cluster, rules: Rules) -> List<Decision> {
   decisions
 }
 
-// Returns none for a decision about facing, which ties nothing.
-fn Solver.tie(self, at: Size) -> Tie? {
+fn Solver.tie(self, at: Size) -> Tie {
   match @decisions[at] {
-    :facing(_, _) => none
     :seam(index, first, second, axis) => {
       seam = @job.seams[index]
-      first_offset =
-        @job.pieces[seam.first.piece].offset_of(seam.first.at, @solution.facings[first])
-      second_offset =
-        @job.pieces[seam.second.piece].offset_of(seam.second.at, @solution.facings[second])
-      exact = first_offset.minus(second_offset).on(axis)
+      exact = seam.first.at.minus(seam.second.at).on(axis)
       Tie {
         from: first,
         to: second,
@@ -140,12 +112,7 @@ fn Solution.links(self, axis: Axis) -> edit Links {
 }
 
 fn Solver.first_choice(self, at: Size) -> Choice {
-  if @decisions[at] is :facing(node, parent) and @aligned.has(node) {
-    blamed = Set.of([parent].filter_map(member => @facing_decisions.get(member)))
-    return Choice { value: 0, last: 0, blamed }
-  }
-
-  tie = @tie(at) else return Choice { value: 0, last: 1, blamed: Set() }
+  tie = @tie(at)
   repeat = @job.cloth.repeat.on(tie.axis)
 
   // Unless a tie closes a loop, one number of repeats is as good as another.
@@ -154,29 +121,13 @@ fn Solver.first_choice(self, at: Size) -> Choice {
   leeway = @solution.links(tie.axis).between(tie.from, tie.to) else return only_choice
 
   (value, last) = tie.span.shifts_to_meet(leeway.span, repeat)
-  Choice { value, last, blamed: @with_their_facings(leeway.sources + [at]) }
-}
-
-fn Solver.with_their_facings(self, ties: [Size]) -> Set<Size> {
-  var blamed = Set.of(ties)
-  for at in ties {
-    if @decisions[at] is :seam(_, first, second, _) {
-      blamed.extend([first, second].filter_map(node => @facing_decisions.get(node)))
-    }
-  }
-
-  blamed
+  Choice { value, last, blamed: Set.of(leeway.sources + [at]) }
 }
 
 // Makes a decision, in place of whatever was decided from there on.
 fn Solver.apply(edit self, at: Size, value: Int) {
   for axis in Axis.all { @solution.links(axis).undo_from(at) }
-  if @decisions[at] is :facing(node, parent) {
-    same = @solution.facings[parent]
-    @solution.facings[node] = if value == 0 { same } else { same.opposite() }
-  }
-
-  tie = @tie(at) else return
+  tie = @tie(at)
   repeat = @job.cloth.repeat.on(tie.axis)
   if not tie.span.covers(repeat) {
     @solution.links(tie.axis).add(tie.from, tie.to, tie.span.shifted(value * repeat), at)

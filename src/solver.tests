@@ -7,7 +7,7 @@ fn all_clusters(job: Job) -> List<Cluster> { clusters(job, job.seam_indexes()) }
 test "seams are matched just if trying every position matches them" (seed: u32) {
   job = small_job(seed)
   for cluster in all_clusters(job) {
-    match solve(job, cluster, Rules { may_turn: not job.cloth.has_nap, fits_width: true }) {
+    match solve(job, cluster, Rules { fits_width: true }) {
       :solved(_) => expect can_match(job, cluster.seams)
       :impossible(seams) => expect not can_match(job, seams)
       :gave_up => panic("a small job is always decided")
@@ -15,10 +15,11 @@ test "seams are matched just if trying every position matches them" (seed: u32) 
   }
 }
 
-test "a contradiction is found without trying every turn of the pieces before it" {
-  var seams = List.filled_by(59, i => seam_of((i, 1, 2), (i + 1, 4, 3)))
-  seams.push(seam_of((58, 1, 2), (59, 5, 3)))
-  job = job_of(List.filled(60, rectangle(20, 20)), seams, plain_cloth)
-  rules = Rules { may_turn: true, fits_width: true, patience: 100_000 }
-  expect solve(job, all_clusters(job)[0], rules) is :impossible([58, 59])
+// Each piece has two seams to the next, which can both be matched in two ways.
+test "a contradiction is found without trying every way to match the pieces before it" {
+  var seams = List.filled_by(118, i => seam_of((i / 2, 1, 2), (i / 2 + 1, 1, 4 * (i % 2))))
+  seams.push(seam_of((58, 1, 2), (59, 6, 0)))
+  job = job_of(List.filled(60, rectangle(20, 20)), seams, plain_cloth, tolerance: 2)
+  rules = Rules { fits_width: true, patience: 100_000 }
+  expect solve(job, all_clusters(job)[0], rules) is :impossible([116, 117, 118])
 }
