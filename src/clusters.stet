@@ -1,11 +1,8 @@
 // Sorts pieces into the sets that seams tie together, since each set can be matched by itself.
 import ./job { Job }
 
-// `parent` is the position in the cluster of an earlier member that's sewn to this one.
-pub data Member { piece: Size, parent: Size? }
-
-// `seams` are indexes of the job's seams.
-pub data Cluster { members: List<Member>, seams: List<Size> }
+// These are indexes of the job's pieces and seams.
+pub data Cluster { members: List<Size>, seams: List<Size> }
 
 // Puts every piece in one cluster, counting only the given seams. Members are in breadth-first
 // order, so that a loop of seams closes soon after it opens.
@@ -20,14 +17,14 @@ pub fn clusters(job: Job, seams: [Size]) -> List<Cluster> {
   for start in 0..job.pieces.size {
     if is_seen[start] { continue }
     is_seen[start] = true
-    var members: List<Member> = [Member { piece: start, parent: none }]
+    var members: List<Size> = [start]
     var inside = Set<Size>()
     var at = 0
     while at < members.size {
-      for index in seams_at[members[at].piece] {
+      for index in seams_at[members[at]] {
         inside.add(index)
         for piece in [job.seams[index].first.piece, job.seams[index].second.piece] {
-          if not is_seen[piece] { members.push(Member { piece, parent: at }) }
+          if not is_seen[piece] { members.push(piece) }
           is_seen[piece] = true
         }
       }

@@ -21,7 +21,7 @@ pub type Group {
 pub fn Group.new(job: Job, matched: Matched) -> Group {
   node_count = matched.cluster.members.size + 1
   Group {
-    pieces: matched.cluster.members.map(member => member.piece),
+    pieces: matched.cluster.members,
     facing: :forward,
     repeat: job.cloth.repeat,
     along: List.filled_by(node_count, node => matched.solution.along.furthest_from(node)),

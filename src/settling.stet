@@ -58,9 +58,9 @@ fn mismatches(job: Job, placements: [Placement], axis: Axis) -> List<Int> {
 fn exactly_matched(job: Job, placements: [Placement], piece: Size, axis: Axis) -> Set<Size> {
   errors = mismatches(job, placements, axis)
   found = clusters(job, job.seam_indexes().filter(seam => errors[seam] == 0))
-  cluster = found.first_where(each => each.members.any(member => member.piece == piece))
-    else panic("every piece is in a cluster")
-  Set.of(cluster.members.map(member => member.piece))
+  cluster =
+    found.first_where(each => each.members.has(piece)) else panic("every piece is in a cluster")
+  Set.of(cluster.members)
 }
 
 fn has_room(job: Job, placements: [Placement], moved: Set<Size>) -> Bool {

@@ -68,7 +68,7 @@ fn Solver.new(job: Job, cluster: Cluster, rules: Rules) -> Solver {
 
 fn list_decisions(job: Job, cluster: Cluster, rules: Rules) -> List<Decision> {
   var decisions = List<Decision>(), nodes = Map<Size, Size>()
-  for node, member in cluster.members { nodes[member.piece] = node }
+  for node, piece in cluster.members { nodes[piece] = node }
   ends = cluster.seams.map(
     index => (index, nodes[job.seams[index].first.piece], nodes[job.seams[index].second.piece])
   )
@@ -98,7 +98,7 @@ fn Solver.tie(self, at: Size) -> Tie {
       }
     }
     :width(node) => {
-      room = @job.cloth.width - @job.pieces[@cluster.members[node].piece].size.y
+      room = @job.cloth.width - @job.pieces[@cluster.members[node]].size.y
       Tie { from: @cluster.members.size, to: node, axis: :across, span: Span(0, room) }
     }
   }
