@@ -201,6 +201,43 @@ test "a diagram can't replace the job, or go in a missing folder" with scenarios
   })
 }
 
+fn one_panel(name: Str, length: Int) -> Text {
+  """
+    units cm
+    width 40
+    repeat 5 4
+    nap yes
+    gap 0.5
+    tolerance 0.1
+    piece {name}
+    outline 0,0 40,0 40,{length} 0,{length}
+    grain 20,5 20,25
+
+    """
+}
+
+test "a second job isn't replaced by the first one's diagram" with scenarios {
+  with_job(one_panel("front", 60), () => {
+    write_file("jacket.txt", one_panel("back", 75))
+    expect run_command("job jacket.txt") == CommandResult {
+      exit_code: 2,
+      stderr: "cutplan: jacket.txt: a diagram's name has to end in .svg\n",
+    }
+
+    expect read_file("jacket.txt") == one_panel("back", 75)
+    expect run_command("jacket.txt JACKET.Svg") == CommandResult {
+      stdout: """
+        Length used: 75 cm of cloth 40 cm wide
+        Waste: 0.0% (0.0 sq cm)
+
+        Piece  Along  Across  Facing
+        back   0      0       forward
+
+        """,
+    }
+  })
+}
+
 test "whatever fails, there's a whole diagram or none" with scenarios {
   with_job(skirt, () => check_all_or_nothing("job out.svg --tries 0"))
 }

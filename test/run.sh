@@ -28,3 +28,16 @@ test "$code" = 1
 test ! -e bad.svg
 grep -qF 'seam top' err
 grep -qF 'seam skewed' err
+
+# A link doesn't lead the diagram to another job's file.
+grep -v skewed job > skirt.txt
+cp job jacket.txt
+ln -s jacket.txt link.svg
+code=0
+"$PROGRAM" skirt.txt link.svg 2> err || code=$?
+test "$code" = 2
+cmp job jacket.txt
+grep -qF 'end in .svg' err
+
+ln -s good.svg latest.svg
+"$PROGRAM" skirt.txt latest.svg > out
