@@ -33,6 +33,9 @@ fn Failure.new(trouble: Trouble, message: Str) -> Failure { Failure { trouble, m
 claim never uses files except [files.read, io.save]
 claim never uses io.save except [run]
 
+// Nothing is saved under a name that could be a job's, or any other file's but a diagram's.
+claim before io.save(path, _, _) { path.display().lower_ascii().ends_with(".svg") }
+
 fn main() -> u8 {
   options = cli.read<Options>("cutplan") catch e { return cli.report(e) }
   run(options) catch failure {

@@ -238,6 +238,34 @@ test "a second job isn't replaced by the first one's diagram" with scenarios {
   })
 }
 
+test "only a name that ends in .svg is written to, whatever was there" with scenarios {
+  allowed: List<Text> = ["a.svg", "A.SVG", "a.txt.sVg", ".svg", "é.svg"]
+  refused: List<Text> = ["a", "svg", "asvg", "a.sv", "a.svgz", "a.svg.txt", "a.svg.", "éé1"]
+  older = each<Str?>(none, "older")
+  with_job(one_panel("front", 60), () => {
+    for name in allowed + refused {
+      if older is some(text) { write_file(name, text) }
+      outcome = run_command("job {name} --tries 0")
+      if allowed.has(name) {
+        expect outcome.exit_code == 0
+        expect read_file(name) is some(image) and image.starts_with("<svg")
+      } else {
+        expect outcome.exit_code == 2 and outcome.stdout == "" and read_file(name) == older
+      }
+    }
+  })
+}
+
+test "a diagram's name is refused before the job is planned" with scenarios {
+  with_job(gored_skirt(6, "0.1"), () => {
+    name = each("job", "plan.txt")
+    expect run_command("job {name}") == CommandResult {
+      exit_code: 2,
+      stderr: "cutplan: {name}: a diagram's name has to end in .svg\n",
+    }
+  })
+}
+
 test "whatever fails, there's a whole diagram or none" with scenarios {
   with_job(skirt, () => check_all_or_nothing("job out.svg --tries 0"))
 }
