@@ -7,9 +7,6 @@
   to 0.0001 of a unit. So two seams between bias pieces can be called contradictory when they'd match
   exactly, and the tailor has to give a tolerance such as 0.001. The alternative is to let every such
   match be off by a little more than the tolerance.
-- **May the diagram replace a file that isn't a diagram?** It replaces any file but the job, as `cp`
-  would, so `cutplan skirt.txt jacket.txt` destroys the jacket's job. The alternative is to refuse a
-  name that doesn't end in .svg.
 
 ## Rules that must always hold
 1. Every piece is laid out once, in its own shape. No two overlap, or come closer than my cutting gap.
@@ -20,6 +17,7 @@
    No innocent seam is blamed.
 6. Pieces that are sewn together always face the same way, with or without nap.
 7. Nap never changes whether my seams can be matched, or which are blamed.
+8. A diagram is only ever saved under a name that ends in `.svg`.
 
 ## Other rules
 - Numbers run from -10,000 to 10,000 units. They're rounded to 0.0001 of a unit when they're read, and
@@ -42,5 +40,6 @@
   that makes them small, and the diagram has to be zoomed.
 - A seam's number is drawn on its point. If it would hide a label, another number or another point, it's
   moved aside, and a line leads from it to a dot on the point.
+- If the diagram's name is a link to a file that exists, that file's name has to end in `.svg` too.
 - If there's no layout, an older diagram of the same name is left alone, with a warning.
 - The same job, `--tries` and `--seed` give the same layout.

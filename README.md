@@ -9,6 +9,9 @@ matching the check at the seams. It saves a labeled cutting diagram as an SVG im
 It prints the length used, the waste, where each piece goes and how far off each match is. A piece's
 place is the nearest that it comes to the cut end (along) and to the top selvage (across).
 
+The diagram's name has to end in `.svg`, in capitals or not. An older file of that name is replaced,
+unless it's the job itself.
+
 A garment takes a few seconds. The layout is short, but may not be the shortest: `--tries 200000`
 searches for longer, and `--seed 2` searches differently.
 
@@ -68,7 +71,7 @@ and if that fails, the command stops with an internal error and saves nothing.
 And of the command:
 - It only ever saves the drawing of such a layout, for the job in the file that you named, and under the
   name that you gave. It changes no other file, and saves nothing unless it has found that this name
-  isn't the job's own file.
+  ends in `.svg` and isn't the job's own file. Refusing a link to another kind of file is only tested.
 - That layout begins at the cut end, so no cloth is left bare at either end.
 - The report is on that same layout, and is printed after the diagram is saved.
 - The length to cut is worked out to be enough, with less than 0.01 of a unit to spare, and each

@@ -58,6 +58,8 @@ fn run(options: Options) {
       and path == options.diagram.path()
   }
 
+  claim before io.save(path, _, _) { is_svg_name(path.display()) }
+
   // What's printed is the report on that same layout, once its diagram is safe.
   claim before io.write_stdout(text) {
     io.save returned _ and last plan_or_explain returned laid and text == layout_report(laid).bytes
@@ -66,6 +68,7 @@ fn run(options: Options) {
   claim plan_or_explain.calls.size <= 1
   claim if succeeds { io.save returned _ and io.write_stdout returned _ }
 
+  check_diagram_name(options.diagram.path())
   layout = plan_or_explain(read_job(options), options)
   io.save(options.diagram.path(), diagram.draw(layout)) catch e {
     fail Failure(:output_lost, "the diagram wasn't saved: {e}")
@@ -74,6 +77,24 @@ fn run(options: Options) {
   io.write_stdout(layout_report(layout)) catch e {
     fail Failure(:output_lost, "the report was lost: {e}")
   }
+}
+
+fn is_svg_name(name: Str) -> Bool { name.lower_ascii().ends_with(".svg") }
+
+fn check_diagram_name(path: Path) {
+  claim if succeeds { is_svg_name(path.display()) }
+
+  rule = "a diagram's name has to end in .svg"
+  name = path.display()
+  if not is_svg_name(name) { fail Failure(:bad_input, "{name}: {rule}") }
+
+  // Saving to a link replaces the file that it leads to.
+  target = io.real_path(path) catch e {
+    if e.reason is :missing | :not_folder { return }
+    fail Failure(:bad_input, "{e}")
+  }
+
+  if not is_svg_name(target) { fail Failure(:bad_input, "{name} leads to {target}: {rule}") }
 }
 
 fn read_job(options: Options) -> Job {

@@ -196,6 +196,10 @@ test "a contradiction saves no diagram, and warns of an older one" with scenario
 test "a diagram can't replace the job, or go in a missing folder" with scenarios {
   with_job(skirt, () => {
     expect run_command("job ./job").exit_code == 2 and read_file("job") == skirt
+    write_file("job.svg", skirt)
+    expect run_command("job.svg ./job.svg")
+      == CommandResult { exit_code: 2, stderr: "cutplan: the diagram would replace the job\n" }
+    expect read_file("job.svg") == skirt
     outcome = run_command("job nowhere/out.svg --tries 0")
     expect outcome.exit_code == 3 and outcome.stdout == ""
   })
