@@ -173,6 +173,65 @@ test "a fine check's repeat isn't rounded until a match is out of tolerance" wit
   })
 }
 
+test "bias squares that match exactly aren't called contradictory" with scenarios {
+  job = """
+    units cm
+    width 140
+    repeat 5 4
+    nap yes
+    gap 0.5
+    tolerance 0
+    piece a
+    outline 0,0 20,0 20,20 0,20
+    grain 0,0 10,10
+    point top 19,1
+    point low 19,11
+    piece b
+    outline 0,0 20,0 20,20 0,20
+    grain 0,0 10,10
+    point top 1,1
+    point low 1,11
+    seam top a.top b.top
+    seam low a.low b.low
+    """
+  with_job(job, () => {
+    expect run_command("job plan.svg") == CommandResult {
+      exit_code: 2,
+      stderr: "cutplan: job:17: seam top needs a tolerance of at least 0.0001, since piece a has a"
+        + " slanted grain line and its points are rounded\n",
+    }
+
+    write_file("job", job.replace("tolerance 0", "tolerance 0.0001"))
+    expect run_command("job plan.svg --tries 4").exit_code == 0
+  })
+}
+
+test "a slanted piece that's in no seam needs no tolerance" with scenarios {
+  job = """
+    units cm
+    width 25
+    repeat 5 4
+    nap yes
+    gap 0.5
+    tolerance 0
+    piece undercollar
+    outline 20,0 26,8 6,23 0,15
+    grain 10,10 13,14
+    """
+  with_job(job, () => {
+    expect run_command("job plan.svg") == CommandResult {
+      stdout: """
+        Length used: 10 cm of cloth 25 cm wide
+        Waste: 0.0% (0.0 sq cm)
+
+        Piece        Along  Across  Facing
+        undercollar  0      0       forward
+
+        """,
+    }
+  })
+}
+
 test "the diagram has the outlines, their names and the totals" with scenarios {
   with_job(skirt.replace("back", "<dos&é>"), () => {
     expect run_command("job out.svg --tries 0").exit_code == 0
