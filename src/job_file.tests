@@ -1,3 +1,6 @@
+import random
+import ./matching { match_seams }
+
 const sample = """
   units cm  # a comment
   width 150
@@ -114,6 +117,58 @@ test "a mistake in a seam is named" {
   expect mistake_with("right.notch", "back.notch") == "15: no piece is named back"
   expect mistake_with("right.notch", "right.hem") == "15: right has no point named hem"
   expect mistake_with("right.notch", "left.notch") == "15: left.notch is paired with itself"
+}
+
+// The second square's points are the first's, all moved by the same step, so they match exactly.
+fn like_squares(edit rng: random.Rng, grain: Point, tolerance: Str) -> Text {
+  square = "outline 0,0 20,0 20,20 0,20\ngrain 0,0 {grain.x},{grain.y}\n"
+  var first = "piece a\n{square}", second = "piece b\n{square}", seams = ""
+  step = Point(rng.below(10), rng.below(10))
+  for n in 0..4 {
+    at = Point(rng.below(10), rng.below(10))
+    first.add("point p{n} {at.x},{at.y}\n")
+    second.add("point p{n} {at.x + step.x},{at.y + step.y}\n")
+    seams.add("seam s{n} a.p{n} b.p{n}\n")
+  }
+
+  "units cm\nwidth 140\nrepeat 5 4\nnap no\ngap 0\ntolerance {tolerance}\n{first}{second}{seams}"
+}
+
+test "exact matches are kept at any grain, or refused if it's slanted with no tolerance" (
+  seed: u32,
+) {
+  var rng = random.new(seed)
+  grain = Point(rng.below(7) - 3, rng.below(7) - 3)
+  if grain == Point(0, 0) { return }
+
+  for tolerance in ["0", "0.00004", "0.0001"] {
+    job = like_squares(edit rng, grain, tolerance)
+    if tolerance != "0.0001" and grain.x != 0 and grain.y != 0 {
+      expect parse(job) fails Mistake { line: some(21), .. }
+    } else {
+      expect match_seams(parse(job)) succeeds
+    }
+  }
+}
+
+test "the first seam on a slanted piece is named, even on a copy or a mirror" {
+  slanted = each("left", "right", "lining")
+  ends = each("band.a {slanted}.notch", "{slanted}.notch band.a")
+  seams = """
+    piece band
+      outline 0,0 9,0 0,9
+      grain 0,0 1,0
+      point a 0,0
+      point b 6,0
+    seam straight band.a band.b
+    seam bias {ends}
+    seam middle
+    """
+  job = sample.replace("tolerance 0.1", "tolerance 0").replace("5,30", "5.0001,30")
+  expect parse(job.replace("seam middle", seams)) fails Mistake { line: some(21), .. }
+  _ = parse(job.replace("seam middle", seams)) catch e {
+    expect e.message.starts_with("seam bias ") and e.message.contains(" piece {slanted} ")
+  }
 }
 
 test "damaged text is read or refused, without a panic" (position: u16, inserted: Text?) {
