@@ -1,12 +1,7 @@
 # Notes
 
 ## Open questions about the spec
-- **Is the tolerance a straight distance, or one each way?** It's taken each way: the stripes along the
-  cloth and the stripes across it may each be off by that much.
-- **Should `tolerance 0` allow for rounding?** Points on a piece with a slanted grain line are rounded
-  to 0.0001 of a unit. So two seams between bias pieces can be called contradictory when they'd match
-  exactly, and the tailor has to give a tolerance such as 0.001. The alternative is to let every such
-  match be off by a little more than the tolerance.
+None.
 
 ## Rules that must always hold
 1. Every piece is laid out once, in its own shape. No two overlap, or come closer than my cutting gap.
@@ -23,6 +18,7 @@
 - Numbers run from -10,000 to 10,000 units. They're rounded to 0.0001 of a unit when they're read, and
   again when a piece with a slanted grain line is squared up. A repeat is never rounded, since the
   error would add up along the cloth. One that needs more than four decimal places is refused.
+- Whether a tolerance is 0, and whether a grain line is slanted, go by the numbers as they're read.
 - The gap is kept between pieces. A piece may touch a selvage or either end of the cloth.
 - A point may be less than 1 mm outside its outline. Further out, it's refused as a mistake.
 - The length used is rounded up to 0.01 of a unit. Waste is all the cloth in no piece, gaps included.

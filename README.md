@@ -50,6 +50,9 @@ searches for longer, and `--seed 2` searches differently.
 - `piece B copies A` and `piece B mirrors A` take everything from an earlier piece. Pieces are cut in
   one layer, and the planner never flips one over by itself.
 - `seam` pairs two points, which may be on one piece. Use several lines to pair more along one seam.
+- A seam with a point on a slanted piece needs a `tolerance` of at least 0.0001, or the job is refused.
+  A piece is slanted if the ends of its grain line differ in both x and y, and so are its copies and
+  mirrors. Its points are rounded when it's squared up, so an exact match can't be promised.
 - Pieces that seams tie together, directly or through others, all face the same way. Without nap they
   may be turned together to save room, as may an unsewn piece. A turn is never used to make a match.
 

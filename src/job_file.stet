@@ -1,7 +1,7 @@
 // Reads the text of a job. README.md describes the format.
 import ./geometry { Edge, Point }
 import ./job { Cloth, Job, Seam, SeamPoint }
-import ./lengths { Unit, is_exactly, max_units, parse_length }
+import ./lengths { Unit, is_exactly, length_text, max_units, parse_length }
 import ./pieces { Drawing, Piece }
 import ./polygons
 
@@ -38,6 +38,7 @@ pub fn parse(text: Str) -> Job {
   pieces = read_pieces(sections.pieces, unit)
   if pieces.is_empty() { fail Mistake { line: none, message: "there are no pieces" } }
   seams = sections.seams.map(line => read_seam(line, pieces))
+  if tolerance == 0 { refuse_slanted_seams(seams, pieces) }
   Job { unit, cloth, gap, tolerance, pieces, seams }
 }
 
@@ -207,4 +208,16 @@ fn read_seam_point(line: Line, name: Str, pieces: [Piece]) -> SeamPoint {
   at = pieces[piece].points.get(point_name)
     else fail line.mistake("{piece_name} has no point named {point_name}")
   SeamPoint { piece, name, at }
+}
+
+// Rounding moves each point by up to half a tick, so an exact match may need a tolerance of one.
+fn refuse_slanted_seams(seams: [Seam], pieces: [Piece]) {
+  for seam in seams {
+    for index in [seam.first.piece, seam.second.piece] {
+      if not pieces[index].was_slanted { continue }
+      message = "seam {seam.name} needs a tolerance of at least {length_text(1)}, since piece"
+        + " {pieces[index].name} has a slanted grain line and its points are rounded"
+      fail Mistake { line: seam.line, message }
+    }
+  }
 }

@@ -9,6 +9,7 @@ pub type Piece {
   pub readonly size: Point,
   pub readonly grain: Edge,
   pub readonly points: Map<Text, Point>,
+  pub readonly was_slanted: Bool,  // If so, squaring it up rounded its corners and points.
 }
   claim @outline.size >= 3
   claim every corner in @outline { 0 <= corner.x <= @size.x and 0 <= corner.y <= @size.y }
@@ -64,7 +65,9 @@ pub fn Piece.new(name: Str, drawing: Drawing) -> Piece {
   if outline.first() == outline.last() { _ = outline.pop() }
   if not polygons.is_simple(outline) { fail BadDrawing.not_simple }
 
-  Piece { name, outline, size: around.high.minus(around.low), grain, points }
+  direction = drawing.grain.direction()
+  was_slanted = direction.x != 0 and direction.y != 0
+  Piece { name, outline, size: around.high.minus(around.low), grain, points, was_slanted }
 }
 
 // A half turn is the only one that keeps the grain line along the cloth.
