@@ -243,6 +243,32 @@ test "the diagram has the outlines, their names and the totals" with scenarios {
   })
 }
 
+test "a long line of the key doesn't run off the page" with scenarios {
+  sleeve = "left-one-piece-overcoat-sleeve"
+  job = one_panel(sleeve, 40)
+    + "point forearm-elbow-notch 2,30\npoint hindarm-upper-elbow-notch 38,30\n"
+    + "seam left-overcoat-sleeve-underarm-at-elbow"
+    + " {sleeve}.forearm-elbow-notch {sleeve}.hindarm-upper-elbow-notch\n"
+  with_job(job, () => {
+    expect run_command("job plan.svg") == CommandResult {
+      stdout: """
+        Length used: 40 cm of cloth 40 cm wide
+        Waste: 0.0% (0.0 sq cm)
+
+        Piece                           Along  Across  Facing
+        left-one-piece-overcoat-sleeve  0      0       forward
+
+        Mark  Seam                                    Off along  Off across
+        1     left-overcoat-sleeve-underarm-at-elbow  0          0
+
+        """,
+    }
+
+    image = read_file("plan.svg") else panic("no diagram")
+    expect image.lines()[0].contains(` width="1371.00"`)
+  })
+}
+
 test "a contradiction saves no diagram, and warns of an older one" with scenarios {
   with_job(skirt + "seam twisted front.left front.pocket", () => {
     expect run_command("job out.svg").exit_code == 1 and read_file("out.svg") is none
