@@ -1,4 +1,4 @@
-import ./job { Cloth, Job }
+import ./job { Cloth, Job, Seam }
 import ./pieces { Placement }
 import ./samples { job_of, piece_of, rectangle, seam_of }
 
@@ -101,4 +101,30 @@ test "a point that's in two seams shows both their numbers" {
   placements = List.filled_by(3, i => Placement { corner: Point(0, i * 30 * cm), facing: :forward })
   image = draw(Layout.checked(job, placements))
   expect places_of(image, "1")[0] != places_of(image, "2")[0]
+}
+
+test "the page is as wide as its longest line needs, in the heading or the key" (
+  name_sizes: [u8; 3],
+  has_long_heading: Bool,
+) {
+  cm = ticks_per_unit
+  number = if has_long_heading { 99_999_999 } else { cm }
+  seams = name_sizes.map(size => {
+    Seam { ..seam_of((0, 0, 0), (0, cm, cm)), name: "é&".repeat(size / 2) }
+  })
+
+  cloth = Cloth { width: 100 * cm, repeat: Point(number, number), has_nap: true }
+  job = job_of([rectangle(9 * cm, 9 * cm)], seams, cloth, gap: number, tolerance: number)
+  image = draw(Layout.checked(job, [Placement { corner: Point(0, 0), facing: :forward }]))
+
+  page = elements(image, "svg")[0]
+  var needed = 960.0
+  for text in elements(image, "text").filter(each => not each.contains("text-anchor")) {
+    font_size =
+      numbers(attribute(if text.contains("font-size") { text } else { page }, "font-size"))
+    letters = (text.cut('>').1 else panic("a tag ends")).replace("&amp;", "&").char_count()
+    needed = max(needed, numbers(attribute(text, "x"))[0] + 0.6 * font_size[0] * F64(letters))
+  }
+
+  expect needed <= numbers(attribute(page, "width"))[0] <= needed + 1.0
 }
