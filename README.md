@@ -10,7 +10,8 @@ It prints the length used, the waste, where each piece goes and how far off each
 place is the nearest that it comes to the cut end (along) and to the top selvage (across).
 
 The diagram's name has to end in `.svg`, in capitals or not. An older file of that name is replaced,
-unless it's the job itself.
+unless it's the job itself. The page is made wide enough for every line of its heading and key. The width
+of text is an estimate, which takes a character as 0.6 of its font size.
 
 A garment takes a few seconds. The layout is short, but may not be the shortest: `--tries 200000`
 searches for longer, and `--seed 2` searches differently.

@@ -12,8 +12,9 @@ const left = 60.0
 const top = 130.0
 const cloth_height = 800.0
 const max_cloth_length = 20_000.0
-const min_page_width = 960.0
+const min_page_width = 960.0  // This leaves room for the title.
 const line_height = 20.0
+const text_size = 14.0
 const label_size = 15.0
 
 const colors: [Str] = ["#9cc3e6", "#f2b8a0", "#a9d6a5", "#e3cf7f", "#c9b3e0", "#8fd3cd", "#f0b3c9"]
@@ -39,17 +40,19 @@ pub fn draw(layout: Layout) -> Text {
   all_marks = page.marks(labels)
   right = all_marks.map(mark => mark.disc.x).max() else 0.0
 
+  heading = summary(layout)
   notes = footnotes(layout)
   notes_top = page.y(width) + 2.0 * line_height
-  page_width = px(max(max(page.x(layout.length), right) + left, min_page_width))
+  drawing_width = max(page.x(layout.length), right) + left
+  page_width = px(max(max(drawing_width, paragraph_end(heading + notes)), min_page_width))
   page_height = px(notes_top + F64(notes.size) * line_height)
 
   image: Html = """
     <svg xmlns="http://www.w3.org/2000/svg" width="{page_width}" height="{page_height}"
-      viewBox="0 0 {page_width} {page_height}" font-family="sans-serif" font-size="14">
+      viewBox="0 0 {page_width} {page_height}" font-family="sans-serif" font-size="{text_size}">
     <rect width="100%" height="100%" fill="white"/>
     <text x="{left}" y="36" font-size="22" font-weight="bold">Cutting diagram</text>
-    {paragraph(summary(layout), 62.0)}{page.cloth()}{page.rulers()}{names}
+    {paragraph(heading, 62.0)}{page.cloth()}{page.rulers()}{names}
     {all_marks.filter_map(pointer)}{all_marks.map(disc)}
     {paragraph(notes, notes_top)}</svg>
 
@@ -81,6 +84,12 @@ fn paragraph(lines: [Text], first_y: F64) -> List<Html> {
   }
 
   texts
+}
+
+// Estimates where the longest line ends, taking a character as 0.6 of the font's size.
+fn paragraph_end(lines: [Text]) -> F64 {
+  longest = lines.map(line => line.char_count()).max() else 0
+  (left + 0.6 * text_size * F64(longest)).ceil()
 }
 
 // This part is in the job's own units, so that the outlines are exact.
