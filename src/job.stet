@@ -1,5 +1,5 @@
 // What the tailor asks for. All lengths are in ticks.
-import ./geometry { Point }
+import ./geometry { Axis, Point }
 import ./lengths { Unit }
 import ./pieces { Piece }
 
@@ -11,7 +11,16 @@ pub data SeamPoint { piece: Size, name: Text, at: Point }
 
 // Two points that have to land on the same part of the check. `line` is where the job's file says
 // so.
-pub data Seam { name: Text, line: Int, first: SeamPoint, second: SeamPoint }
+pub data Seam {
+  name: Text,
+  line: Int,
+  first: SeamPoint,
+  second: SeamPoint,
+  only_way: Axis? = none,   // If there's one, the other way is free.
+  tolerance: Size? = none,  // This replaces the job's.
+}
+
+pub fn Seam.is_free(self, axis: Axis) -> Bool { @only_way is some(way) and way != axis }
 
 pub data Job {
   unit: Unit,
@@ -25,5 +34,8 @@ pub data Job {
     every seam in seams {
       seam.first.piece < pieces.size and seam.second.piece < pieces.size
     }
+
+// Returns the tolerance that applies to a line, given the line's own.
+pub fn Job.tolerance_for(self, own: Size?) -> Size { own else @tolerance }
 
 pub fn Job.seam_indexes(self) -> List<Size> { List.filled_by(@seams.size, index => Size(index)) }

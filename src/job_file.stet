@@ -1,5 +1,5 @@
 // Reads the text of a job. README.md describes the format.
-import ./geometry { Edge, Point }
+import ./geometry { Axis, Edge, Point }
 import ./job { Cloth, Job, Seam, SeamPoint }
 import ./lengths { Unit, is_exactly, length_text, max_units, parse_length }
 import ./pieces { Drawing, Piece }
@@ -38,8 +38,9 @@ pub fn parse(text: Str) -> Job {
   pieces = read_pieces(sections.pieces, unit)
   if pieces.is_empty() { fail Mistake { line: none, message: "there are no pieces" } }
   seams = sections.seams.map(line => read_seam(line, pieces))
-  if tolerance == 0 { refuse_slanted_seams(seams, pieces) }
-  Job { unit, cloth, gap, tolerance, pieces, seams }
+  parsed = Job { unit, cloth, gap, tolerance, pieces, seams }
+  refuse_exact_on_slant(parsed)
+  parsed
 }
 
 fn split_sections(text: Str) -> Sections {
@@ -76,6 +77,10 @@ fn Line.length(self, word: Str) -> Int {
   parse_length(word) else fail @mistake("`{word}` isn't a number from -{max_units} to {max_units}")
 }
 
+fn Line.distance(self, word: Str, name: Str) -> Size {
+  Size.of(@length(word)) else fail @mistake("the {name} can't be negative")
+}
+
 fn Line.point(self, word: Str) -> Point {
   (x, some(y)) = word.cut(',') else fail @mistake("`{word}` isn't a point, such as 12,3.5")
   if x.is_empty() or y.is_empty() { fail @mistake("a point has no spaces in it, as in 12,3.5") }
@@ -96,7 +101,7 @@ fn read_nap(line: Line) -> Bool {
 
 fn read_distance(line: Line) -> Size {
   [word] = line.values else fail line.expected("NUMBER")
-  Size.of(line.length(word)) else fail line.mistake("the {line.keyword} can't be negative")
+  line.distance(word, line.keyword)
 }
 
 fn read_width(line: Line) -> Int {
@@ -190,13 +195,27 @@ fn read_points(section: PieceLines, outline: [Point], unit: Unit) -> Map<Text, P
 }
 
 fn read_seam(line: Line, pieces: [Piece]) -> Seam {
-  [name, first, second] = line.values else fail line.expected("NAME PIECE.POINT PIECE.POINT")
+  form = "NAME PIECE.POINT PIECE.POINT [along|across] [tolerance T]"
+  [name, first, second, ..] = line.values else fail line.expected(form)
+  only_way = if line.values.get(3) is some(word) { Axis.from_name(word) } else { none }
+  tolerance = read_own_tolerance(line, if only_way is none { 3 } else { 4 }, form)
   if first == second { fail line.mistake("{first} is paired with itself") }
   Seam {
     name,
     line: line.number,
     first: read_seam_point(line, first, pieces),
     second: read_seam_point(line, second, pieces),
+    only_way,
+    tolerance,
+  }
+}
+
+// Reads the rest of a line, from the value at `start`. Only a tolerance may be left.
+fn read_own_tolerance(line: Line, start: Size, form: Str) -> Size? {
+  match line.values[start..] {
+    [] => none
+    ["tolerance", word] => line.distance(word, "tolerance")
+    else => fail line.expected(form)
   }
 }
 
@@ -211,12 +230,13 @@ fn read_seam_point(line: Line, name: Str, pieces: [Piece]) -> SeamPoint {
 }
 
 // Rounding moves each point by up to half a tick, so an exact match may need a tolerance of one.
-fn refuse_slanted_seams(seams: [Seam], pieces: [Piece]) {
-  for seam in seams {
+fn refuse_exact_on_slant(job: Job) {
+  for seam in job.seams {
+    if job.tolerance_for(seam.tolerance) > 0 { continue }
     for index in [seam.first.piece, seam.second.piece] {
-      if not pieces[index].was_slanted { continue }
+      if not job.pieces[index].was_slanted { continue }
       message = "seam {seam.name} needs a tolerance of at least {length_text(1)}, since piece"
-        + " {pieces[index].name} has a slanted grain line and its points are rounded"
+        + " {job.pieces[index].name} has a slanted grain line and its points are rounded"
       fail Mistake { line: seam.line, message }
     }
   }

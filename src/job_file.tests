@@ -111,12 +111,36 @@ test "a point may be less than a millimeter outside its piece, in any unit" {
   }
 }
 
+const seam_form = "seam NAME PIECE.POINT PIECE.POINT [along|across] [tolerance T]"
+
+test "a seam may give one way, and then its own tolerance" {
+  (way_words, way) = each<(Str, Axis?)>(("", none), ("along", :along), ("across", :across))
+  (words, tolerance) = each<(Str, Size?)>(("", none), ("tolerance 0", 0), ("tolerance 0.3", 3_000))
+  seam = parse("{sample} {way_words} {words}").seams[0]
+  expect seam.only_way == way and seam.tolerance == tolerance
+}
+
+test "extra or misordered words on a seam are refused" {
+  words = each(
+    "along across",
+    "along along",
+    "along 1",
+    "sideways",
+    "tolerance",
+    "tolerance 1 along",
+    "along tolerance 1 2",
+  )
+  expect mistake_with("right.notch", "right.notch {words}") == "15: expected `{seam_form}`"
+}
+
 test "a mistake in a seam is named" {
-  expect mistake_with("middle", "") == "15: expected `seam NAME PIECE.POINT PIECE.POINT`"
+  expect mistake_with("middle", "") == "15: expected `{seam_form}`"
   expect mistake_with("right.notch", "right") == "15: `right` isn't of the form PIECE.POINT"
   expect mistake_with("right.notch", "back.notch") == "15: no piece is named back"
   expect mistake_with("right.notch", "right.hem") == "15: right has no point named hem"
   expect mistake_with("right.notch", "left.notch") == "15: left.notch is paired with itself"
+  expect mistake_with("right.notch", "right.notch tolerance -1")
+    == "15: the tolerance can't be negative"
 }
 
 // The second square's points are the first's, all moved by the same step, so they match exactly.
@@ -169,6 +193,12 @@ test "the first seam on a slanted piece is named, even on a copy or a mirror" {
   _ = parse(job.replace("seam middle", seams)) catch e {
     expect e.message.starts_with("seam bias ") and e.message.contains(" piece {slanted} ")
   }
+}
+
+test "a slanted piece goes by the tolerance that applies to its seam" {
+  slanted = sample.replace("5,30", "6,30")
+  expect parse("{slanted} along tolerance 0") fails Mistake { line: some(15), .. }
+  expect parse(slanted.replace("tolerance 0.1", "tolerance 0") + " tolerance 0.0001") succeeds
 }
 
 test "damaged text is read or refused, without a panic" (position: u16, inserted: Text?) {

@@ -1,7 +1,7 @@
 // The rules that a layout has to keep. The search only proposes placements, and passing this
 // check is the only way to make a Layout.
 import ./clearance { outlines_are_clear }
-import ./geometry { Point }
+import ./geometry { Axis, Point }
 import ./job { Job, Seam, SeamPoint }
 import ./pieces { Placement }
 import ./polygons { are_apart }
@@ -47,7 +47,7 @@ pub type Layout {
     @placements[seam.first.piece].facing == @placements[seam.second.piece].facing
   }
 
-  // Paired points land on the same part of the check.
+  // Paired points land on the same part of the check, in the ways that their seam asks for.
   claim every seam in @job.seams { is_matched(@job, @placements, seam) }
 
 // Bare cloth at the cut end breaks no rule, so it's `search.plan` that claims this, and not Layout.
@@ -61,8 +61,14 @@ pub spec fn begins_at_cut_end(layout: Layout) -> Bool {
 spec fn is_matched(job: Job, placements: [Placement], seam: Seam) -> Bool {
   first = job.pieces[seam.first.piece].landing(seam.first.at, placements[seam.first.piece])
   second = job.pieces[seam.second.piece].landing(seam.second.at, placements[seam.second.piece])
-  is_whole_repeats(first.x - second.x, job.cloth.repeat.x, job.tolerance)
-    and is_whole_repeats(first.y - second.y, job.cloth.repeat.y, job.tolerance)
+  tolerance = seam.tolerance else job.tolerance
+  matches_along = is_whole_repeats(first.x - second.x, job.cloth.repeat.x, tolerance)
+  matches_across = is_whole_repeats(first.y - second.y, job.cloth.repeat.y, tolerance)
+  match seam.only_way {
+    some(:along) => matches_along
+    some(:across) => matches_across
+    none => matches_along and matches_across
+  }
 }
 
 spec fn is_whole_repeats(distance: Int, repeat: Int, tolerance: Int) -> Bool {
@@ -95,7 +101,7 @@ pub fn Layout.checked(job: Job, placements: [Placement]) -> Layout {
     }
 
     off_by = mismatch(job, placements, seam)
-    if off_by.x > job.tolerance or off_by.y > job.tolerance { fail Fault.mismatched }
+    if not off_by.is_within(job.tolerance_for(seam.tolerance)) { fail Fault.mismatched }
   }
 
   if not keeps_gap(job, placements) { fail Fault.too_close }
@@ -153,15 +159,34 @@ fn keeps_gap(job: Job, placements: [Placement]) -> Bool {
   true
 }
 
-// Returns how far the check is off between a seam's two points, along and across.
-pub fn mismatch(job: Job, placements: [Placement], seam: Seam) -> Point {
+// How far something is from an exact match. A way that's free has none.
+pub data Miss { along: Int?, across: Int? }
+
+pub fn Miss.on(self, axis: Axis) -> Int? {
+  match axis {
+    :along => @along
+    :across => @across
+  }
+}
+
+pub fn Miss.is_within(self, tolerance: Size) -> Bool {
+  not (@along is some(x) and x > tolerance) and not (@across is some(y) and y > tolerance)
+}
+
+// Returns how far the check is off between a seam's two points.
+pub fn mismatch(job: Job, placements: [Placement], seam: Seam) -> Miss {
   spec first = job.pieces[seam.first.piece].landing(seam.first.at, placements[seam.first.piece])
   spec second = job.pieces[seam.second.piece].landing(seam.second.at, placements[seam.second.piece])
-  claim is_off_by(first.x - second.x, job.cloth.repeat.x, result.x)
-  claim is_off_by(first.y - second.y, job.cloth.repeat.y, result.y)
+  claim (result.along is none) == (seam.only_way is some(:across))
+  claim (result.across is none) == (seam.only_way is some(:along))
+  claim if result.along is some(x) { is_off_by(first.x - second.x, job.cloth.repeat.x, x) }
+  claim if result.across is some(y) { is_off_by(first.y - second.y, job.cloth.repeat.y, y) }
 
   apart = landing(job, placements, seam.first).minus(landing(job, placements, seam.second))
-  Point(off_repeat(apart.x, job.cloth.repeat.x), off_repeat(apart.y, job.cloth.repeat.y))
+  Miss {
+    along: if seam.is_free(:along) { none } else { off_repeat(apart.x, job.cloth.repeat.x) },
+    across: if seam.is_free(:across) { none } else { off_repeat(apart.y, job.cloth.repeat.y) },
+  }
 }
 
 pub fn landing(job: Job, placements: [Placement], point: SeamPoint) -> Point {

@@ -60,6 +60,19 @@ test "paired points may be off by the tolerance each way, and no more" {
   }
 }
 
+test "a seam is held to its own tolerance, and only in its own way" {
+  (way, tolerance) = (each(Axis.all), each<Size>(0, 2))
+  seam = Seam { ..seam_of((0, 0, 0), (1, 3, 2)), only_way: way, tolerance }
+  job = Job { ..two_panels(), seams: [seam] }
+  slip = Point(each(-3..4), each(-3..4))
+  placements = [at(0, 0), at(47 + slip.x, 38 + slip.y)]
+  if slip.on(way).abs() <= tolerance {
+    expect Layout.checked(job, placements) succeeds
+  } else {
+    expect Layout.checked(job, placements) fails :mismatched
+  }
+}
+
 test "sewn pieces may only turn together, even if their points would match either way" {
   job = job_of(List.filled(3, rectangle(20, 20)), [seam_of((0, 10, 10), (1, 10, 10))], plain_cloth)
   (first, second) = (each(Facing.all), each(Facing.all))
@@ -73,6 +86,8 @@ test "sewn pieces may only turn together, even if their points would match eithe
 
 test "a paired point turns with its piece" {
   seam = seam_of((0, 0, 0), (1, 3, 2))
-  expect mismatch(two_panels(), [at(0, 0), at(47, 38, :turned)], seam) == Point(4, 2)
-  expect mismatch(two_panels(), [at(0, 0), at(43, 36, :turned)], seam) == Point(0, 0)
+  expect mismatch(two_panels(), [at(0, 0), at(47, 38, :turned)], seam)
+    == Miss { along: 4, across: 2 }
+  expect mismatch(two_panels(), [at(0, 0), at(43, 36, :turned)], seam)
+    == Miss { along: 0, across: 0 }
 }

@@ -392,3 +392,43 @@ test "the smallest and largest numbers get a diagram" with scenarios {
     expect read_file("out.svg") is some(image) and image.count("<polygon") == 2
   })
 }
+
+test "a seam may match one way only, or within its own tolerance" with scenarios {
+  job = """
+    units cm
+    width 40
+    repeat 5 4
+    nap yes
+    gap 1
+    tolerance 0.1
+    piece sleeve
+    outline 0,0 40,0 40,60 0,60
+    grain 5,2 5,8
+    point a 1,20
+    point b 39,20
+    point c 4,40
+    point d 36,42
+    point e 6,55
+    point f 33.7,55.2
+    seam upper sleeve.a sleeve.b along
+    seam elbow sleeve.c sleeve.d across
+    seam cuff sleeve.e sleeve.f tolerance 0.3
+    """
+  with_job(job, () => {
+    expect run_command("job plan.svg") == CommandResult {
+      stdout: """
+        Length used: 60 cm of cloth 40 cm wide
+        Waste: 0.0% (0.0 sq cm)
+
+        Piece   Along  Across  Facing
+        sleeve  0      0       forward
+
+        Mark  Seam   Off along  Off across
+        1     upper  0          -
+        2     elbow  -          0
+        3     cuff   0.2        0.3
+
+        """,
+    }
+  })
+}

@@ -2,7 +2,7 @@
 import printf
 import unicode
 import ./job { Job, Seam }
-import ./layout { Layout, mismatch }
+import ./layout { Layout, Miss, mismatch }
 import ./lengths { length_text, ticks_per_unit }
 import ./matching { Obstacle }
 
@@ -51,12 +51,17 @@ fn piece_table(layout: Layout) -> Text {
 fn seam_table(layout: Layout) -> Text {
   var rows: List<List<Text>> = [["Mark", "Seam", "Off along", "Off across"]]
   for index, seam in layout.job.seams {
-    off_by = mismatch(layout.job, layout.placements, seam)
-    rows.push(["{index + 1}", seam.name, length_text(off_by.x), length_text(off_by.y)])
+    rows.push(match_row(index, seam.name, mismatch(layout.job, layout.placements, seam)))
   }
 
   unicode.format_table(rows, [])
 }
+
+fn match_row(index: Size, name: Str, off_by: Miss) -> List<Text> {
+  ["{index + 1}", name, miss_text(off_by.along), miss_text(off_by.across)]
+}
+
+fn miss_text(distance: Int?) -> Text { distance.map(length_text) else "-" }
 
 pub fn obstacle_report(job: Job, obstacle: Obstacle) -> Text {
   width = with_unit(job, job.cloth.width)
@@ -91,4 +96,13 @@ fn seam_list(job: Job, seams: [Size]) -> Text {
   }))
 }
 
-pub fn seam_text(seam: Seam) -> Text { "{seam.name} ({seam.first.name} with {seam.second.name})" }
+pub fn seam_text(seam: Seam) -> Text {
+  way = if seam.only_way is some(axis) { " {axis.name}" } else { "" }
+  "{seam.name} ({seam.first.name} with {seam.second.name}){way}"
+    + clause("tolerance", seam.tolerance)
+}
+
+// A part of a line that the tailor may have left out.
+fn clause(word: Str, length: Int?) -> Text {
+  if length is some(ticks) { " {word} {length_text(ticks)}" } else { "" }
+}

@@ -15,7 +15,7 @@ pub fn settle(job: Job, edit placements: List<Placement>) {
     has_slid = false
     for seam in job.seams {
       for axis in Axis.all {
-        if mismatch(job, placements, seam).on(axis) == 0 { continue }
+        if mismatch(job, placements, seam).on(axis) is none | some(0) { continue }
         placements = slid(job, placements, seam.second, seam.first, axis)
           else slid(job, placements, seam.first, seam.second, axis)
           else continue
@@ -45,14 +45,20 @@ fn slid(
   for piece in moving { after[piece].corner = after[piece].corner.plus(shift) }
 
   if (try length_on_cloth(job, after)) > (try length_on_cloth(job, before)) { return none }
-  errors = mismatches(job, after, axis)
-  if errors.any(error => error > job.tolerance) { return none }
-  if errors.sum() > mismatches(job, before, axis).sum() { return none }
+  for seam in job.seams {
+    if not mismatch(job, after, seam).is_within(job.tolerance_for(seam.tolerance)) { return none }
+  }
+
+  if total_error(job, after, axis) > total_error(job, before, axis) { return none }
   if has_room(job, after, moving) { after } else { none }
 }
 
-fn mismatches(job: Job, placements: [Placement], axis: Axis) -> List<Int> {
+fn mismatches(job: Job, placements: [Placement], axis: Axis) -> List<Int?> {
   job.seams.map(seam => mismatch(job, placements, seam).on(axis))
+}
+
+fn total_error(job: Job, placements: [Placement], axis: Axis) -> Int {
+  mismatches(job, placements, axis).filter_map(error => error).sum()
 }
 
 fn exactly_matched(job: Job, placements: [Placement], piece: Size, axis: Axis) -> Set<Size> {

@@ -1,6 +1,6 @@
 // Jobs so small that every way of matching them can be tried, and a model that does so.
 import random
-import ./geometry { Point }
+import ./geometry { Axis, Point }
 import ./job { Cloth, Job, SeamPoint }
 import ./samples { job_of, rectangle, seam_of }
 
@@ -19,7 +19,15 @@ pub fn small_job(seed: Int) -> Job {
     seam_of(first, second)
   })
 
-  job_of(pieces, seams, cloth, gap: rng.below(2), tolerance: rng.below(2))
+  var job = job_of(pieces, seams, cloth, gap: rng.below(2), tolerance: rng.below(2))
+  if rng.chance(0.3) { return job }
+
+  for edit seam in job.seams {
+    if rng.chance(0.5) { seam.only_way = rng.choice(Axis.all) }
+    if rng.chance(0.3) { seam.tolerance = rng.below(3) }
+  }
+
+  job
 }
 
 data Spot { x: Int, y: Int, is_turned: Bool }
@@ -40,8 +48,11 @@ fn can_finish(job: Job, seams: [Size], edit spots: List<Spot>) -> Bool {
     if spots[seam.first.piece].is_turned != spots[seam.second.piece].is_turned { return false }
     (x, y) = lands_at(job, spots, seam.first)
     (other_x, other_y) = lands_at(job, spots, seam.second)
-    if not looks_same(x - other_x, job.cloth.repeat.x, job.tolerance) { return false }
-    if not looks_same(y - other_y, job.cloth.repeat.y, job.tolerance) { return false }
+    tolerance = seam.tolerance else job.tolerance
+    bars_match = looks_same(x - other_x, job.cloth.repeat.x, tolerance)
+    stripes_match = looks_same(y - other_y, job.cloth.repeat.y, tolerance)
+    if not bars_match and seam.only_way is not some(:across) { return false }
+    if not stripes_match and seam.only_way is not some(:along) { return false }
   }
 
   piece = job.pieces.get(spots.size) else return true

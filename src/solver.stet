@@ -76,7 +76,9 @@ fn list_decisions(job: Job, cluster: Cluster, rules: Rules) -> List<Decision> {
   for node in 0..cluster.members.size {
     for (index, first, second) in ends {
       if max(first, second) != node { continue }
-      for axis in Axis.all { decisions.push(:seam(index, first, second, axis)) }
+      for axis in Axis.all {
+        if not job.seams[index].is_free(axis) { decisions.push(:seam(index, first, second, axis)) }
+      }
     }
 
     if rules.fits_width { decisions.push(:width(node)) }
@@ -90,12 +92,8 @@ fn Solver.tie(self, at: Size) -> Tie {
     :seam(index, first, second, axis) => {
       seam = @job.seams[index]
       exact = seam.first.at.minus(seam.second.at).on(axis)
-      Tie {
-        from: first,
-        to: second,
-        axis,
-        span: Span(exact - @job.tolerance, exact + @job.tolerance),
-      }
+      tolerance = @job.tolerance_for(seam.tolerance)
+      Tie { from: first, to: second, axis, span: Span(exact - tolerance, exact + tolerance) }
     }
     :width(node) => {
       room = @job.cloth.width - @job.pieces[@cluster.members[node]].size.y
