@@ -16,6 +16,7 @@ const min_page_width = 960.0  // This leaves room for the title.
 const line_height = 20.0
 const text_size = 14.0
 const label_size = 15.0
+const main_line_width = 2.0
 
 const colors: [Str] = ["#9cc3e6", "#f2b8a0", "#a9d6a5", "#e3cf7f", "#c9b3e0", "#8fd3cd", "#f0b3c9"]
 
@@ -66,7 +67,18 @@ fn summary(layout: Layout) -> List<Text> {
     "{with_unit(job, job.cloth.repeat.x)} along by {with_unit(job, job.cloth.repeat.y)} across"
   nap = if job.cloth.has_nap { "The nap runs with the arrows" } else { "No nap" }
   limits = "Gap: {with_unit(job, job.gap)}. Tolerance: {with_unit(job, job.tolerance)}"
-  ["{length_line(layout)}. {waste_line(layout)}.", "Check: {repeat}. {limits}. {nap}."]
+  var lines: List<Text> = [
+    "{length_line(layout)}. {waste_line(layout)}.",
+    "Check: {repeat}. {limits}. {nap}.",
+  ]
+  if job.cloth.check is some(check) {
+    lines.push(
+      "Blue lines: a main bar lies {with_unit(job, check.x)} from the cut end, and a main stripe"
+        + " {with_unit(job, check.y)} from the top selvage."
+    )
+  }
+
+  lines
 }
 
 fn footnotes(layout: Layout) -> List<Text> {
@@ -94,21 +106,53 @@ fn paragraph_end(lines: [Text]) -> F64 {
 
 // This part is in the job's own units, so that the outlines are exact.
 fn Page.cloth(self) -> Html {
-  repeat = @layout.job.cloth.repeat
-  (along, across) = (length_text(repeat.x), length_text(repeat.y))
   unit = @scale * F64(ticks_per_unit)
   outlines = List.filled_by(@layout.placements.size, index => @outline(index))
   """
     <g transform="translate({left} {top}) scale({unit})" stroke-width="{1.0 / unit}">
-    <pattern id="check" patternUnits="userSpaceOnUse" width="{along}" height="{across}">
-    <rect width="{length_text(repeat.x / 2)}" height="{across}" fill="#654" opacity="0.12"/>
-    <rect width="{along}" height="{length_text(repeat.y / 2)}" fill="#654" opacity="0.12"/>
-    </pattern>
+    {@check_pattern()}
     <rect width="{length_text(@layout.length)}" height="{length_text(@layout.job.cloth.width)}"
       fill="url(#check)" stroke="#654"/>
     {outlines}</g>
 
     """
+}
+
+fn Page.check_pattern(self) -> Html {
+  repeat = @layout.job.cloth.repeat
+  (along, across) = (length_text(repeat.x), length_text(repeat.y))
+  bands: Html = """
+    <rect width="{length_text(repeat.x / 2)}" height="{across}" fill="#654" opacity="0.12"/>
+    <rect width="{along}" height="{length_text(repeat.y / 2)}" fill="#654" opacity="0.12"/>
+    """
+  check = @layout.job.cloth.check else {
+    return """
+      <pattern id="check" patternUnits="userSpaceOnUse" width="{along}" height="{across}">
+      {bands}
+      </pattern>
+      """
+  }
+
+  // The pattern is moved so that the main bar and stripe run down the middles of its bands.
+  middle = Point(repeat.x / 4, repeat.y / 4)
+  corner = check.minus(middle)
+  (bar, stripe) = (length_text(middle.x), length_text(middle.y))
+  """
+    <pattern id="check" patternUnits="userSpaceOnUse" width="{along}" height="{across}"
+      x="{length_text(corner.x.floor_mod(repeat.x))}"
+      y="{length_text(corner.y.floor_mod(repeat.y))}">
+    {bands}
+    <line x1="{bar}" y1="0" x2="{bar}" y2="{across}" stroke="#14b"
+      stroke-width="{@main_stroke(repeat.x)}"/>
+    <line x1="0" y1="{stripe}" x2="{along}" y2="{stripe}" stroke="#14b"
+      stroke-width="{@main_stroke(repeat.y)}"/>
+    </pattern>
+    """
+}
+
+// On a fine check the lines are thinner, so that they don't run together.
+fn Page.main_stroke(self, repeat: Int) -> Text {
+  length_text(min(@ticks(main_line_width), repeat.ceil_div(8)))
 }
 
 fn Page.corners(self, index: Size) -> List<Point> {

@@ -3,7 +3,8 @@ import ./geometry { Axis, Point }
 import ./lengths { Unit }
 import ./pieces { Piece }
 
-pub data Cloth { width: Int, repeat: Point, has_nap: Bool }
+// `check` is where a main bar crosses a main stripe, if the tailor has said.
+pub data Cloth { width: Int, repeat: Point, has_nap: Bool, check: Point? = none }
   where width > 0 and repeat.x > 0 and repeat.y > 0
 
 // A named point on the piece with that index in the job.

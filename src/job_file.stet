@@ -30,6 +30,7 @@ pub fn parse(text: Str) -> Job {
     width: read_width(sections.setting("width")),
     repeat: read_repeat(sections.setting("repeat")),
     has_nap: read_nap(sections.setting("nap")),
+    check: if sections.settings.get("check") is some(line) { read_check(line) } else { none },
   }
 
   gap = read_distance(sections.setting("gap"))
@@ -50,7 +51,7 @@ fn split_sections(text: Str) -> Sections {
     keyword = words.first() else continue
     line = Line { number: index + 1, keyword, values: words[1..].map(word => copy word) }
     match keyword {
-      "units" | "width" | "repeat" | "nap" | "gap" | "tolerance" => {
+      "units" | "width" | "repeat" | "nap" | "gap" | "tolerance" | "check" => {
         if sections.settings.has(keyword) { fail line.mistake("`{keyword}` is given twice") }
         sections.settings[keyword] = line
       }
@@ -121,6 +122,11 @@ fn read_repeat(line: Line) -> Point {
   }
 
   repeat
+}
+
+fn read_check(line: Line) -> Point {
+  [along, across] = line.values else fail line.expected("ALONG ACROSS")
+  Point(line.length(along), line.length(across))
 }
 
 fn read_pieces(sections: [PieceLines], unit: Unit) -> List<Piece> {

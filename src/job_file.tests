@@ -64,6 +64,14 @@ test "a mistake in a setting is named" {
   expect mistake_with("gap 0.5", "gap -1") == "5: the gap can't be negative"
 }
 
+test "a check is optional, and may be negative or exceed a repeat" {
+  expect parse(sample).cloth.check is none
+  expect parse("check 13 -2.5\n{sample}").cloth.check == Point(130_000, -25_000)
+  expect mistake_with("nap yes", "check 1 1\ncheck 1 1") == "5: `check` is given twice"
+  expect mistake_with("nap yes", "nap yes\ncheck {each("", "1", "1 2 3")}")
+    == "5: expected `check ALONG ACROSS`"
+}
+
 type Places = Int where 1 <= it <= 9
 
 test "a repeat is read exactly if it can be, and otherwise refused" (digits: u32, places: Places) {

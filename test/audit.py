@@ -10,7 +10,7 @@ import os
 import random
 import re
 import subprocess
-from dataclasses import dataclass
+from dataclasses import dataclass, replace
 
 from diagram_reader import Diagram
 
@@ -35,6 +35,7 @@ class Job:
     pieces: list
     seams: list
     has_nap: bool
+    check: complex | None = None
 
     def point_name(self, point):
         return f"{self.pieces[point[0]].name}.{point[1]}"
@@ -88,6 +89,8 @@ def job_text(job):
 
     lines = ["units cm", f"width {WIDTH}", f"repeat {REPEAT[0]} {REPEAT[1]}", f"gap {GAP}"]
     lines += [f"tolerance {TOLERANCE}", "nap yes" if job.has_nap else "nap no"]
+    if job.check is not None:
+        lines += [f"check {job.check.real} {job.check.imag}"]
     for piece in job.pieces:
         lines += [f"piece {piece.name}", "outline " + " ".join(map(text, piece.outline))]
         lines += [f"grain 0,0 {text(1000 * piece.grain)}"]
@@ -224,6 +227,21 @@ def check_cloth(diagram):
     assert diagram.stripes == [complex(along / 2, across), complex(along, across / 2)]
 
 
+def check_main_lines(job, diagram):
+    """They're drawn in one repeat of the check, measured from its corner."""
+    if job.check is None:
+        assert not diagram.main_lines
+        return
+
+    (bar, bar_end, bar_width), (stripe, stripe_end, stripe_width) = diagram.main_lines
+    assert bar.imag == 0 and bar_end - bar == 1j * REPEAT[1], "a main bar is broken"
+    assert stripe.real == 0 and stripe_end - stripe == REPEAT[0], "a main stripe is broken"
+    assert diagram.pixel <= bar_width <= bar.real <= REPEAT[0] - bar_width
+    assert diagram.pixel <= stripe_width <= stripe.imag <= REPEAT[1] - stripe_width
+    crossing = diagram.check_corner + bar + stripe
+    assert max(mismatch(crossing - job.check)) < 1e-9, "a main line isn't where it lies"
+
+
 def check_rulers(diagram):
     along = [(n, [p.real for p in [at, *ends]]) for n, at, ends in diagram.ruler if at.imag < 0]
     across = [(n, [p.imag for p in [at, *ends]]) for n, at, ends in diagram.ruler if at.real < 0]
@@ -238,11 +256,17 @@ def check_rulers(diagram):
 def check_page(job, diagram, report):
     length_line, waste_line = report.splitlines()[:2]
     nap = "The nap runs with the arrows" if job.has_nap else "No nap"
-    assert [line for line, _ in diagram.prose[1:3]] == [
+    heading = [
         f"{length_line}. {waste_line}.",
         f"Check: {REPEAT[0]} cm along by {REPEAT[1]} cm across. Gap: {GAP} cm."
         f" Tolerance: {TOLERANCE} cm. {nap}.",
     ]
+    if job.check is not None:
+        heading.append(
+            f"Blue lines: a main bar lies {job.check.real:g} cm from the cut end,"
+            f" and a main stripe {job.check.imag:g} cm from the top selvage."
+        )
+    assert [line for line, at in diagram.prose[1:] if at.imag < 0] == heading
 
     heights = [at.imag for _, at in diagram.prose]
     assert all(b - a > 14 * diagram.pixel for a, b in itertools.pairwise(heights)), "lines collide"
@@ -299,6 +323,7 @@ def audit(job, tries):
     check_marks(job, diagram)
     check_nothing_is_hidden(diagram)
     check_cloth(diagram)
+    check_main_lines(job, diagram)
     check_rulers(diagram)
     check_page(job, diagram, report)
     check_totals(job, diagram, report, length)
@@ -307,6 +332,7 @@ def audit(job, tries):
 
 
 audit(trimmings_job(), tries=100)
+audit(replace(trimmings_job(), check=complex(16, -2.5)), tries=0)
 audit(patchwork_job(count=60), tries=100)
 audit(wavy_job(count=20, corners=40, radius=30, has_nap=True), tries=1000)
 audit(wavy_job(count=8, corners=500, radius=40, has_nap=False), tries=1000)

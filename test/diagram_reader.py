@@ -33,7 +33,12 @@ class Diagram:
         assert cloth.get("fill") == f"url(#{check.get('id')})"
         assert check.get("patternUnits") == "userSpaceOnUse" and pair(cloth, "x", "y") == 0
         self.cloth, self.repeat = pair(cloth, "width", "height"), pair(check, "width", "height")
-        self.stripes = [pair(stripe, "width", "height") for stripe in check]
+        self.stripes = [pair(stripe, "width", "height") for stripe in check.findall(SVG + "rect")]
+        self.check_corner = pair(check, "x", "y")
+        self.main_lines = [
+            (pair(line, "x1", "y1"), pair(line, "x2", "y2"), float(line.get("stroke-width")))
+            for line in check.findall(SVG + "line")
+        ]
         self.outlines = [points(polygon) for polygon in group.findall(SVG + "polygon")]
         self.titles = [title.text for title in group.iter(SVG + "title")]
         self.arrows = [list(map(self.on_cloth, points(p))) for p in page.findall(SVG + "polyline")]
