@@ -8,20 +8,31 @@ pub data Cloth { width: Int, repeat: Point, has_nap: Bool, check: Point? = none 
   where width > 0 and repeat.x > 0 and repeat.y > 0
 
 // A named point on the piece with that index in the job.
-pub data SeamPoint { piece: Size, name: Text, at: Point }
+pub data PiecePoint { piece: Size, name: Text, at: Point }
 
 // Two points that have to land on the same part of the check. `line` is where the job's file says
 // so.
 pub data Seam {
   name: Text,
   line: Int,
-  first: SeamPoint,
-  second: SeamPoint,
+  first: PiecePoint,
+  second: PiecePoint,
   only_way: Axis? = none,   // If there's one, the other way is free.
   tolerance: Size? = none,  // This replaces the job's.
 }
 
 pub fn Seam.is_free(self, axis: Axis) -> Bool { @only_way is some(way) and way != axis }
+
+// A point that has to land `along` beyond a main bar, and `across` beyond a main stripe. A way
+// that's none is free.
+pub data Place {
+  name: Text,
+  line: Int,
+  point: PiecePoint,
+  along: Int?,
+  across: Int?,
+  tolerance: Size? = none,  // This replaces the job's.
+}
 
 pub data Job {
   unit: Unit,
@@ -30,13 +41,23 @@ pub data Job {
   tolerance: Size,
   pieces: List<Piece>,
   seams: List<Seam>,
+  places: List<Place> = [],
 }
   where pieces.size > 0,
     every seam in seams {
       seam.first.piece < pieces.size and seam.second.piece < pieces.size
-    }
+    },
+    every place in places { place.point.piece < pieces.size },
+    places.is_empty() or cloth.check is not none
 
 // Returns the tolerance that applies to a line, given the line's own.
 pub fn Job.tolerance_for(self, own: Size?) -> Size { own else @tolerance }
+
+// Returns one of the positions on the cloth that a place asks for, or none if that way is free.
+pub fn Job.target(self, place: Place, axis: Axis) -> Int? {
+  check = @cloth.check else panic("a job with places has a check")
+  beyond = if axis is :along { place.along } else { place.across }
+  check.on(axis) + (try beyond)
+}
 
 pub fn Job.seam_indexes(self) -> List<Size> { List.filled_by(@seams.size, index => Size(index)) }

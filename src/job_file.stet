@@ -1,6 +1,6 @@
 // Reads the text of a job. README.md describes the format.
 import ./geometry { Axis, Edge, Point }
-import ./job { Cloth, Job, Seam, SeamPoint }
+import ./job { Cloth, Job, PiecePoint, Seam }
 import ./lengths { Unit, is_exactly, length_text, max_units, parse_length }
 import ./pieces { Drawing, Piece }
 import ./polygons
@@ -209,8 +209,8 @@ fn read_seam(line: Line, pieces: [Piece]) -> Seam {
   Seam {
     name,
     line: line.number,
-    first: read_seam_point(line, first, pieces),
-    second: read_seam_point(line, second, pieces),
+    first: read_piece_point(line, first, pieces),
+    second: read_piece_point(line, second, pieces),
     only_way,
     tolerance,
   }
@@ -225,14 +225,14 @@ fn read_own_tolerance(line: Line, start: Size, form: Str) -> Size? {
   }
 }
 
-fn read_seam_point(line: Line, name: Str, pieces: [Piece]) -> SeamPoint {
+fn read_piece_point(line: Line, name: Str, pieces: [Piece]) -> PiecePoint {
   (piece_name, some(point_name)) =
     name.cut('.') else fail line.mistake("`{name}` isn't of the form PIECE.POINT")
   piece = pieces.find_where(each => each.name == piece_name)
     else fail line.mistake("no piece is named {piece_name}")
   at = pieces[piece].points.get(point_name)
     else fail line.mistake("{piece_name} has no point named {point_name}")
-  SeamPoint { piece, name, at }
+  PiecePoint { piece, name, at }
 }
 
 // Rounding moves each point by up to half a tick, so an exact match may need a tolerance of one.

@@ -31,8 +31,8 @@ test "a job is read in ticks, with its pieces squared up" {
     Seam {
       name: "middle",
       line: 15,
-      first: SeamPoint { piece: 0, name: "left.notch", at: Point(333_400, 133_300) },
-      second: SeamPoint { piece: 1, name: "right.notch", at: Point(333_400, 66_700) },
+      first: PiecePoint { piece: 0, name: "left.notch", at: Point(333_400, 133_300) },
+      second: PiecePoint { piece: 1, name: "right.notch", at: Point(333_400, 66_700) },
     },
   ]
 }

@@ -2,7 +2,7 @@
 // check is the only way to make a Layout.
 import ./clearance { outlines_are_clear }
 import ./geometry { Axis, Point }
-import ./job { Job, Seam, SeamPoint }
+import ./job { Job, PiecePoint, Place, Seam }
 import ./pieces { Placement }
 import ./polygons { are_apart }
 
@@ -50,6 +50,12 @@ pub type Layout {
   // Paired points land on the same part of the check, in the ways that their seam asks for.
   claim every seam in @job.seams { is_matched(@job, @placements, seam) }
 
+  // Each placed point lands on the part of the check that was asked for.
+  claim every place in @job.places { is_in_place(@job, @placements, place) }
+
+  // With or without nap, no placed piece is upside down.
+  claim every place in @job.places { @placements[place.point.piece].facing == :forward }
+
 // Bare cloth at the cut end breaks no rule, so it's `search.plan` that claims this, and not Layout.
 pub spec fn begins_at_cut_end(layout: Layout) -> Bool {
   any i, piece in layout.job.pieces {
@@ -71,6 +77,20 @@ spec fn is_matched(job: Job, placements: [Placement], seam: Seam) -> Bool {
   }
 }
 
+// Nor does this call `misplacement` or `Job.target`.
+spec fn is_in_place(job: Job, placements: [Placement], place: Place) -> Bool {
+  check = job.cloth.check else return false
+  at = job.pieces[place.point.piece].landing(place.point.at, placements[place.point.piece])
+  tolerance = place.tolerance else job.tolerance
+  is_beyond(at.x - check.x, place.along, job.cloth.repeat.x, tolerance)
+    and is_beyond(at.y - check.y, place.across, job.cloth.repeat.y, tolerance)
+}
+
+spec fn is_beyond(from_main: Int, wanted: Int?, repeat: Int, tolerance: Int) -> Bool {
+  distance = wanted else return true
+  is_whole_repeats(from_main - distance, repeat, tolerance)
+}
+
 spec fn is_whole_repeats(distance: Int, repeat: Int, tolerance: Int) -> Bool {
   repeat > 0 and not (tolerance < distance.floor_mod(repeat) < repeat - tolerance)
 }
@@ -82,7 +102,15 @@ spec fn is_off_by(distance: Int, repeat: Int, amount: Int) -> Bool {
     and (amount == 0 or not is_whole_repeats(distance, repeat, amount - 1))
 }
 
-pub type Fault = wrong_count | off_cloth | against_nap | opposed | mismatched | too_close
+pub type Fault =
+  | wrong_count
+  | off_cloth
+  | against_nap
+  | opposed
+  | mismatched
+  | placed_backward
+  | misplaced
+  | too_close
 
 pub fn Layout.checked(job: Job, placements: [Placement]) -> Layout {
   claim if succeeds {
@@ -102,6 +130,12 @@ pub fn Layout.checked(job: Job, placements: [Placement]) -> Layout {
 
     off_by = mismatch(job, placements, seam)
     if not off_by.is_within(job.tolerance_for(seam.tolerance)) { fail Fault.mismatched }
+  }
+
+  for place in job.places {
+    if placements[place.point.piece].facing != :forward { fail Fault.placed_backward }
+    off_by = misplacement(job, placements, place)
+    if not off_by.is_within(job.tolerance_for(place.tolerance)) { fail Fault.misplaced }
   }
 
   if not keeps_gap(job, placements) { fail Fault.too_close }
@@ -189,7 +223,27 @@ pub fn mismatch(job: Job, placements: [Placement], seam: Seam) -> Miss {
   }
 }
 
-pub fn landing(job: Job, placements: [Placement], point: SeamPoint) -> Point {
+// Returns how far a placed point is from the nearest spot that was asked for.
+pub fn misplacement(job: Job, placements: [Placement], place: Place) -> Miss {
+  spec point = job.pieces[place.point.piece].landing(place.point.at, placements[place.point.piece])
+  claim (result.along is none) == (place.along is none)
+  claim (result.across is none) == (place.across is none)
+  claim if job.cloth.check is some(check) and place.along is some(beyond) {
+    result.along is some(x) and is_off_by(point.x - check.x - beyond, job.cloth.repeat.x, x)
+  }
+
+  claim if job.cloth.check is some(check) and place.across is some(beyond) {
+    result.across is some(y) and is_off_by(point.y - check.y - beyond, job.cloth.repeat.y, y)
+  }
+
+  at = landing(job, placements, place.point)
+  Miss {
+    along: job.target(place, :along).map(x => off_repeat(at.x - x, job.cloth.repeat.x)),
+    across: job.target(place, :across).map(y => off_repeat(at.y - y, job.cloth.repeat.y)),
+  }
+}
+
+pub fn landing(job: Job, placements: [Placement], point: PiecePoint) -> Point {
   job.pieces[point.piece].landing(point.at, placements[point.piece])
 }
 

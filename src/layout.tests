@@ -1,5 +1,5 @@
 import ./pieces { Facing }
-import ./samples { job_of, piece_of, plain_cloth, rectangle, seam_of }
+import ./samples { job_of, piece_of, place_of, plain_cloth, rectangle, seam_of, with_places }
 
 fn at(x: Int, y: Int, facing: Facing = :forward) -> Placement {
   Placement { corner: Point(x, y), facing }
@@ -90,4 +90,27 @@ test "a paired point turns with its piece" {
     == Miss { along: 4, across: 2 }
   expect mismatch(two_panels(), [at(0, 0), at(43, 36, :turned)], seam)
     == Miss { along: 0, across: 0 }
+}
+
+test "a placed point may be off by its tolerance, and by more only in a free way" {
+  (along, across) = each<(Int?, Int?)>((-1, none), (none, 11), (-1, 11))
+  own = each<Size?>(none, 0, 2)
+  place = Place { ..place_of((1, 5, 4), along, across), tolerance: own }
+  job = with_places(two_panels(), [place], check: Point(13, -2))
+  slip = Point(each(-3..4), each(-3..4))
+  placements = [at(0, 0), at(47 + slip.x, 37 + slip.y)]
+  tolerance = own else 1
+  if (along is none or slip.x.abs() <= tolerance)
+      and (across is none or slip.y.abs() <= tolerance) {
+    expect Layout.checked(job, placements) succeeds
+  } else {
+    expect Layout.checked(job, placements) fails :misplaced
+  }
+}
+
+test "a placed piece may not turn, even if its point would land either way" {
+  square = job_of([rectangle(20, 20)], cloth: plain_cloth)
+  job = with_places(square, [place_of((0, 10, 10), along: 0)])
+  expect Layout.checked(job, [at(0, 0)]) succeeds
+  expect Layout.checked(job, [at(0, 0, :turned)]) fails :placed_backward
 }

@@ -2,7 +2,7 @@
 import math { tau }
 import random
 import ./geometry { Edge, Point }
-import ./job { Cloth, Job, Seam, SeamPoint }
+import ./job { Cloth, Job, PiecePoint, Place, Seam }
 import ./pieces { Drawing, Piece }
 
 pub fn piece_of(corners: [(Int, Int)], name: Str = "piece") -> Piece {
@@ -32,9 +32,23 @@ pub fn seam_of(first: (Int, Int, Int), second: (Int, Int, Int)) -> Seam {
   Seam {
     name: "seam",
     line: 1,
-    first: SeamPoint { piece: first.0, name: "first", at: Point(first.1, first.2) },
-    second: SeamPoint { piece: second.0, name: "second", at: Point(second.1, second.2) },
+    first: PiecePoint { piece: first.0, name: "first", at: Point(first.1, first.2) },
+    second: PiecePoint { piece: second.0, name: "second", at: Point(second.1, second.2) },
   }
+}
+
+pub fn place_of(point: (Int, Int, Int), along: Int? = none, across: Int? = none) -> Place {
+  Place {
+    name: "place",
+    line: 1,
+    point: PiecePoint { piece: point.0, name: "point", at: Point(point.1, point.2) },
+    along,
+    across,
+  }
+}
+
+pub fn with_places(job: Job, places: [Place], check: Point = Point(0, 0)) -> Job {
+  Job { ..job, cloth: Cloth { ..job.cloth, check }, places }
 }
 
 pub const plain_cloth = Cloth { width: 100, repeat: Point(10, 8), has_nap: false }

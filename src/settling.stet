@@ -2,7 +2,7 @@
 // This slides pieces back to an exact match wherever there's room.
 import ./clusters { clusters }
 import ./geometry { Axis, Bounds, Point }
-import ./job { Job, SeamPoint }
+import ./job { Job, PiecePoint }
 import ./layout { landing, length_on_cloth, mismatch }
 import ./pieces { Placement }
 import ./polygons
@@ -30,8 +30,8 @@ pub fn settle(job: Job, edit placements: List<Placement>) {
 fn slid(
   job: Job,
   before: [Placement],
-  point: SeamPoint,
-  target: SeamPoint,
+  point: PiecePoint,
+  target: PiecePoint,
   axis: Axis,
 ) -> List<Placement>? {
   moving = exactly_matched(job, before, point.piece, axis)

@@ -1,7 +1,7 @@
 // Jobs so small that every way of matching them can be tried, and a model that does so.
 import random
 import ./geometry { Axis, Point }
-import ./job { Cloth, Job, SeamPoint }
+import ./job { Cloth, Job, PiecePoint }
 import ./samples { job_of, rectangle, seam_of }
 
 pub fn small_job(seed: Int) -> Job {
@@ -72,7 +72,7 @@ fn can_finish(job: Job, seams: [Size], edit spots: List<Spot>) -> Bool {
   false
 }
 
-fn lands_at(job: Job, spots: [Spot], point: SeamPoint) -> (Int, Int) {
+fn lands_at(job: Job, spots: [Spot], point: PiecePoint) -> (Int, Int) {
   spot = spots[point.piece]
   size = job.pieces[point.piece].size
   if spot.is_turned {
