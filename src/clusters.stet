@@ -1,16 +1,15 @@
 // Sorts pieces into the sets that seams tie together, since each set can be matched by itself.
 import ./job { Job }
 
-// These are indexes of the job's pieces and seams.
-pub data Cluster { members: List<Size>, seams: List<Size> }
+// These are indexes of the job's pieces and matches.
+pub data Cluster { members: List<Size>, matches: List<Size> }
 
-// Puts every piece in one cluster, counting only the given seams. Members are in breadth-first
+// Puts every piece in one cluster, counting only the given matches. Members are in breadth-first
 // order, so that a loop of seams closes soon after it opens.
-pub fn clusters(job: Job, seams: [Size]) -> List<Cluster> {
-  var seams_at = List.filled(job.pieces.size, List<Size>())
-  for index in seams {
-    seams_at[job.seams[index].first.piece].push(index)
-    seams_at[job.seams[index].second.piece].push(index)
+pub fn clusters(job: Job, matches: [Size]) -> List<Cluster> {
+  var matches_at = List.filled(job.pieces.size, List<Size>())
+  for index in matches {
+    for piece in job.match_at(index).pieces() { matches_at[piece].push(index) }
   }
 
   var found = List<Cluster>(), is_seen = List.filled(job.pieces.size, false)
@@ -21,9 +20,9 @@ pub fn clusters(job: Job, seams: [Size]) -> List<Cluster> {
     var inside = Set<Size>()
     var at = 0
     while at < members.size {
-      for index in seams_at[members[at]] {
+      for index in matches_at[members[at]] {
         inside.add(index)
-        for piece in [job.seams[index].first.piece, job.seams[index].second.piece] {
+        for piece in job.match_at(index).pieces() {
           if not is_seen[piece] { members.push(piece) }
           is_seen[piece] = true
         }
@@ -32,7 +31,7 @@ pub fn clusters(job: Job, seams: [Size]) -> List<Cluster> {
       at += 1
     }
 
-    found.push(Cluster { members, seams: inside.keys().sorted() })
+    found.push(Cluster { members, matches: inside.keys().sorted() })
   }
 
   found

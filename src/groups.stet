@@ -9,7 +9,7 @@ import ./spans { Span, Window }
 // Row a and column b say how much further on node b may be than node a, if there's a limit.
 type Limits = List<List<Int?>>
 
-// Its nodes are positions in `pieces`, and then one more for the selvage.
+// Its nodes are positions in `pieces`, and then one more for the cloth's corner.
 pub type Group {
   pub readonly pieces: List<Size>,
   pub readonly facing: Facing,

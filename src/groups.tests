@@ -9,7 +9,8 @@ test "pieces that go anywhere in their windows, in any order, all match" (seed: 
   var rng = random.new(seed)
   var placements = List.filled(job.pieces.size, Placement { corner: Point(0, 0), facing: :forward })
   for matched in all_matched {
-    is_turned = not job.cloth.has_nap and rng.chance(0.5)
+    is_placed = job.places.any(place => matched.cluster.members.has(place.point.piece))
+    is_turned = not job.cloth.has_nap and not is_placed and rng.chance(0.5)
     group = if is_turned { Group(job, matched).turned(job) } else { Group(job, matched) }
     var order = List.filled_by(group.pieces.size, node => Size(node)), pins = List<Pin>()
     rng.shuffle(edit order)

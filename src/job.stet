@@ -34,6 +34,10 @@ pub data Place {
   tolerance: Size? = none,  // This replaces the job's.
 }
 
+fn Place.beyond(self, axis: Axis) -> Int? {
+  if axis is :along { @along } else { @across }
+}
+
 pub data Job {
   unit: Unit,
   cloth: Cloth,
@@ -56,8 +60,39 @@ pub fn Job.tolerance_for(self, own: Size?) -> Size { own else @tolerance }
 // Returns one of the positions on the cloth that a place asks for, or none if that way is free.
 pub fn Job.target(self, place: Place, axis: Axis) -> Int? {
   check = @cloth.check else panic("a job with places has a check")
-  beyond = if axis is :along { place.along } else { place.across }
-  check.on(axis) + (try beyond)
+  check.on(axis) + (try place.beyond(axis))
 }
 
-pub fn Job.seam_indexes(self) -> List<Size> { List.filled_by(@seams.size, index => Size(index)) }
+// A line that asks for a match: of two points with each other, or of one with the cloth.
+pub type Match = seam(read Seam) | place(read Place)
+
+// Matches are numbered as their marks are, so the places follow the seams.
+pub fn Job.match_indexes(self) -> List<Size> {
+  List.filled_by(@seams.size + @places.size, index => Size(index))
+}
+
+pub fn Job.match_at(self, index: Size) -> Match {
+  if index < @seams.size { :seam(@seams[index]) } else { :place(@places[index - @seams.size]) }
+}
+
+// A match that's on one piece gives it twice.
+pub fn Match.pieces(self) -> [Size; 2] {
+  match self {
+    :seam(seam) => [seam.first.piece, seam.second.piece]
+    :place(place) => [place.point.piece, place.point.piece]
+  }
+}
+
+pub fn Match.is_free(self, axis: Axis) -> Bool {
+  match self {
+    :seam(seam) => seam.is_free(axis)
+    :place(place) => place.beyond(axis) is none
+  }
+}
+
+pub fn Match.own_tolerance(self) -> Size? {
+  match self {
+    :seam(seam) => seam.tolerance
+    :place(place) => place.tolerance
+  }
+}

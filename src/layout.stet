@@ -2,7 +2,7 @@
 // check is the only way to make a Layout.
 import ./clearance { outlines_are_clear }
 import ./geometry { Axis, Point }
-import ./job { Job, PiecePoint, Place, Seam }
+import ./job { Job, Match, PiecePoint, Place, Seam }
 import ./pieces { Placement }
 import ./polygons { are_apart }
 
@@ -59,8 +59,15 @@ pub type Layout {
 // Bare cloth at the cut end breaks no rule, so it's `search.plan` that claims this, and not Layout.
 pub spec fn begins_at_cut_end(layout: Layout) -> Bool {
   any i, piece in layout.job.pieces {
-    any corner in piece.outline { piece.landing(corner, layout.placements[i]).x == 0 }
+    any corner in piece.outline {
+      may_begin_at(layout.job, piece.landing(corner, layout.placements[i]).x)
+    }
   }
+}
+
+// Only a job with a place along the cloth may begin with bare cloth, and with less than a repeat.
+pub spec fn may_begin_at(job: Job, x: Int) -> Bool {
+  x == 0 or (0 < x < job.cloth.repeat.x and any place in job.places { place.along is not none })
 }
 
 // This doesn't call `mismatch`, so that a slip there can't hide from the claim.
@@ -205,6 +212,13 @@ pub fn Miss.on(self, axis: Axis) -> Int? {
 
 pub fn Miss.is_within(self, tolerance: Size) -> Bool {
   not (@along is some(x) and x > tolerance) and not (@across is some(y) and y > tolerance)
+}
+
+pub fn miss(job: Job, placements: [Placement], wanted: Match) -> Miss {
+  match wanted {
+    :seam(seam) => mismatch(job, placements, seam)
+    :place(place) => misplacement(job, placements, place)
+  }
 }
 
 // Returns how far the check is off between a seam's two points.

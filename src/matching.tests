@@ -1,8 +1,8 @@
 import random
 import ./geometry { Point }
 import ./job { Cloth, Seam }
-import ./samples { job_of, napped_cloth, plain_cloth, rectangle, seam_of }
-import ./small_worlds { can_match, small_job }
+import ./samples { job_of, napped_cloth, place_of, plain_cloth, rectangle, seam_of, with_places }
+import ./small_worlds { can_match, small_job, with_only }
 
 fn obstacles_of(job: Job, patience: Int = default_patience) -> List<Obstacle> {
   _ = match_seams(job, patience) catch e { return e.obstacles }
@@ -59,6 +59,17 @@ test "cloth that's too narrow isn't called a contradiction" {
     == [:too_wide(0), :too_wide(1)]
 }
 
+test "places that contradict through a seam are named with it, and a place across isn't" {
+  places = [
+    place_of((0, 0, 0), along: 0),
+    place_of((0, 0, 0), across: 3),
+    place_of((1, 0, 0), along: 1),
+  ]
+  expect obstacles_of(with_places(panels(2, []), places)) == []
+  expect obstacles_of(with_places(panels(2, [seam_of((0, 0, 0), (1, 0, 0))]), places))
+    == [:contradiction([0, 1, 3])]
+}
+
 test "a piece that's too wide doesn't hide a contradiction" {
   expect obstacles_of(panels(2, ring(2, 1), Cloth { ..napped_cloth, width: 19 }))
     == [:too_wide(0), :too_wide(1), :contradiction([0, 1])]
@@ -78,8 +89,8 @@ fn tangle(count: Size, more: [Seam] = []) -> Job {
 
 test "a search that gives up says so" {
   job = tangle(5)
-  expect obstacles_of(job) == [:contradiction(job.seam_indexes())]
-  expect obstacles_of(job, patience: 100) == [:undecided(job.seam_indexes())]
+  expect obstacles_of(job) == [:contradiction(job.match_indexes())]
+  expect obstacles_of(job, patience: 100) == [:undecided(job.match_indexes())]
 }
 
 test "a ring and a flap that's sewn to it are separate contradictions" {
@@ -95,13 +106,15 @@ fn braced_tangle(count: Size) -> Job { tangle(count, [seam_of((0, 1, 0), (1, 0, 
 
 test "a sure contradiction isn't called undecided because it couldn't be narrowed down" {
   job = braced_tangle(5)
-  expect obstacles_of(job, patience: 1_350) == [:unnarrowed(job.seam_indexes())]
+  expect obstacles_of(job, patience: 1_350) == [:unnarrowed(job.match_indexes())]
 }
 
-test "the named seams can't be matched, each is needed, and the rest can be" (seed: u32) {
+test "the named seams and places can't be matched, each is needed, and the rest can be" (
+  seed: u32,
+) {
   job = small_job(seed)
   wide_job = widened(job)
-  var rest = job.seam_indexes()
+  var rest = job.match_indexes()
   for obstacle in obstacles_of(job) {
     (judged, seams) = match obstacle {
       :contradiction(named) => (wide_job, named)
@@ -135,11 +148,11 @@ test "nap changes nothing about matching, even how soon the search gives up" (se
   }
 }
 
-test "however soon the search gives up, it blames no innocent seam" (seed: u32) {
+test "however soon the search gives up, it blames no innocent seam or place" (seed: u32) {
   job = small_job(seed)
   for patience in [0, 10, 30, 100] {
     obstacles = obstacles_of(job, patience)
-    if obstacles.is_empty() { expect can_match(job, job.seam_indexes()) }
+    if obstacles.is_empty() { expect can_match(job, job.match_indexes()) }
     for obstacle in obstacles {
       if obstacle is :contradiction(seams) { expect is_minimal_conflict(widened(job), seams) }
       if obstacle is :narrow_cloth(seams) { expect is_minimal_conflict(job, seams) }
@@ -153,8 +166,7 @@ test "seams that the search gives up on aren't matched when they're given alone"
     for patience in [0, 10, 30, 100, 300, 1000] {
       for obstacle in obstacles_of(job, patience) {
         :undecided(named) = obstacle else continue
-        alone = Job { ..job, seams: named.map(index => job.seams[index]) }
-        expect not obstacles_of(alone, patience).is_empty()
+        expect not obstacles_of(with_only(job, named), patience).is_empty()
       }
     }
   }

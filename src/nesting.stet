@@ -24,6 +24,7 @@ pub data Nest { recipe: Recipe, corners: List<Point> = [], length: Int = 0 }
 
 pub type Nester {
   pub readonly job: Job,
+  pub readonly may_turn: List<Bool>,  // This has an entry for each group.
   groups: List<BothWays<Group>>,
   shapes: List<BothWays<List<Shape>>>,
 }
@@ -40,7 +41,12 @@ pub fn Nester.new(job: Job, matches: [Matched]) -> Nester {
     turned: shapes_of(job, board, group.turned),
   })
 
-  Nester { job, groups, shapes }
+  may_turn = matches.map(matched => {
+    not job.cloth.has_nap
+      and not matched.cluster.matches.any(index => job.match_at(index) is :place(_))
+  })
+
+  Nester { job, may_turn, groups, shapes }
 }
 
 fn shapes_of(job: Job, board: Board, group: Group) -> List<Shape> {

@@ -4,7 +4,7 @@ import random { Rng }
 import ./board { Board }
 import ./geometry { Point }
 import ./job { Job }
-import ./layout { Layout, begins_at_cut_end }
+import ./layout { Layout, begins_at_cut_end, may_begin_at }
 import ./matching
 import ./nesting { Nest, Nester, Recipe }
 import ./pieces { Placement }
@@ -29,17 +29,20 @@ pub fn plan(job: Job, tries: Size, seed: Int) -> Layout {
   nester = Nester(job, matching.match_seams(job))
   var placements = nester.placements(shortest_nest(nester, tries, seed))
   settle(job, edit placements)
-  Layout.checked(job, moved_to_cut_end(placements)) catch fault {
+  Layout.checked(job, moved_to_cut_end(job, placements)) catch fault {
     panic("the search broke a rule: {fault}")
   }
 }
 
-// Settling may slide the first piece along. Moving all the pieces back together changes no match.
-fn moved_to_cut_end(placements: [Placement]) -> List<Placement> {
-  claim any placement in result { placement.corner.x == 0 }
+// Settling may slide the first piece along. Moving all the pieces back together changes no seam,
+// but a place along the cloth only lets them move by whole repeats.
+fn moved_to_cut_end(job: Job, placements: [Placement]) -> List<Placement> {
+  claim any placement in result { may_begin_at(job, placement.corner.x) }
 
   first = placements.min_by(placement => placement.corner.x) else panic("a job has pieces")
-  shift = Point(first.corner.x, 0)
+  is_placed_along = job.places.any(place => place.along is not none)
+  bare = if is_placed_along { first.corner.x.floor_mod(job.cloth.repeat.x) } else { 0 }
+  shift = Point(first.corner.x - bare, 0)
   placements.map(placement => Placement { ..placement, corner: placement.corner.minus(shift) })
 }
 
@@ -61,7 +64,7 @@ fn anneal(nester: Nester, start: Nest, tries: Size, edit rng: Rng) -> Nest {
     temperature = starting_temperature * F64(best.length) * F64(tries - done) / F64(tries)
     allowance = (-temperature * (1.0 - rng.float()).ln()).to_int() else panic("the draw is finite")
 
-    recipe = varied(current.recipe, not nester.job.cloth.has_nap, edit rng)
+    recipe = varied(current.recipe, nester.may_turn, edit rng)
     known = current.corners_shared_with(recipe)
     current = nester.lay_out(edit board, recipe, known, current.length + allowance) else continue
     if current.length < best.length { best = current }
@@ -70,11 +73,11 @@ fn anneal(nester: Nester, start: Nest, tries: Size, edit rng: Rng) -> Nest {
   best
 }
 
-fn varied(take recipe: Recipe, may_turn: Bool, edit rng: Rng) -> Recipe {
+fn varied(take recipe: Recipe, may_turn: [Bool], edit rng: Rng) -> Recipe {
   loop {
     at = rng.below(recipe.steps.size)
     other = rng.below(recipe.steps.size)
-    match rng.below(if may_turn { 4 } else { 3 }) {
+    match rng.below(if may_turn.has(true) { 4 } else { 3 }) {
       0 => recipe.steps.swap(at, other)
       1 => {
         step = recipe.steps.remove(at)
@@ -83,7 +86,7 @@ fn varied(take recipe: Recipe, may_turn: Bool, edit rng: Rng) -> Recipe {
       2 => recipe.steps[at].side = if rng.chance(0.5) { :near } else { :far }
       else => {
         group = recipe.steps[at].group
-        recipe.is_turned[group] = not recipe.is_turned[group]
+        recipe.is_turned[group] = may_turn[group] and not recipe.is_turned[group]
       }
     }
 

@@ -1,7 +1,10 @@
 import ./geometry { Point }
 import ./job { Cloth }
 import ./job_file
-import ./samples { job_of, napped_cloth, piece_of, plain_cloth, random_star, rectangle, seam_of }
+import ./samples {
+  job_of, napped_cloth, piece_of, place_of, plain_cloth, random_star, rectangle, seam_of,
+  with_places,
+}
 import ./small_worlds { can_match, small_job }
 
 test "the search finds a perfect fit that laying the largest first misses" {
@@ -27,6 +30,28 @@ test "sewn pieces are turned together to save room" {
     :turned,
   ] | [:turned, :turned, :forward, :forward]
   expect layout.length < plan(job_of(triangles, seams, napped_cloth), 200, 1).length
+}
+
+test "placed pieces, and those sewn to them, aren't turned to save room" {
+  triangles = List.filled(4, piece_of([(0, 0), (100, 0), (0, 48)]))
+  job = job_of(
+    triangles,
+    [seam_of((0, 0, 0), (1, 0, 0)), seam_of((2, 0, 0), (3, 0, 0))],
+    plain_cloth,
+  )
+  places = [place_of((1, 0, 0), along: 0), place_of((2, 0, 0), along: 0)]
+  expect plan(with_places(job, places[..1]), 200, 1).placements.map(placement => placement.facing)
+    == [:forward, :forward, :turned, :turned]
+  expect plan(with_places(job, places), 200, 1).placements
+    .all(placement => placement.facing == :forward)
+}
+
+test "only a place along leaves bare cloth at the cut end, and less than a repeat" {
+  (place, bare) = each((place_of((0, 0, 0), along: 3), 3), (place_of((0, 0, 0), across: 0), 0))
+  job = with_places(job_of([rectangle(20, 20)]), [place])
+  expect plan(job, 4, 1).length == 20 + bare
+  expect moved_to_cut_end(job, [Placement { corner: Point(23, 0), facing: :forward }])[0].corner.x
+    == bare
 }
 
 test "the same seed gives the same layout" {
@@ -60,16 +85,16 @@ test "no cloth is left bare at the cut end when the first piece slides to match"
   expect layout.placements[0].corner.x == 0 and layout.length == 1_102_000
 }
 
-test "a small job is laid out just if its seams can be matched" (seed: u32) {
+test "a small job is laid out just if its seams and places can be matched" (seed: u32) {
   job = small_job(seed)
-  if can_match(job, job.seam_indexes()) {
+  if can_match(job, job.match_indexes()) {
     expect plan(job, 12, seed).length <= plan(job, 0, seed).length
   } else {
     expect plan(job, 12, seed) fails matching.Impossible { .. }
   }
 }
 
-// The seams are made to suit hidden positions, so they can always be matched.
+// The seams and places are made to suit hidden positions, so they can always be matched.
 fn matchable_job(edit rng: Rng) -> Job {
   cloth = Cloth {
     width: rng.between(1500, 4000),
@@ -87,7 +112,15 @@ fn matchable_job(edit rng: Rng) -> Job {
     seam_of((first, 0, 0), (second, at.x, at.y))
   })
 
-  job_of(pieces, seams, cloth, gap: rng.below(15), tolerance: tolerance)
+  job = job_of(pieces, seams, cloth, gap: rng.below(15), tolerance: tolerance)
+  with_places(job, List.filled_by(rng.below(4), _ => {
+    piece = rng.below(5)
+    place_of(
+      (piece, 0, 0),
+      hidden[piece].x + rng.below(tolerance + 1),
+      hidden[piece].y - rng.below(tolerance + 1),
+    )
+  }))
 }
 
 test "odd shapes with loops of seams get a layout that passes the check" (seed: u32) {

@@ -3,7 +3,7 @@
 import ./clusters { clusters }
 import ./geometry { Axis, Bounds, Point }
 import ./job { Job, PiecePoint }
-import ./layout { landing, length_on_cloth, mismatch }
+import ./layout { landing, length_on_cloth, mismatch, miss }
 import ./pieces { Placement }
 import ./polygons
 
@@ -45,16 +45,21 @@ fn slid(
   for piece in moving { after[piece].corner = after[piece].corner.plus(shift) }
 
   if (try length_on_cloth(job, after)) > (try length_on_cloth(job, before)) { return none }
-  for seam in job.seams {
-    if not mismatch(job, after, seam).is_within(job.tolerance_for(seam.tolerance)) { return none }
-  }
-
+  if job.match_indexes().any(index => is_spoiled(job, index, before, after, axis)) { return none }
   if total_error(job, after, axis) > total_error(job, before, axis) { return none }
   if has_room(job, after, moving) { after } else { none }
 }
 
+// A match that was exact has to stay so, and any other has to stay within its tolerance.
+fn is_spoiled(job: Job, index: Size, before: [Placement], after: [Placement], axis: Axis) -> Bool {
+  wanted = job.match_at(index)
+  error = miss(job, after, wanted).on(axis) else return false
+  was_exact = miss(job, before, wanted).on(axis) == 0
+  error > (if was_exact { 0 } else { job.tolerance_for(wanted.own_tolerance()) })
+}
+
 fn mismatches(job: Job, placements: [Placement], axis: Axis) -> List<Int?> {
-  job.seams.map(seam => mismatch(job, placements, seam).on(axis))
+  job.match_indexes().map(index => miss(job, placements, job.match_at(index)).on(axis))
 }
 
 fn total_error(job: Job, placements: [Placement], axis: Axis) -> Int {
@@ -63,7 +68,7 @@ fn total_error(job: Job, placements: [Placement], axis: Axis) -> Int {
 
 fn exactly_matched(job: Job, placements: [Placement], piece: Size, axis: Axis) -> Set<Size> {
   errors = mismatches(job, placements, axis)
-  found = clusters(job, job.seam_indexes().filter(seam => errors[seam] == 0))
+  found = clusters(job, job.match_indexes().filter(seam => errors[seam] == 0))
   cluster =
     found.first_where(each => each.members.has(piece)) else panic("every piece is in a cluster")
   Set.of(cluster.members)

@@ -1,5 +1,5 @@
 import ./job { Seam }
-import ./samples { job_of, rectangle, seam_of }
+import ./samples { job_of, place_of, rectangle, seam_of, with_places }
 
 fn forward_at(corners: [(Int, Int)]) -> List<Placement> {
   corners.map(((x, y)) => Placement { corner: Point(x, y), facing: :forward })
@@ -37,4 +37,15 @@ test "a seam's free way is neither settled nor in the way of another seam's" {
   var placements = forward_at([(0, 0), (9, 23), (17, 49)])
   settle(job, edit placements)
   expect placements == forward_at([(0, 0), (10, 24), (20, 49)])
+}
+
+test "a seam is settled by the piece that isn't exactly in its place" {
+  sewn = job_of(
+    [20, 20, 50].map(length => rectangle(length, 15)),
+    [seam_of((0, 0, 0), (1, 0, 0))],
+    tolerance: 1,
+  )
+  var placements = forward_at([(10, 0), (9, 24), (0, 48)])
+  settle(with_places(sewn, [place_of((1, 0, 0), along: 9)]), edit placements)
+  expect placements == forward_at([(9, 0), (9, 24), (0, 48)])
 }

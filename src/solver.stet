@@ -1,11 +1,12 @@
-// Decides whether all the seams of a cluster can be matched at once, before anything is laid out.
+// Decides whether all of a cluster's seams and places can be matched, before anything is laid out.
 //
 // A seam lets its two pieces be any whole number of repeats apart. Once that number is chosen, the
 // seam is just a link between two positions. So this searches through those choices. At a dead end
-// it jumps back to the latest choice that had a part in it.
+// it jumps back to the latest choice that had a part in it. A place links its piece to the cloth's
+// corner in the same way.
 //
 // Nap plays no part, and every piece is taken to face forward. Sewn pieces may only turn together,
-// and that's like turning the whole cloth, which changes no match.
+// and that's like turning the whole cloth, which changes no seam. Placed pieces never turn.
 import ./clusters { Cluster }
 import ./geometry { Axis }
 import ./job { Job }
@@ -17,15 +18,15 @@ pub const default_patience = 50_000_000
 
 pub data Rules { fits_width: Bool, patience: Int = default_patience }
 
-// The links' nodes are the cluster's members, and then one more for the selvage at y = 0. Positions
-// that satisfy them match every seam, and still do if any piece is moved by whole repeats.
+// The links' nodes are the cluster's members, and then one more for the cloth's corner. Positions
+// that satisfy them make every match, and still do if any piece is moved by whole repeats.
 pub data Solution { along: Links, across: Links }
 
-// `impossible` holds seams that can't all be matched, though some of them may be innocent.
+// `impossible` holds matches that can't all be made, though some of them may be innocent.
 pub type Outcome = solved(Solution) | impossible(List<Size>) | gave_up
 
-// Each holds nodes, apart from `index`, which is one of the job's seams.
-type Decision = seam(index: Size, first: Size, second: Size, axis: Axis) | width(node: Size)
+// Each holds nodes, apart from `index`, which is one of the job's matches.
+type Decision = way(index: Size, first: Size, second: Size, axis: Axis) | width(node: Size)
 
 // The distance from one node to another has to be in the span, give or take whole repeats.
 data Tie { from: Size, to: Size, axis: Axis, span: Span }
@@ -42,7 +43,7 @@ pub fn solve(job: Job, cluster: Cluster, rules: Rules) -> Outcome {
     var choice = solver.first_choice(choices.size)
     while choice.value > choice.last {
       earlier = choice.blamed.keys().filter(decision => decision < choices.size)
-      culprit = earlier.max() else return :impossible(solver.seams_among(choice.blamed))
+      culprit = earlier.max() else return :impossible(solver.matches_among(choice.blamed))
       patience -= (choices.size - culprit) * solver.decisions.size
       if patience < 0 { return :gave_up }
 
@@ -69,15 +70,18 @@ fn Solver.new(job: Job, cluster: Cluster, rules: Rules) -> Solver {
 fn list_decisions(job: Job, cluster: Cluster, rules: Rules) -> List<Decision> {
   var decisions = List<Decision>(), nodes = Map<Size, Size>()
   for node, piece in cluster.members { nodes[piece] = node }
-  ends = cluster.seams.map(
-    index => (index, nodes[job.seams[index].first.piece], nodes[job.seams[index].second.piece])
-  )
+  ends = cluster.matches.map(index => {
+    [first, second] = job.match_at(index).pieces()
+    (index, nodes[first], nodes[second])
+  })
 
   for node in 0..cluster.members.size {
     for (index, first, second) in ends {
       if max(first, second) != node { continue }
       for axis in Axis.all {
-        if not job.seams[index].is_free(axis) { decisions.push(:seam(index, first, second, axis)) }
+        if not job.match_at(index).is_free(axis) {
+          decisions.push(:way(index, first, second, axis))
+        }
       }
     }
 
@@ -88,16 +92,24 @@ fn list_decisions(job: Job, cluster: Cluster, rules: Rules) -> List<Decision> {
 }
 
 fn Solver.tie(self, at: Size) -> Tie {
+  cloth_corner = @cluster.members.size
   match @decisions[at] {
-    :seam(index, first, second, axis) => {
-      seam = @job.seams[index]
-      exact = seam.first.at.minus(seam.second.at).on(axis)
-      tolerance = @job.tolerance_for(seam.tolerance)
-      Tie { from: first, to: second, axis, span: Span(exact - tolerance, exact + tolerance) }
+    :way(index, first, second, axis) => {
+      wanted = @job.match_at(index)
+      (from, exact) = match wanted {
+        :seam(seam) => (first, seam.first.at.minus(seam.second.at).on(axis))
+        :place(place) => {
+          target = @job.target(place, axis) else panic("a free way needs no decision")
+          (cloth_corner, target - place.point.at.on(axis))
+        }
+      }
+
+      tolerance = @job.tolerance_for(wanted.own_tolerance())
+      Tie { from, to: second, axis, span: Span(exact - tolerance, exact + tolerance) }
     }
     :width(node) => {
       room = @job.cloth.width - @job.pieces[@cluster.members[node]].size.y
-      Tie { from: @cluster.members.size, to: node, axis: :across, span: Span(0, room) }
+      Tie { from: cloth_corner, to: node, axis: :across, span: Span(0, room) }
     }
   }
 }
@@ -132,11 +144,11 @@ fn Solver.apply(edit self, at: Size, value: Int) {
   }
 }
 
-fn Solver.seams_among(self, decisions: Set<Size>) -> List<Size> {
-  var seams = Set<Size>()
+fn Solver.matches_among(self, decisions: Set<Size>) -> List<Size> {
+  var matches = Set<Size>()
   for at in decisions {
-    if @decisions[at] is :seam(index, _, _, _) { seams.add(index) }
+    if @decisions[at] is :way(index, _, _, _) { matches.add(index) }
   }
 
-  seams.keys().sorted()
+  matches.keys().sorted()
 }

@@ -2,13 +2,13 @@ import ./clusters { clusters }
 import ./samples { job_of, plain_cloth, rectangle, seam_of }
 import ./small_worlds { can_match, small_job }
 
-fn all_clusters(job: Job) -> List<Cluster> { clusters(job, job.seam_indexes()) }
+fn all_clusters(job: Job) -> List<Cluster> { clusters(job, job.match_indexes()) }
 
 test "seams are matched just if trying every position matches them" (seed: u32) {
   job = small_job(seed)
   for cluster in all_clusters(job) {
     match solve(job, cluster, Rules { fits_width: true }) {
-      :solved(_) => expect can_match(job, cluster.seams)
+      :solved(_) => expect can_match(job, cluster.matches)
       :impossible(seams) => expect not can_match(job, seams)
       :gave_up => panic("a small job is always decided")
     }
