@@ -5,7 +5,7 @@ import ./labels { Label, fit_label }
 import ./layout { Layout, landing }
 import ./lengths { length_text, round_number_up_to, ticks_per_unit }
 import ./marks { disc_middles, disc_radius }
-import ./report { length_line, seam_text, waste_line, with_unit }
+import ./report { length_line, match_text, waste_line, with_unit }
 
 // These are in pixels.
 const left = 60.0
@@ -85,7 +85,7 @@ fn footnotes(layout: Layout) -> List<Text> {
   var lines: List<Text> = [
     "Cut in one layer, face up. Arrows show the grain, and numbers show the paired points.",
   ]
-  for index, seam in layout.job.seams { lines.push("{index + 1}. {seam_text(seam)}") }
+  for index, seam in layout.job.seams { lines.push("{index + 1}. {match_text(:seam(seam))}") }
   lines
 }
 

@@ -75,11 +75,36 @@ pub fn Job.match_at(self, index: Size) -> Match {
   if index < @seams.size { :seam(@seams[index]) } else { :place(@places[index - @seams.size]) }
 }
 
+pub fn Job.in_file_order(self, matches: [Size]) -> List<Size> {
+  matches.sorted_by(index => @match_at(index).line())
+}
+
 // A match that's on one piece gives it twice.
 pub fn Match.pieces(self) -> [Size; 2] {
   match self {
     :seam(seam) => [seam.first.piece, seam.second.piece]
     :place(place) => [place.point.piece, place.point.piece]
+  }
+}
+
+pub fn Match.line(self) -> Int {
+  match self {
+    :seam(seam) => seam.line
+    :place(place) => place.line
+  }
+}
+
+pub fn Match.keyword(self) -> Str {
+  match self {
+    :seam(_) => "seam"
+    :place(_) => "place"
+  }
+}
+
+pub fn Match.name(self) -> Str {
+  match self {
+    :seam(seam) => seam.name
+    :place(place) => place.name
   }
 }
 

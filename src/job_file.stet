@@ -1,6 +1,6 @@
 // Reads the text of a job. README.md describes the format.
 import ./geometry { Axis, Edge, Point }
-import ./job { Cloth, Job, PiecePoint, Seam }
+import ./job { Cloth, Job, PiecePoint, Place, Seam }
 import ./lengths { Unit, is_exactly, length_text, max_units, parse_length }
 import ./pieces { Drawing, Piece }
 import ./polygons
@@ -21,6 +21,7 @@ data Sections {
   settings: Map<Text, Line> = Map(),
   pieces: List<PieceLines> = [],
   seams: List<Line> = [],
+  places: List<Line> = [],
 }
 
 pub fn parse(text: Str) -> Job {
@@ -39,7 +40,12 @@ pub fn parse(text: Str) -> Job {
   pieces = read_pieces(sections.pieces, unit)
   if pieces.is_empty() { fail Mistake { line: none, message: "there are no pieces" } }
   seams = sections.seams.map(line => read_seam(line, pieces))
-  parsed = Job { unit, cloth, gap, tolerance, pieces, seams }
+  if cloth.check is none and sections.places.first() is some(line) {
+    fail line.mistake("a place needs a `check` line, to say where the main bars and stripes lie")
+  }
+
+  places = sections.places.map(line => read_place(line, pieces))
+  parsed = Job { unit, cloth, gap, tolerance, pieces, seams, places }
   refuse_exact_on_slant(parsed)
   parsed
 }
@@ -62,6 +68,7 @@ fn split_sections(text: Str) -> Sections {
         piece.body.push(line)
       }
       "seam" => sections.seams.push(line)
+      "place" => sections.places.push(line)
       else => fail line.mistake("`{keyword}` isn't a word that can begin a line")
     }
   }
@@ -216,6 +223,35 @@ fn read_seam(line: Line, pieces: [Piece]) -> Seam {
   }
 }
 
+fn read_place(line: Line, pieces: [Piece]) -> Place {
+  form = "NAME PIECE.POINT [along D] [across D] [tolerance T]"
+  [name, point, ..] = line.values else fail line.expected(form)
+  var next: Size = 2
+  along = read_way(line, :along, edit next)
+  across = read_way(line, :across, edit next)
+  tolerance = read_own_tolerance(line, next, form)
+  if along is none and across is none {
+    fail line.mistake("a place needs `along D`, `across D` or both")
+  }
+
+  Place {
+    name,
+    line: line.number,
+    point: read_piece_point(line, point, pieces),
+    along,
+    across,
+    tolerance,
+  }
+}
+
+// If this way and a distance come next, reads the distance and moves past them.
+fn read_way(line: Line, way: Axis, edit next: Size) -> Int? {
+  [word, distance, ..] = line.values[next..] else return none
+  if word != way.name { return none }
+  next += 2
+  line.length(distance)
+}
+
 // Reads the rest of a line, from the value at `start`. Only a tolerance may be left.
 fn read_own_tolerance(line: Line, start: Size, form: Str) -> Size? {
   match line.values[start..] {
@@ -237,13 +273,15 @@ fn read_piece_point(line: Line, name: Str, pieces: [Piece]) -> PiecePoint {
 
 // Rounding moves each point by up to half a tick, so an exact match may need a tolerance of one.
 fn refuse_exact_on_slant(job: Job) {
-  for seam in job.seams {
-    if job.tolerance_for(seam.tolerance) > 0 { continue }
-    for index in [seam.first.piece, seam.second.piece] {
-      if not job.pieces[index].was_slanted { continue }
-      message = "seam {seam.name} needs a tolerance of at least {length_text(1)}, since piece"
-        + " {job.pieces[index].name} has a slanted grain line and its points are rounded"
-      fail Mistake { line: seam.line, message }
+  for index in job.in_file_order(job.match_indexes()) {
+    wanted = job.match_at(index)
+    if job.tolerance_for(wanted.own_tolerance()) > 0 { continue }
+    for piece in wanted.pieces() {
+      if not job.pieces[piece].was_slanted { continue }
+      message = "{wanted.keyword()} {wanted.name()} needs a tolerance of at least"
+        + " {length_text(1)}, since piece {job.pieces[piece].name} has a slanted grain line"
+        + " and its points are rounded"
+      fail Mistake { line: wanted.line(), message }
     }
   }
 }

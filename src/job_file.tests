@@ -151,6 +151,48 @@ test "a mistake in a seam is named" {
     == "15: the tolerance can't be negative"
 }
 
+// The place is on line 17.
+fn with_place(words: Str) -> Text { "{sample}\ncheck 3 2\nplace {words}" }
+
+test "a place gives one way or both, and isn't inherited by a copy or a mirror" {
+  (ways, along, across) = each<(Str, Int?, Int?)>(
+    ("along -1", -10_000, none),
+    ("across 9.5", none, 95_000),
+    ("along 0 across 2", 0, 20_000),
+  )
+  (words, tolerance) = each<(Str, Size?)>(("", none), ("tolerance 0.05", 500))
+  point = PiecePoint { piece: 0, name: "left.notch", at: Point(333_400, 133_300) }
+  expect parse(with_place("hem left.notch {ways} {words}")).places
+    == [Place { name: "hem", line: 17, point, along, across, tolerance }]
+}
+
+fn mistake_in_place(words: Str) -> Text { mistake_with(sample, with_place(words)) }
+
+test "a mistake in a place is named" {
+  expect mistake_in_place("hem left.notch {each("", "tolerance 1")}")
+    == "17: a place needs `along D`, `across D` or both"
+  expect mistake_in_place("hem left.hem along 0") == "17: left has no point named hem"
+  expect mistake_in_place("hem left.notch along 0 tolerance -1")
+    == "17: the tolerance can't be negative"
+  expect mistake_in_place("hem left.notch along across 0")
+    == "17: `across` isn't a number from -10000 to 10000"
+}
+
+test "missing, extra or misordered words on a place are refused" {
+  ends: List<Text> = [
+    "along",
+    "across 0 along 0",
+    "along 0 along 1",
+    "tolerance 1 along 0",
+    "along 0 1",
+    "across 0 tolerance",
+  ]
+  for words in ends.map(end => "hem left.notch {end}") + ["", "hem", "left.notch along 0"] {
+    expect mistake_in_place(words)
+      == "17: expected `place NAME PIECE.POINT [along D] [across D] [tolerance T]`"
+  }
+}
+
 // The second square's points are the first's, all moved by the same step, so they match exactly.
 fn like_squares(edit rng: random.Rng, grain: Point, tolerance: Str) -> Text {
   square = "outline 0,0 20,0 20,20 0,20\ngrain 0,0 {grain.x},{grain.y}\n"
@@ -209,13 +251,21 @@ test "a slanted piece goes by the tolerance that applies to its seam" {
   expect parse(slanted.replace("tolerance 0.1", "tolerance 0") + " tolerance 0.0001") succeeds
 }
 
+test "a slanted piece goes by the tolerance that applies to its place, and the first line is named" {
+  slanted = with_place("hem right.notch across 0").replace("5,30", "6,30")
+  expect parse(slanted) succeeds
+  expect parse("{slanted} tolerance 0") fails Mistake { line: some(17), .. }
+
+  exact = slanted.replace("tolerance 0.1", "tolerance 0")
+  expect parse("place top left.notch along 0\n{exact}") fails Mistake { line: some(1), .. }
+  expect parse(exact.replace("seam", "#")) fails Mistake { line: some(17), .. }
+  expect parse(exact.replace("seam", "#") + " tolerance 0.0001") succeeds
+}
+
 test "damaged text is read or refused, without a panic" (position: u16, inserted: Text?) {
-  at = Int(position) % sample.size
-  damaged = if inserted is some(text) {
-    "{sample[..at]}{text}{sample[at + 1..]}"
-  } else {
-    copy sample[..at]
-  }
+  job = each(copy sample, with_place("hem left.notch along 1 across 2 tolerance 1"))
+  at = Int(position) % job.size
+  damaged = if inserted is some(text) { "{job[..at]}{text}{job[at + 1..]}" } else { copy job[..at] }
 
   _ = parse(damaged) catch e { expect not e.message.is_empty() }
 }

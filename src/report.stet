@@ -1,8 +1,8 @@
 // Puts a layout, or the reasons why there's none, into the tailor's words.
 import printf
 import unicode
-import ./job { Job, Seam }
-import ./layout { Layout, Miss, mismatch }
+import ./job { Job, Match }
+import ./layout { Layout, miss }
 import ./lengths { length_text, ticks_per_unit }
 import ./matching { Obstacle }
 
@@ -29,7 +29,10 @@ pub fn waste_line(layout: Layout) -> Text {
 pub fn layout_report(layout: Layout) -> Text {
   var report = lines_text([length_line(layout), waste_line(layout)])
   report += "\n{piece_table(layout)}"
-  if not layout.job.seams.is_empty() { report += "\n{seam_table(layout)}" }
+  matches = layout.job.match_indexes()
+  (seams, places) = (matches[..layout.job.seams.size], matches[layout.job.seams.size..])
+  if not seams.is_empty() { report += "\n{match_table(layout, "Seam", seams)}" }
+  if not places.is_empty() { report += "\n{match_table(layout, "Place", places)}" }
   report
 }
 
@@ -48,17 +51,15 @@ fn piece_table(layout: Layout) -> Text {
   unicode.format_table(rows, [])
 }
 
-fn seam_table(layout: Layout) -> Text {
-  var rows: List<List<Text>> = [["Mark", "Seam", "Off along", "Off across"]]
-  for index, seam in layout.job.seams {
-    rows.push(match_row(index, seam.name, mismatch(layout.job, layout.placements, seam)))
+fn match_table(layout: Layout, heading: Str, matches: [Size]) -> Text {
+  var rows: List<List<Text>> = [["Mark", heading, "Off along", "Off across"]]
+  for index in matches {
+    wanted = layout.job.match_at(index)
+    off_by = miss(layout.job, layout.placements, wanted)
+    rows.push(["{index + 1}", wanted.name(), miss_text(off_by.along), miss_text(off_by.across)])
   }
 
   unicode.format_table(rows, [])
-}
-
-fn match_row(index: Size, name: Str, off_by: Miss) -> List<Text> {
-  ["{index + 1}", name, miss_text(off_by.along), miss_text(off_by.across)]
 }
 
 fn miss_text(distance: Int?) -> Text { distance.map(length_text) else "-" }
@@ -73,33 +74,41 @@ pub fn obstacle_report(job: Job, obstacle: Obstacle) -> Text {
         "Piece {piece.name} is {needed} across its grain, but the cloth is {width} wide.",
       ])
     }
-    :contradiction(seams) => {
+    :contradiction(named) => {
       tolerance = with_unit(job, job.tolerance)
-      "These matches are contradictory, with a tolerance of {tolerance}:\n{seam_list(job, seams)}"
+      "These matches are contradictory, with a tolerance of {tolerance}:\n{match_list(job, named)}"
     }
-    :narrow_cloth(seams) => "These matches need cloth wider than {width}:\n{seam_list(job, seams)}"
-    :unnarrowed(seams) => {
+    :narrow_cloth(named) => "These matches need cloth wider than {width}:\n{match_list(job, named)}"
+    :unnarrowed(named) => {
       "These seams can't all be matched on this cloth, though some of them may not be to blame:\n"
-        + seam_list(job, seams)
+        + match_list(job, named)
     }
-    :undecided(seams) => {
+    :undecided(named) => {
       "No way was found to match these seams, though there were too many ways to try them all:\n"
-        + seam_list(job, seams)
+        + match_list(job, named)
     }
   }
 }
 
-fn seam_list(job: Job, seams: [Size]) -> Text {
-  lines_text(seams.map(index => {
-    seam = job.seams[index]
-    "  line {seam.line}: seam {seam_text(seam)}"
+fn match_list(job: Job, matches: [Size]) -> Text {
+  lines_text(job.in_file_order(matches).map(index => {
+    wanted = job.match_at(index)
+    "  line {wanted.line()}: {wanted.keyword()} {match_text(wanted)}"
   }))
 }
 
-pub fn seam_text(seam: Seam) -> Text {
-  way = if seam.only_way is some(axis) { " {axis.name}" } else { "" }
-  "{seam.name} ({seam.first.name} with {seam.second.name}){way}"
-    + clause("tolerance", seam.tolerance)
+pub fn match_text(wanted: Match) -> Text {
+  points_and_ways = match wanted {
+    :seam(seam) => {
+      way = if seam.only_way is some(axis) { " {axis.name}" } else { "" }
+      "({seam.first.name} with {seam.second.name}){way}"
+    }
+    :place(place) => {
+      "({place.point.name}){clause("along", place.along)}{clause("across", place.across)}"
+    }
+  }
+
+  "{wanted.name()} {points_and_ways}{clause("tolerance", wanted.own_tolerance())}"
 }
 
 // A part of a line that the tailor may have left out.

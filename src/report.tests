@@ -1,5 +1,5 @@
 import ./geometry { Point }
-import ./job { Cloth }
+import ./job { Cloth, Seam }
 import ./pieces { Placement }
 import ./samples { job_of, piece_of, rectangle, seam_of }
 
