@@ -26,7 +26,8 @@ None.
 - The length used is rounded up to 0.01 of a unit. Waste is all the cloth in no piece, gaps included.
 - Seams are between pieces, so without places the cloth may begin at any part of the check.
 - To make a place exact, its piece slides by less than a repeat either way, and takes along any pieces
-  that have to move with it. No seam or place that's already exact is given up for that.
+  that have to move with it. No seam or place that's already exact is given up for that, but one that
+  isn't may end up further off, within its tolerance.
 - Each contradiction is a set of seams and places that could be matched if any one of them were dropped.
   Those that share no line are all reported in one run. The heading gives the job's tolerance, even if
   every line below it has its own.

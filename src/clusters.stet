@@ -7,11 +7,7 @@ pub data Cluster { members: List<Size>, matches: List<Size> }
 // Puts every piece in one cluster, counting only the given matches. Members are in breadth-first
 // order, so that a loop of seams closes soon after it opens.
 pub fn clusters(job: Job, matches: [Size]) -> List<Cluster> {
-  var matches_at = List.filled(job.pieces.size, List<Size>())
-  for index in matches {
-    for piece in job.match_at(index).pieces() { matches_at[piece].push(index) }
-  }
-
+  matches_at = matches_by_piece(job, matches)
   var found = List<Cluster>(), is_seen = List.filled(job.pieces.size, false)
   for start in 0..job.pieces.size {
     if is_seen[start] { continue }
@@ -32,6 +28,16 @@ pub fn clusters(job: Job, matches: [Size]) -> List<Cluster> {
     }
 
     found.push(Cluster { members, matches: inside.keys().sorted() })
+  }
+
+  found
+}
+
+// For each piece, returns those of the given matches that have a point on it.
+pub fn matches_by_piece(job: Job, matches: [Size]) -> List<List<Size>> {
+  var found = List.filled(job.pieces.size, List<Size>())
+  for index in matches {
+    for piece in job.match_at(index).pieces() { found[piece].push(index) }
   }
 
   found

@@ -630,3 +630,35 @@ test "a place on a slanted piece needs a tolerance" with scenarios {
     }
   })
 }
+
+test "a place is exact where there's room" with scenarios {
+  job = """
+    units cm
+    width 44
+    repeat 5 8
+    nap no
+    gap 1
+    tolerance 0.5
+    check 3 6.5
+    piece back
+    outline 0,0 40,0 40,60 0,60
+    grain 5,2 5,8
+    point centre 20,10
+    place spine back.centre across 0
+    """
+  with_job(job, () => {
+    expect run_command("job plan.svg") == CommandResult {
+      stdout: """
+        Length used: 60 cm of cloth 44 cm wide
+        Waste: 9.1% (240.0 sq cm)
+
+        Piece  Along  Across  Facing
+        back   0      2.5     forward
+
+        Mark  Place  Off along  Off across
+        1     spine  -          0
+
+        """,
+    }
+  })
+}

@@ -1,8 +1,8 @@
 // The search pushes each piece as far as the tolerance lets it, even where that saves no cloth.
 // This slides pieces back to an exact match wherever there's room.
-import ./clusters { clusters }
+import ./clusters { clusters, matches_by_piece }
 import ./geometry { Axis, Bounds, Point }
-import ./job { Job, PiecePoint }
+import ./job { Job, PiecePoint, Place }
 import ./layout { landing, length_on_cloth, mismatch, miss }
 import ./pieces { Placement }
 import ./polygons
@@ -19,6 +19,13 @@ pub fn settle(job: Job, edit placements: List<Placement>) {
         placements = slid(job, placements, seam.second, seam.first, axis)
           else slid(job, placements, seam.first, seam.second, axis)
           else continue
+        has_slid = true
+      }
+    }
+
+    for place in job.places {
+      for axis in Axis.all {
+        placements = slid_into_place(job, placements, place, axis) else continue
         has_slid = true
       }
     }
@@ -40,14 +47,62 @@ fn slid(
   repeat = job.cloth.repeat.on(axis)
   apart = landing(job, before, target).minus(landing(job, before, point)).on(axis)
   distance = (apart + repeat / 2).floor_mod(repeat) - repeat / 2
-  shift = if axis is :along { Point(distance, 0) } else { Point(0, distance) }
   var after = copy before
-  for piece in moving { after[piece].corner = after[piece].corner.plus(shift) }
+  for piece in moving { slide(edit after[piece], axis, distance) }
 
   if (try length_on_cloth(job, after)) > (try length_on_cloth(job, before)) { return none }
   if job.match_indexes().any(index => is_spoiled(job, index, before, after, axis)) { return none }
   if total_error(job, after, axis) > total_error(job, before, axis) { return none }
-  if has_room(job, after, moving) { after } else { none }
+  if moving.all(piece => in_the_way(job, after, piece, moving).is_empty()) { after } else { none }
+}
+
+// Tries the nearest spot that the place asks for, and then the nearest on its other side. Returns
+// none if there's no room at either, or nothing to mend.
+fn slid_into_place(job: Job, before: [Placement], place: Place, axis: Axis) -> List<Placement>? {
+  target = try job.target(place, axis)
+  repeat = job.cloth.repeat.on(axis)
+  ahead = (target - landing(job, before, place.point).on(axis)).floor_mod(repeat)
+  if ahead == 0 { return none }
+
+  (near, far) = if 2 * ahead < repeat { (ahead, ahead - repeat) } else { (ahead - repeat, ahead) }
+  pushed(job, before, place.point.piece, axis, near)
+    else pushed(job, before, place.point.piece, axis, far)
+}
+
+// Slides a piece, and just those that have to go with it to keep the gap or a seam. Returns none if
+// that spoils a place, or needs more cloth.
+fn pushed(
+  job: Job,
+  before: [Placement],
+  first: Size,
+  axis: Axis,
+  distance: Int,
+) -> List<Placement>? {
+  length = try length_on_cloth(job, before)
+  matches_at = matches_by_piece(job, job.match_indexes())
+  var after = copy before, moved = Set<Size>()
+  var waiting: List<Size> = [first]
+  while waiting.pop() is some(piece) {
+    if moved.has(piece) { continue }
+    moved.add(piece)
+    slide(edit after[piece], axis, distance)
+    if (try length_on_cloth(job, after)) > length { return none }
+
+    for index in matches_at[piece] {
+      if not is_spoiled(job, index, before, after, axis) { continue }
+      partners = job.match_at(index).pieces()
+      waiting.push(try partners.first_where(other => not moved.has(other)))
+    }
+
+    waiting.append(in_the_way(job, after, piece, moved))
+  }
+
+  after
+}
+
+fn slide(edit placement: Placement, axis: Axis, distance: Int) {
+  shift = if axis is :along { Point(distance, 0) } else { Point(0, distance) }
+  placement.corner = placement.corner.plus(shift)
 }
 
 // A match that was exact has to stay so, and any other has to stay within its tolerance.
@@ -74,24 +129,16 @@ fn exactly_matched(job: Job, placements: [Placement], piece: Size, axis: Axis) -
   Set.of(cluster.members)
 }
 
-fn has_room(job: Job, placements: [Placement], moved: Set<Size>) -> Bool {
-  for index in moved {
-    (piece, placement) = (job.pieces[index], placements[index])
-    for at, other in job.pieces {
-      if moved.has(at)
-          or piece.bounds_at(placement).is_far_from(other.bounds_at(placements[at]), job.gap) {
-        continue
-      }
-
-      if not polygons.are_apart(
-        piece.outline_at(placement),
-        other.outline_at(placements[at]),
-        job.gap,
-      ) {
-        return false
-      }
-    }
+// Returns the pieces that haven't moved, and are too close to one that has.
+fn in_the_way(job: Job, placements: [Placement], index: Size, moved: Set<Size>) -> List<Size> {
+  (piece, placement) = (job.pieces[index], placements[index])
+  bounds = piece.bounds_at(placement)
+  var found = List<Size>()
+  for at, other in job.pieces {
+    if bounds.is_far_from(other.bounds_at(placements[at]), job.gap) or moved.has(at) { continue }
+    outline = other.outline_at(placements[at])
+    if not polygons.are_apart(piece.outline_at(placement), outline, job.gap) { found.push(at) }
   }
 
-  true
+  found
 }

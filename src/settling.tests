@@ -1,5 +1,8 @@
 import ./job { Seam }
+import ./layout { Layout }
 import ./samples { job_of, place_of, rectangle, seam_of, with_places }
+import ./search
+import ./small_worlds { small_job }
 
 fn forward_at(corners: [(Int, Int)]) -> List<Placement> {
   corners.map(((x, y)) => Placement { corner: Point(x, y), facing: :forward })
@@ -48,4 +51,52 @@ test "a seam is settled by the piece that isn't exactly in its place" {
   var placements = forward_at([(10, 0), (9, 24), (0, 48)])
   settle(with_places(sewn, [place_of((1, 0, 0), along: 9)]), edit placements)
   expect placements == forward_at([(9, 0), (9, 24), (0, 48)])
+}
+
+test "a place is made exact by pushing a neighbor, unless that costs cloth" {
+  (longest, push) = each((50, 1), (42, 0))
+  job = job_of([20, 20, longest].map(length => rectangle(length, 15)), tolerance: 1)
+  var placements = forward_at([(2, 0), (22, 0), (0, 50)])
+  settle(with_places(job, [place_of((0, 0, 0), along: 3)]), edit placements)
+  expect placements == forward_at([(2 + push, 0), (22 + push, 0), (0, 50)])
+}
+
+test "a place whose nearest spot is over the selvage goes to the next, with what's sewn to it" {
+  job = job_of(List.filled(2, rectangle(20, 15)), [seam_of((0, 0, 0), (1, 0, 0))], tolerance: 1)
+  var placements = forward_at([(0, 0), (0, 48)])
+  settle(with_places(job, [place_of((0, 0, 0), across: -1)]), edit placements)
+  expect placements == forward_at([(0, 7), (0, 55)])
+}
+
+test "no place is left off if sliding some of the pieces would make it exact for free" (seed: u32) {
+  job = Job { ..small_job(seed), tolerance: each(1, 2) }
+  laid = search.plan(job, 0, 1) catch _ { return }
+  axis = each(Axis.all)
+  errors = mismatches(job, laid.placements, axis)
+  for placements in all_slides(laid.placements, axis, job.cloth.repeat.on(axis)) {
+    other = Layout.checked(job, placements) catch _ { continue }
+    others = mismatches(job, placements, axis)
+    if other.length > laid.length or any i in 0..errors.size { errors[i] == 0 and others[i] != 0 } {
+      continue
+    }
+
+    expect every i in job.seams.size..errors.size { errors[i] == 0 or others[i] != 0 }
+  }
+}
+
+// Slides each set of the pieces by each distance that's less than a repeat.
+fn all_slides(placements: [Placement], axis: Axis, repeat: Int) -> List<List<Placement>> {
+  var slides = List<List<Placement>>()
+  for distance in 1 - repeat..repeat {
+    for chosen in 1..(1 << placements.size) {
+      var after = copy placements
+      for piece, edit placement in after {
+        if ((chosen >> piece) & 1) == 1 { slide(edit placement, axis, distance) }
+      }
+
+      slides.push(after)
+    }
+  }
+
+  slides
 }
