@@ -1,6 +1,7 @@
 // Draws a layout as an SVG image. The cloth is seen from its face, with its cut end on the left.
 import markup
 import ./geometry { Bounds, Point }
+import ./job { Job, PiecePoint }
 import ./labels { Label, fit_label }
 import ./layout { Layout, landing }
 import ./lengths { length_text, round_number_up_to, ticks_per_unit }
@@ -36,9 +37,10 @@ pub fn draw(layout: Layout) -> Text {
     scale: min(cloth_height / F64(width), max_cloth_length / F64(layout.length)),
   }
 
-  labels = List.filled_by(layout.placements.size, index => page.fitted_label(index))
+  points = numbered_points(layout.job)
+  labels = List.filled_by(layout.placements.size, index => page.fitted_label(index, points))
   names = List.filled_by(labels.size, index => page.name_and_arrow(index, labels[index]))
-  all_marks = page.marks(labels)
+  all_marks = page.marks(points, labels)
   right = all_marks.map(mark => mark.disc.x).max() else 0.0
 
   heading = summary(layout)
@@ -82,10 +84,12 @@ fn summary(layout: Layout) -> List<Text> {
 }
 
 fn footnotes(layout: Layout) -> List<Text> {
+  job = layout.job
+  marked = if job.places.is_empty() { "paired" } else { "paired and placed" }
   var lines: List<Text> = [
-    "Cut in one layer, face up. Arrows show the grain, and numbers show the paired points.",
+    "Cut in one layer, face up. Arrows show the grain, and numbers show the {marked} points.",
   ]
-  for index, seam in layout.job.seams { lines.push("{index + 1}. {match_text(:seam(seam))}") }
+  for index in job.match_indexes() { lines.push("{index + 1}. {match_text(job.match_at(index))}") }
   lines
 }
 
@@ -197,12 +201,25 @@ fn Page.ticks(self, pixels: F64) -> Int {
   (pixels / @scale).ceil().to_int() else panic("the scale is positive")
 }
 
-fn Page.fitted_label(self, index: Size) -> Label {
+// A paired or placed point, and the number of its seam or place.
+data Numbered { number: Int, point: PiecePoint }
+
+fn numbered_points(job: Job) -> List<Numbered> {
+  job.match_indexes().flat_map(index => {
+    points: List<PiecePoint> = match job.match_at(index) {
+      :seam(seam) => [seam.first, seam.second]
+      :place(place) => [place.point]
+    }
+
+    points.map(point => Numbered { number: index + 1, point })
+  })
+}
+
+fn Page.fitted_label(self, index: Size, points: [Numbered]) -> Label {
   job = @layout.job
   piece = job.pieces[index]
-  points =
-    job.seams.flat_map(seam => [seam.first, seam.second].filter(point => point.piece == index))
-  landings = points.map(point => landing(job, @layout.placements, point))
+  on_piece = points.filter(each => each.point.piece == index)
+  landings = on_piece.map(each => landing(job, @layout.placements, each.point))
   fit_label(@corners(index), landings, piece.name.char_count(), @ticks(label_size))
 }
 
@@ -230,23 +247,22 @@ fn arrow(tail: F64, tip: F64, y: F64, spread: F64) -> Html {
 // A place on the page, in pixels.
 data Spot { x: F64, y: F64 }
 
-// A paired point, and the middle of the disc that holds its seam's number.
+// A numbered point, and the middle of the disc that holds its number.
 data Mark { number: Int, name: Text, point: Spot, disc: Spot }
 
-fn Page.marks(self, labels: [Label]) -> List<Mark> {
+fn Page.marks(self, points: [Numbered], labels: [Label]) -> List<Mark> {
   job = @layout.job
-  ends = job.seams.flat_map(seam => [seam.first, seam.second])
-  landings = ends.map(end => landing(job, @layout.placements, end))
+  landings = points.map(each => landing(job, @layout.placements, each.point))
   pixels = landings.map(at => @pixel_at(at))
   boxes =
     labels.map(label => Bounds { low: @pixel_at(label.box.low), high: @pixel_at(label.box.high) })
   middles = disc_middles(pixels, boxes, @whole_pixels(job.cloth.width))
-  List.filled_by(ends.size, i => {
+  List.filled_by(points.size, i => {
     point = Spot { x: @x(landings[i].x), y: @y(landings[i].y) }
     aside = Spot { x: left + F64(middles[i].x), y: top + F64(middles[i].y) }
     Mark {
-      number: i / 2 + 1,
-      name: ends[i].name,
+      number: points[i].number,
+      name: points[i].point.name,
       point,
       disc: if middles[i] == pixels[i] { point } else { aside },
     }

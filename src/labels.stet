@@ -13,7 +13,7 @@ pub fn Label.arrow_middle(self) -> Point { Point(@name_middle().x, @box.high.y -
 
 const grid_steps = 20
 
-// Shrinks the label until it fits, clear of the seams' marks. If it never does, it overhangs.
+// Shrinks the label until it fits, clear of the marks. If it never does, it overhangs.
 pub fn fit_label(outline: [Point], marks: [Point], letters: Int, full_size: Int) -> Label {
   spots = grid_spots(outline)
   for percent in [100, 85, 70, 55, 40] {

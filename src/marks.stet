@@ -1,4 +1,4 @@
-// Finds room for the disc that holds each paired point's number. Positions are in whole pixels from
+// Finds room for the disc that holds each marked point's number. Positions are in whole pixels from
 // the cloth's corner, since a disc is the same size at any scale.
 import ./geometry { Bounds, Point }
 

@@ -10,12 +10,14 @@ import os
 import random
 import re
 import subprocess
-from dataclasses import dataclass, replace
+from collections import defaultdict
+from dataclasses import dataclass, field, replace
 
 from diagram_reader import Diagram
 
 WIDTH, REPEAT, GAP, TOLERANCE = 150, (7.5, 6), 0.5, 0.1
 ROUNDING = 0.001
+WAYS = ("along", "across")
 
 
 @dataclass
@@ -29,13 +31,39 @@ class Piece:
 
 
 @dataclass
+class Terms:
+    """What ends a line. `ways` has a place's distances, or a seam's one way with None."""
+
+    ways: dict = field(default_factory=dict)
+    tolerance: float | None = None
+
+    def text(self):
+        ways = [f" {way}" if at is None else f" {way} {at:g}" for way, at in self.ways.items()]
+        return "".join(ways) + ("" if self.tolerance is None else f" tolerance {self.tolerance:g}")
+
+    def misses(self, apart):
+        """Returns how far off each way is, or None for one that's free."""
+        asked = self.ways or WAYS
+        return [miss if way in asked else None for way, miss in zip(WAYS, mismatch(apart))]
+
+    def allow(self, apart, slack):
+        tolerance = TOLERANCE if self.tolerance is None else self.tolerance
+        return all(miss is None or miss <= tolerance + slack for miss in self.misses(apart))
+
+
+@dataclass
 class Job:
-    """Each seam has a name, and then two points as (a piece's index, the point's name)."""
+    """Each seam has a name, and then two points as (a piece's index, the point's name).
+
+    Each place has a name and one point. `terms` goes by the name of a seam or a place.
+    """
 
     pieces: list
     seams: list
     has_nap: bool
     check: complex | None = None
+    places: list = field(default_factory=list)
+    terms: dict = field(default_factory=lambda: defaultdict(Terms))
 
     def point_name(self, point):
         return f"{self.pieces[point[0]].name}.{point[1]}"
@@ -83,6 +111,22 @@ def patchwork_job(count):
     return Job(pieces, [(f"s{i}", *points) for i, points in enumerate(ends)], has_nap=True)
 
 
+def with_places(job):
+    """Frees some seams one way. A piece is placed in the ways that no earlier piece holds it."""
+    rng = random.Random(len(job.pieces))
+    job.check = complex(-3.25, 14.5)
+    free = [WAYS for _ in job.pieces]
+    for name, _, (later, _) in job.seams:
+        ways, free[later] = rng.choice([((), ()), (WAYS[:1], WAYS[1:]), (WAYS[1:], WAYS[:1])])
+        job.terms[name] = Terms(dict.fromkeys(ways), rng.choice([None, 0.01, 0.4]))
+    for index, ways in enumerate(free):
+        if ways and rng.random() < 0.7:
+            job.places.append((f"at{index}", (index, rng.choice("abc"))))
+            distances = {way: rng.randint(-100, 100) / 10 for way in ways}
+            job.terms[f"at{index}"] = Terms(distances, rng.choice([None, 0.01, 0.4]))
+    return job
+
+
 def job_text(job):
     def text(point):
         return f"{point.real:.6f},{point.imag:.6f}"
@@ -95,7 +139,10 @@ def job_text(job):
         lines += [f"piece {piece.name}", "outline " + " ".join(map(text, piece.outline))]
         lines += [f"grain 0,0 {text(1000 * piece.grain)}"]
         lines += [f"point {name} {text(at)}" for name, at in piece.points.items()]
-    lines += [f"seam {name} {job.point_name(a)} {job.point_name(b)}" for name, a, b in job.seams]
+    for keyword, matches in ("place", job.places), ("seam", job.seams):
+        for name, *points in matches:
+            words = [keyword, name, *map(job.point_name, points)]
+            lines += [" ".join(words) + job.terms[name].text()]
     return "\n".join(lines)
 
 
@@ -146,8 +193,14 @@ def facing(arrow):
     return 1 if arrow[1].real > arrow[0].real else -1
 
 
-def seam_point(job, diagram, point):
+def named_point(job, diagram, point):
     return landing(job, diagram, point[0], job.pieces[point[0]].points[point[1]])
+
+
+def from_place(job, diagram, name, point):
+    """Returns the step to a placed point from one of the spots that were asked for."""
+    beyond = complex(*(job.terms[name].ways.get(way, 0) for way in WAYS))
+    return named_point(job, diagram, point) - job.check - beyond
 
 
 def mismatch(apart):
@@ -167,14 +220,18 @@ def check_pieces(job, diagram, length):
 
 
 def check_matches(job, diagram):
-    for _, first, second in job.seams:
+    for name, first, second in job.seams:
         # A corner is drawn exactly, but a point inside a piece has to be worked out here.
         if first[1] == "a":
             apart, slack = diagram.outlines[first[0]][0] - diagram.outlines[second[0]][5], 1e-9
         else:
-            apart = seam_point(job, diagram, first) - seam_point(job, diagram, second)
+            apart = named_point(job, diagram, first) - named_point(job, diagram, second)
             slack = ROUNDING
-        assert max(mismatch(apart)) <= TOLERANCE + slack, "a seam doesn't match"
+        assert job.terms[name].allow(apart, slack), "a seam doesn't match"
+
+    for name, point in job.places:
+        apart = from_place(job, diagram, name, point)
+        assert job.terms[name].allow(apart, ROUNDING), "a point isn't in its place"
 
 
 def check_labels(job, diagram):
@@ -190,15 +247,16 @@ def check_labels(job, diagram):
 
 
 def check_marks(job, diagram):
-    expected = [(n, point) for n, (_, *points) in enumerate(job.seams, 1) for point in points]
+    numbered = enumerate(job.seams + job.places, 1)
+    expected = [(n, point) for n, (_, *points) in numbered for point in points]
     for (number, title, at), (seam, point) in zip(diagram.marks, expected, strict=True):
         assert (number, title) == (seam, job.point_name(point)), "a mark has the wrong number"
-        off_by = abs(at - seam_point(job, diagram, point))
+        off_by = abs(at - named_point(job, diagram, point))
         assert off_by < ROUNDING + diagram.pixel / 100, "a mark isn't at its point"
 
     assert [line for line, _ in diagram.prose if line[0].isdigit()] == [
-        f"{number}. {name} ({job.point_name(first)} with {job.point_name(second)})"
-        for number, (name, first, second) in enumerate(job.seams, 1)
+        f"{number}. {name} ({' with '.join(map(job.point_name, points))}){job.terms[name].text()}"
+        for number, (name, *points) in enumerate(job.seams + job.places, 1)
     ], "the key doesn't fit the marks"
 
 
@@ -209,12 +267,13 @@ def check_nothing_is_hidden(diagram):
 
     points = [at for _, _, at in diagram.marks]
     labels = [at for _, at in diagram.names] + [arrow[1] for arrow in diagram.arrows]
+    far_selvage = WIDTH + diagram.pixel / 200  # Pixels are written to two decimal places.
     for index, (middle, radius) in enumerate(diagram.discs):
         others = points[:index] + points[index + 1:]
         assert all(abs(at - middle) > radius for at in others), "a number hides another's point"
         assert all(abs(at - middle) > radius for at in labels), "a number hides a name or an arrow"
         assert middle.real + radius <= diagram.page_end.real, "a number is off the page"
-        assert middle.real >= -ROUNDING and -ROUNDING <= middle.imag <= WIDTH + ROUNDING, (
+        assert middle.real >= -ROUNDING and -ROUNDING <= middle.imag <= far_selvage + ROUNDING, (
             "a number is among the rulers or the key"
         )
 
@@ -287,7 +346,8 @@ def check_totals(job, diagram, report, length):
 
 
 def check_tables(job, diagram, report):
-    _, pieces, seams = [[row.split() for row in part.splitlines()] for part in report.split("\n\n")]
+    parts = report.split("\n\n")
+    _, pieces, *tables = [[row.split() for row in part.splitlines()] for part in parts]
     assert pieces[0] == ["Piece", "Along", "Across", "Facing"]
     drawn = zip(job.pieces, diagram.outlines, diagram.arrows)
     for (name, along, across, way), (piece, outline, arrow) in zip(pieces[1:], drawn, strict=True):
@@ -295,18 +355,32 @@ def check_tables(job, diagram, report):
         assert float(along) == min(point.real for point in outline), "a place is misreported"
         assert float(across) == min(point.imag for point in outline), "a place is misreported"
 
-    assert seams[0] == "Mark Seam Off along Off across".split()
-    numbered = enumerate(job.seams, 1)
-    for (mark, seam, *off_by), (number, (name, *points)) in zip(seams[1:], numbered, strict=True):
-        assert (int(mark), seam) == (number, name)
-        first, second = [seam_point(job, diagram, point) for point in points]
-        error = math.dist(map(float, off_by), mismatch(first - second))
-        assert error < ROUNDING, "a match is misreported"
+    seams = [
+        (name, named_point(job, diagram, first) - named_point(job, diagram, second))
+        for name, first, second in job.seams
+    ]
+    places = [(name, from_place(job, diagram, name, point)) for name, point in job.places]
+    assert len(tables) == (2 if places else 1)
+    check_match_table(job, tables[0], "Seam", enumerate(seams, 1))
+    if places:
+        check_match_table(job, tables[1], "Place", enumerate(places, len(seams) + 1))
+
+
+def check_match_table(job, table, heading, numbered):
+    assert table[0] == f"Mark {heading} Off along Off across".split()
+    for (mark, title, *off_by), (number, (name, apart)) in zip(table[1:], numbered, strict=True):
+        assert (int(mark), title) == (number, name)
+        misses = job.terms[name].misses(apart)
+        assert [text == "-" for text in off_by] == [miss is None for miss in misses]
+        errors = [float(text) - miss for text, miss in zip(off_by, misses) if miss is not None]
+        assert math.hypot(*errors) < ROUNDING, "a match is misreported"
 
 
 def check_facings(job, diagram):
     for _, (first, _), (second, _) in job.seams:
         assert facing(diagram.arrows[first]) == facing(diagram.arrows[second])
+    for _, (piece, _) in job.places:
+        assert facing(diagram.arrows[piece]) == 1, "a placed piece is upside down"
 
 
 def audit(job, tries):
@@ -337,3 +411,5 @@ audit(patchwork_job(count=60), tries=100)
 audit(wavy_job(count=20, corners=40, radius=30, has_nap=True), tries=1000)
 audit(wavy_job(count=8, corners=500, radius=40, has_nap=False), tries=1000)
 audit(wavy_job(count=1000, corners=12, radius=20, has_nap=False), tries=8)
+audit(with_places(wavy_job(count=20, corners=40, radius=30, has_nap=False)), tries=1000)
+audit(with_places(wavy_job(count=1000, corners=12, radius=20, has_nap=False)), tries=8)
