@@ -3,6 +3,7 @@ import server/scenarios { CommandResult, check_all_or_nothing, read_file, run_co
 
 const skirt: Str = embed "../examples/skirt.txt"
 const jacket: Str = embed "../examples/jacket.txt"
+const placed_jacket: Str = embed "../examples/placed-jacket.txt"
 
 fn with_job(job: Str, scene: fn()) {
   scenarios.run(main, autostart: false, files: [("job", job)], scene)
@@ -660,5 +661,17 @@ test "a place is exact where there's room" with scenarios {
 
         """,
     }
+  })
+}
+
+test "the second jacket is laid out, but not if its shaped seams match both ways" with scenarios {
+  with_job(placed_jacket, () => {
+    expect run_command("job plan.svg --tries 0").exit_code == 0
+    image = read_file("plan.svg") else panic("no diagram")
+    expect image.contains(">3. left-hip (left-front.side with left-side.front) along<")
+    expect image.contains(">15. collar (collar.centre) across 0<")
+
+    write_file("job", placed_jacket.replace(" along\n", "\n"))
+    expect run_command("job plan.svg").stderr.starts_with("These matches are contradictory")
   })
 }
