@@ -23,6 +23,8 @@ pub fn settle(job: Job, edit placements: List<Placement>) {
       }
     }
 
+    // Places wait until the seams have settled, since a piece that's exactly placed can't slide.
+    if has_slid { continue }
     for place in job.places {
       for axis in Axis.all {
         placements = slid_into_place(job, placements, place, axis) else continue
@@ -80,24 +82,28 @@ fn pushed(
 ) -> List<Placement>? {
   length = try length_on_cloth(job, before)
   matches_at = matches_by_piece(job, job.match_indexes())
-  var after = copy before, moved = Set<Size>()
+  var after = copy before, moved = Set<Size>(), may_collide = List<Size>()
   var waiting: List<Size> = [first]
-  while waiting.pop() is some(piece) {
-    if moved.has(piece) { continue }
-    moved.add(piece)
-    slide(edit after[piece], axis, distance)
-    if (try length_on_cloth(job, after)) > length { return none }
-
-    for index in matches_at[piece] {
-      if not is_spoiled(job, index, before, after, axis) { continue }
-      partners = job.match_at(index).pieces()
-      waiting.push(try partners.first_where(other => not moved.has(other)))
+  loop {
+    while waiting.pop() is some(piece) {
+      if moved.has(piece) { continue }
+      moved.add(piece)
+      may_collide.push(piece)
+      slide(edit after[piece], axis, distance)
+      for index in matches_at[piece] {
+        if not is_spoiled(job, index, before, after, axis) { continue }
+        partners = job.match_at(index).pieces()
+        waiting.push(try partners.first_where(other => not moved.has(other)))
+      }
     }
 
-    waiting.append(in_the_way(job, after, piece, moved))
-  }
+    if (try length_on_cloth(job, after)) > length { return none }
 
-  after
+    // Finding neighbors is slow. So it comes last, and starts at the front, where room runs out.
+    front = may_collide.find_max_by(piece => after[piece].corner.on(axis) * distance.sign())
+      else return after
+    waiting = in_the_way(job, after, may_collide.swap_remove(front), moved)
+  }
 }
 
 fn slide(edit placement: Placement, axis: Axis, distance: Int) {
@@ -109,8 +115,8 @@ fn slide(edit placement: Placement, axis: Axis, distance: Int) {
 fn is_spoiled(job: Job, index: Size, before: [Placement], after: [Placement], axis: Axis) -> Bool {
   wanted = job.match_at(index)
   error = miss(job, after, wanted).on(axis) else return false
-  was_exact = miss(job, before, wanted).on(axis) == 0
-  error > (if was_exact { 0 } else { job.tolerance_for(wanted.own_tolerance()) })
+  error > job.tolerance_for(wanted.own_tolerance())
+    or (error > 0 and miss(job, before, wanted).on(axis) == 0)
 }
 
 fn mismatches(job: Job, placements: [Placement], axis: Axis) -> List<Int?> {
