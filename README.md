@@ -1,13 +1,16 @@
 # cutplan
 
 Lays out garment pieces on checked cloth with little waste, keeping to the grain and the nap and
-matching the check at the seams. It saves a labeled cutting diagram as an SVG image.
+matching the check at the seams. It can also put a point on a chosen part of the check. It saves a
+labeled cutting diagram as an SVG image.
 
     stet build -o tmp/cutplan
     tmp/cutplan examples/jacket.txt tmp/jacket.svg
 
 It prints the length used, the waste, where each piece goes and how far off each match is. A piece's
-place is the nearest that it comes to the cut end (along) and to the top selvage (across).
+position is the nearest that it comes to the cut end (along) and to the top selvage (across). Places have
+a last table, numbered on from the seams, with each point's distance from the nearest spot that was asked
+for. A way that's free shows `-`.
 
 The diagram's name has to end in `.svg`, in capitals or not. An older file of that name is replaced,
 unless it's the job itself. The page is made wide enough for every line of its heading and key. The width
@@ -19,7 +22,7 @@ searches for longer, and `--seed 2` searches differently.
 | Exit code | Meaning |
 |-|-|
 | 0 | The diagram was saved. |
-| 1 | There's no layout, and no diagram was saved. The seams or pieces responsible are named. |
+| 1 | There's no layout, and no diagram was saved. The seams, places or pieces responsible are named. |
 | 2 | The job or the command line has a mistake. |
 | 3 | The diagram or the report couldn't be written. |
 
@@ -41,21 +44,45 @@ searches for longer, and `--seed 2` searches differently.
 
     seam center left-front.middle right-front.middle
 
-- All six settings are needed. A name is one word, and `#` begins a comment.
+- These six settings are all needed. A name is one word, and `#` begins a comment.
 - A `repeat` can have up to four decimal places.
 - Draw each piece face up, on a page of its own, with x to the right and **y downward**.
 - `outline` lists the corners of the cutting line in order, with the seam allowance included. Give a
   curve as several corners, on as many `outline` lines as you like.
 - `grain` runs from the top of the piece toward its hem, at any angle on the page.
-- `point` names a place on the piece, usually on its sewing line.
+- `point` names a spot on the piece, usually on its sewing line.
 - `piece B copies A` and `piece B mirrors A` take everything from an earlier piece. Pieces are cut in
   one layer, and the planner never flips one over by itself.
 - `seam` pairs two points, which may be on one piece. Use several lines to pair more along one seam.
-- A seam with a point on a slanted piece needs a `tolerance` of at least 0.0001, or the job is refused.
+- After its points, a seam may have `along` or `across`, and then `tolerance T`, as in
+  `seam hip front.side side.front along tolerance 0.3`. With `along`, only the distance along the cloth
+  has to be whole repeats, so the bars match and across is free. `across` is the reverse. A line's own
+  tolerance replaces the job's, whether it's tighter or looser.
+- A seam or a place on a slanted piece needs its tolerance to be at least 0.0001, or the job is refused.
   A piece is slanted if the ends of its grain line differ in both x and y, and so are its copies and
   mirrors. Its points are rounded when it's squared up, so an exact match can't be promised.
 - Pieces that seams tie together, directly or through others, all face the same way. Without nap they
   may be turned together to save room, as may an unsewn piece. A turn is never used to make a match.
+
+### Placing the check
+
+    check 3 2.5
+    place hem front.hem along -1
+    place spine back.centre across 0 tolerance 0.05
+
+- `check A C` says that a main bar lies A from the cut end, and a main stripe C from the top selvage.
+  Both recur every repeat. The diagram draws them in blue and gives A and C in its heading, so that you
+  can line your cloth up. It's optional, but a place needs it.
+- `place` has a name, a point, `along D`, `across D` or both in that order, and optionally `tolerance T`.
+  The point lands D beyond some main bar (along) or stripe (across), measured away from the cut end or
+  the top selvage. A way that isn't given is free. A, C and D may be negative or exceed a repeat.
+- Copies and mirrors don't inherit places.
+- A placed piece faces forward even without nap, as does everything that's sewn to it.
+- Like a seam, a place is made exact where there's room and it costs no cloth.
+- A job with a place `along` may begin with less than a repeat of bare cloth, which counts in the length
+  and the waste.
+
+examples/placed-jacket.txt has places and one-way seams.
 
 ## How sure it is
 
@@ -68,7 +95,10 @@ and if that fails, the command stops with an internal error and saves nothing.
 - For every two pieces, no side of one crosses a side of the other, and no point of one outline is less
   than the gap from any point of the other.
 - No piece is turned on cloth with nap. On any cloth, pieces that are sewn together face the same way.
-- Paired points are a whole number of repeats apart, within the tolerance.
+- Paired points are a whole number of repeats apart, in the ways that their seam asks for and within its
+  tolerance.
+- Each placed point is on the part of the check that its place asks for, within its tolerance, and its
+  piece faces forward.
 - Each piece, as it was squared up to its grain line, has that line along the cloth, and is neither
   stretched nor flipped over.
 
@@ -76,10 +106,11 @@ And of the command:
 - It only ever saves the drawing of such a layout, for the job in the file that you named, and under the
   name that you gave. It changes no other file, and saves nothing unless it has found that this name
   ends in `.svg` and isn't the job's own file. Refusing a link to another kind of file is only tested.
-- That layout begins at the cut end, so no cloth is left bare at either end.
+- That layout begins at the cut end or, if the job has a place `along`, less than a repeat from it.
 - The report is on that same layout, and is printed after the diagram is saved.
 - The length to cut is worked out to be enough, with less than 0.01 of a unit to spare, and each
-  match's distances along and across are worked out exactly. Printing them is only tested.
+  seam's and place's distances are worked out exactly, in just the ways that it asks for. Printing them
+  is only tested.
 
 The proofs start at the job as it's been read and squared up, and stop at the calls that draw and
 report. They don't say that a layout is found, or that the command never stops on an internal error.
@@ -89,18 +120,20 @@ report. They don't say that a layout is found, or that the command never stops o
   touch. It's proved that every pair is put to this test. The test itself is compared with trying every
   point, on small shapes.
 - That a job which can be laid out is, and how short the layout is.
-- That seams are called contradictory just when they are, and that each one named is needed for the
-  contradiction. This is compared with trying every position, on small jobs.
-- That nap never changes whether seams can be matched or which are blamed, and what's said when the
-  search gives up.
+- That seams and places are called contradictory just when they are, and that each one named is needed
+  for the contradiction. This is compared with trying every position, on small jobs.
+- That matches are made exact where there's room. For places, this is compared with sliding every set of
+  pieces, on small jobs.
+- That nap never changes whether seams and places can be matched or which are blamed, and what's said
+  when the search gives up.
 - Reading the job, squaring pieces up, the waste, and what the diagram and the report show.
   test/audit.py measures jobs of up to 1,000 pieces against their own text: the outlines, names, arrows,
-  marks, key, check and rulers, every figure in the report, and that no number hides another. It reads
-  the SVG, and doesn't render it.
+  marks, key, check, main lines and rulers, every figure in the report, and that no number hides another.
+  It reads the SVG, and doesn't render it.
 
 ## How it works
 
-`job_file` reads the job. `matching` and `solver` decide whether the seams can be matched, and `groups`
+`job_file` reads the job. `matching` and `solver` decide whether the matches can be made, and `groups`
 turns their answer into the positions that each piece may take. `search` tries orders of the pieces,
 which `nesting` lays out on a `board`. `settling` makes matches exact where there's room, `layout`
 checks the result, and `report` and `diagram` show it. `labels` and `marks` find room for the diagram's
