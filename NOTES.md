@@ -15,13 +15,20 @@ None.
 8. A diagram is only ever saved under a name that ends in `.svg`.
 9. Every placed point lands on the part of the check that I asked for, within its tolerance.
 10. A placed piece faces forward, with or without nap, and so does everything that's sewn to it.
+11. No part of any piece lies inside a flaw.
 
 ## Other rules
 - Numbers run from -10,000 to 10,000 units. They're rounded to 0.0001 of a unit when they're read, and
   again when a piece with a slanted grain line is squared up. A repeat is never rounded, since the
   error would add up along the cloth. One that needs more than four decimal places is refused.
-- Whether a tolerance is 0, and whether a grain line is slanted, go by the numbers as they're read.
-- The gap is kept between pieces. A piece may touch a selvage or either end of the cloth.
+- Whether a tolerance is 0, whether a grain line is slanted, and whether a flaw's FROM is negative or its
+  TO is more than that, go by the numbers as they're read.
+- The gap is kept between pieces, even across a flaw. A piece may touch a selvage, a flaw or either end
+  of the cloth.
+- The check runs on through a flaw, and the cloth runs on past the last one. So a flaw never stops a job
+  from being laid out, and is never blamed.
+- A flaw that begins just where the last piece ends is beyond it. Flaws that touch, overlap or are given
+  twice each keep their own line in the key.
 - A point may be less than 1 mm outside its outline. Further out, it's refused as a mistake.
 - The length used is rounded up to 0.01 of a unit. Waste is all the cloth in no piece, gaps included.
 - Seams are between pieces, so without places the cloth may begin at any part of the check.
