@@ -38,6 +38,10 @@ fn Place.beyond(self, axis: Axis) -> Int? {
   if axis is :along { @along } else { @across }
 }
 
+// A stretch of cloth that's unusable from selvage to selvage. Both ends are measured from the cut
+// end.
+pub data Flaw { from: Int, to: Int } where 0 <= from < to
+
 pub data Job {
   unit: Unit,
   cloth: Cloth,
@@ -46,6 +50,7 @@ pub data Job {
   pieces: List<Piece>,
   seams: List<Seam>,
   places: List<Place> = [],
+  flaws: List<Flaw> = [],  // These are in file order, and may touch or overlap.
 }
   where pieces.size > 0,
     every seam in seams {

@@ -32,6 +32,14 @@ pub type Layout {
     }
   }
 
+  // Each piece lies wholly before each flaw, or wholly after it.
+  claim every i, piece in @job.pieces {
+    every flaw in @job.flaws {
+      (every corner in piece.outline { piece.landing(corner, @placements[i]).x <= flaw.from })
+        or (every corner in piece.outline { piece.landing(corner, @placements[i]).x >= flaw.to })
+    }
+  }
+
   // No cloth is left bare at the far end.
   claim any i, piece in @job.pieces {
     any corner in piece.outline { piece.landing(corner, @placements[i]).x == @length }
@@ -112,6 +120,7 @@ spec fn is_off_by(distance: Int, repeat: Int, amount: Int) -> Bool {
 pub type Fault =
   | wrong_count
   | off_cloth
+  | on_flaw
   | against_nap
   | opposed
   | mismatched
@@ -130,6 +139,10 @@ pub fn Layout.checked(job: Job, placements: [Placement]) -> Layout {
   }
 
   length = length_on_cloth(job, placements) else fail Fault.off_cloth
+  for piece, placement in placements {
+    if is_on_flaw(job, piece, placement) { fail Fault.on_flaw }
+  }
+
   for seam in job.seams {
     if placements[seam.first.piece].facing != placements[seam.second.piece].facing {
       fail Fault.opposed
@@ -178,6 +191,12 @@ pub fn length_on_cloth(job: Job, placements: [Placement]) -> Int? {
   }
 
   length
+}
+
+// Touching a flaw's edge doesn't count.
+pub fn is_on_flaw(job: Job, piece: Size, placement: Placement) -> Bool {
+  near = placement.corner.x
+  job.flaws.any(flaw => near < flaw.to and flaw.from < near + job.pieces[piece].size.x)
 }
 
 fn keeps_gap(job: Job, placements: [Placement]) -> Bool {

@@ -1,5 +1,7 @@
 import ./pieces { Facing }
-import ./samples { job_of, piece_of, place_of, plain_cloth, rectangle, seam_of, with_places }
+import ./samples {
+  job_of, piece_of, place_of, plain_cloth, rectangle, seam_of, with_flaws, with_places,
+}
 
 fn at(x: Int, y: Int, facing: Facing = :forward) -> Placement {
   Placement { corner: Point(x, y), facing }
@@ -113,4 +115,15 @@ test "a placed piece may not turn, even if its point would land either way" {
   job = with_places(square, [place_of((0, 10, 10), along: 0)])
   expect Layout.checked(job, [at(0, 0)]) succeeds
   expect Layout.checked(job, [at(0, 0, :turned)]) fails :placed_backward
+}
+
+test "a piece may touch a flaw, but not reach into it, span it or lie inside it" {
+  job = with_flaws(Job { ..two_panels(), cloth: plain_cloth }, [(100, 130), (60, 61), (110, 140)])
+  x = each(0..150)
+  placements = [at(0, 0), at(x, 50, each(Facing.all))]
+  if x is 0..=40 | 61..=80 | 140..=149 {
+    expect Layout.checked(job, placements).length == max(40, x + 20)
+  } else {
+    expect Layout.checked(job, placements) fails :on_flaw
+  }
 }

@@ -2,7 +2,7 @@
 import math { tau }
 import random
 import ./geometry { Edge, Point }
-import ./job { Cloth, Job, PiecePoint, Place, Seam }
+import ./job { Cloth, Flaw, Job, PiecePoint, Place, Seam }
 import ./pieces { Drawing, Piece }
 
 pub fn piece_of(corners: [(Int, Int)], name: Str = "piece") -> Piece {
@@ -49,6 +49,10 @@ pub fn place_of(point: (Int, Int, Int), along: Int? = none, across: Int? = none)
 
 pub fn with_places(job: Job, places: [Place], check: Point = Point(0, 0)) -> Job {
   Job { ..job, cloth: Cloth { ..job.cloth, check }, places }
+}
+
+pub fn with_flaws(job: Job, stretches: [(Int, Int)]) -> Job {
+  Job { ..job, flaws: stretches.map(((from, to)) => Flaw { from, to }) }
 }
 
 pub const plain_cloth = Cloth { width: 100, repeat: Point(10, 8), has_nap: false }
