@@ -1,6 +1,7 @@
 // The cloth as it fills up, and where there's still room on it for a piece.
 import ./geometry { Bounds, Point }
 import ./groups { Windows }
+import ./job { Flaw }
 import ./lengths { round_number_up_to }
 import ./polygons
 import ./spans { Window }
@@ -26,10 +27,12 @@ fn Board.margin(self) -> Int { min(@gap, @width).ceil_div(@pitch) }
 data Probe { strip: Int, run: Run }
 
 // An outline that's ready for one board. `probes` cover the piece, and `halo` covers its gap too.
-pub type Shape { size: Point, probes: List<Probe>, halo: List<Strip> }
+// `barred` has each x that would put the piece on a flaw, so that all the stretches that are too
+// short for it are passed at once. A run's `to` isn't barred.
+pub type Shape { size: Point, probes: List<Probe>, halo: List<Strip>, barred: Strip }
 
 // The rectangle around the outline has to begin at 0,0.
-pub fn Board.shape_of(self, outline: [Point]) -> Shape {
+pub fn Board.shape_of(self, outline: [Point], flaws: [Flaw] = []) -> Shape {
   strips = cover(outline, @pitch)
   var probes = List<Probe>()
   for index, strip in strips {
@@ -38,11 +41,24 @@ pub fn Board.shape_of(self, outline: [Point]) -> Shape {
 
   // A collision shows soonest if the outer strips come first, and the rest from coarse to fine.
   probes.sort_by(probe => (0 < probe.strip < strips.size - 1, -(probe.strip & -probe.strip)))
-  Shape {
-    size: polygons.bounds(outline).high,
-    probes,
-    halo: widened(strips, @pitch, @gap, @margin()),
+
+  size = polygons.bounds(outline).high
+  var barred = Strip()
+  for flaw in flaws {
+    barred.add(Run { from: flaw.from - size.x + 1, to: flaw.to })
   }
+
+  Shape { size, probes, halo: widened(strips, @pitch, @gap, @margin()), barred }
+}
+
+// Returns the first position from `start` on that's in the window, with the piece on no flaw.
+fn Shape.first_from(self, start: Int, along: Window) -> Int {
+  var x = along.first_from(start)
+  while @barred.end_of_overlap(Run { from: x, to: x + 1 }) is some(end) {
+    x = along.first_from(end)
+  }
+
+  x
 }
 
 pub fn Board.clear(edit self) {
@@ -69,13 +85,14 @@ pub fn Board.put(edit self, shape: Shape, corner: Point) {
 // The selvage that a piece keeps toward, when two places are equally far along.
 pub type Side = near | far
 
-// What a piece that's looking for room may do, and what it prefers.
-data Request { shape: read Shape, windows: Windows, side: Side }
+// What a piece that's looking for room may do, and what it prefers. `first_x` is where it would
+// go on empty cloth.
+data Request { shape: read Shape, windows: Windows, side: Side, first_x: Int }
 
 // Returns a free place inside the windows, as near to the cloth's start as it can find. The window
 // across has to allow some position on the cloth.
 pub fn Board.find_room(self, shape: Shape, windows: Windows, side: Side) -> Point {
-  request = Request { shape, windows, side }
+  request = Request { shape, windows, side, first_x: shape.first_from(0, windows.along) }
   var found: Point? = none
   for y in @promising_ys(request) { found = @better_place(request, y, found) else found }
 
@@ -122,30 +139,32 @@ fn Board.better_place(self, request: Request, y: Int, best: Point?) -> Point? {
   }
 
   // Either test is enough. Boxes are exact for rectangles, and lanes let other shapes interlock.
-  by_boxes = @first_clear_of_boxes(request.shape.size, y, request.windows.along)
-  x = @first_clear_in_lanes(request.shape, y, request.windows.along, min(limit, by_boxes))
-    else by_boxes
+  by_boxes = @first_clear_of_boxes(request, y)
+  x = @first_clear_in_lanes(request, y, min(limit, by_boxes)) else by_boxes
   if x < limit { Point(x, y) } else { none }
 }
 
-fn Board.first_clear_of_boxes(self, size: Point, y: Int, along: Window) -> Int {
-  var x = along.first_from(0)
+fn Board.first_clear_of_boxes(self, request: Request, y: Int) -> Int {
+  (shape, along) = (request.shape, request.windows.along)
+  size = shape.size
+  var x = request.first_x
   for box in @boxes {
     if box.low.x >= x + size.x + @gap { break }
     is_in_line = box.low.y < y + size.y + @gap and y < box.high.y + @gap
-    if is_in_line and x < box.high.x + @gap { x = along.first_from(box.high.x + @gap) }
+    if is_in_line and x < box.high.x + @gap { x = shape.first_from(box.high.x + @gap, along) }
   }
 
   x
 }
 
-fn Board.first_clear_in_lanes(self, shape: Shape, y: Int, along: Window, limit: Int) -> Int? {
+fn Board.first_clear_in_lanes(self, request: Request, y: Int, limit: Int) -> Int? {
+  (shape, along) = (request.shape, request.windows.along)
   (first, last) = @lanes_under(y)
-  var x = along.first_from(0), latest_hit = shape.probes[0]
+  var x = request.first_x, latest_hit = shape.probes[0]
   while x < limit {
     // The probe that has just hit something is the likeliest to again.
     if @push_needed(latest_hit, x, first, last) is some(push) {
-      x = along.first_from(x + push)
+      x = shape.first_from(x + push, along)
     } else {
       latest_hit = shape.probes.first_where(
         probe => @push_needed(probe, x, first, last) is not none

@@ -64,3 +64,28 @@ test "pieces stay on the cloth and a gap apart, by exact geometry" (seed: u32) {
     placed.push(outline)
   }
 }
+
+test "a piece takes the first good stretch that's long enough, and keeps no gap from a flaw" {
+  var board = Board(10, 2)
+  flaws = [(40, 45), (0, 3), (22, 26), (12, 20), (24, 30)].map(((from, to)) => Flaw { from, to })
+  corners = [10, 10, 9, 1].map(length => {
+    shape = board.shape_of(rectangle(length, 10).outline, flaws)
+    corner = board.find_room(shape, anywhere, :near)
+    board.put(shape, corner)
+    corner.x
+  })
+
+  expect corners == [30, 45, 3, 20]
+}
+
+test "a stretch is passed over if the piece only fits it outside its window" {
+  board = Board(10, 0)
+  shape = board.shape_of(
+    rectangle(8, 10).outline,
+    [(0, 1), (12, 13), (29, 30)].map(((from, to)) => { Flaw { from, to } }),
+  )
+
+  (phase, x) = each((4, 4), (5, 15), (0, 20), (1, 1))
+  windows = Windows { ..anywhere, along: Window { span: Span(phase, phase), repeat: 10 } }
+  expect board.find_room(shape, windows, :near) == Point(x, 0)
+}

@@ -73,9 +73,15 @@ pub spec fn begins_at_cut_end(layout: Layout) -> Bool {
   }
 }
 
-// Only a job with a place along the cloth may begin with bare cloth, and with less than a repeat.
+// A flaw's far edge may stand in for the cut end.
 pub spec fn may_begin_at(job: Job, x: Int) -> Bool {
-  x == 0 or (0 < x < job.cloth.repeat.x and any place in job.places { place.along is not none })
+  may_leave_bare(job, x) or any flaw in job.flaws { may_leave_bare(job, x - flaw.to) }
+}
+
+// Only a job with a place along the cloth may leave any bare there, and less than a repeat.
+pub spec fn may_leave_bare(job: Job, length: Int) -> Bool {
+  length == 0
+    or (0 < length < job.cloth.repeat.x and any place in job.places { place.along is not none })
 }
 
 // This doesn't call `mismatch`, so that a slip there can't hide from the claim.

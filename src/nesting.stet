@@ -51,7 +51,7 @@ pub fn Nester.new(job: Job, matches: [Matched]) -> Nester {
 
 fn shapes_of(job: Job, board: Board, group: Group) -> List<Shape> {
   placement = Placement { corner: Point(0, 0), facing: group.facing }
-  group.pieces.map(piece => board.shape_of(job.pieces[piece].outline_at(placement)))
+  group.pieces.map(piece => board.shape_of(job.pieces[piece].outline_at(placement), job.flaws))
 }
 
 fn Nester.piece_index(self, step: Step) -> Size { @groups[step.group].straight.pieces[step.node] }

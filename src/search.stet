@@ -35,15 +35,30 @@ pub fn plan(job: Job, tries: Size, seed: Int) -> Layout {
 }
 
 // Settling may slide the first piece along. Moving all the pieces back together changes no seam,
-// but a place along the cloth only lets them move by whole repeats.
+// but a place along the cloth only lets them move by whole repeats. They stop when one of them
+// comes to the cut end or to a flaw.
 fn moved_to_cut_end(job: Job, placements: [Placement]) -> List<Placement> {
   claim any placement in result { may_begin_at(job, placement.corner.x) }
 
-  first = placements.min_by(placement => placement.corner.x) else panic("a job has pieces")
+  first = placements.min_by(placement => room_behind(job, placement.corner.x))
+    else panic("a job has pieces")
+  room = room_behind(job, first.corner.x)
   is_placed_along = job.places.any(place => place.along is not none)
-  bare = if is_placed_along { first.corner.x.floor_mod(job.cloth.repeat.x) } else { 0 }
-  shift = Point(first.corner.x - bare, 0)
+  bare = if is_placed_along { room.floor_mod(job.cloth.repeat.x) } else { 0 }
+  shift = Point(room - bare, 0)
   placements.map(placement => Placement { ..placement, corner: placement.corner.minus(shift) })
+}
+
+// Returns how far back it is from x to a flaw, or else to the cut end.
+fn room_behind(job: Job, x: Int) -> Int {
+  claim result == x or any flaw in job.flaws { result == x - flaw.to }
+
+  var room = x
+  for flaw in job.flaws {
+    if flaw.to <= x { room = min(room, x - flaw.to) }
+  }
+
+  room
 }
 
 fn shortest_nest(nester: Nester, tries: Size, seed: Int) -> Nest {

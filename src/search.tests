@@ -3,9 +3,9 @@ import ./job { Cloth }
 import ./job_file
 import ./samples {
   job_of, napped_cloth, piece_of, place_of, plain_cloth, random_star, rectangle, seam_of,
-  with_places,
+  with_flaws, with_places,
 }
-import ./small_worlds { can_match, small_job }
+import ./small_worlds { can_match, small_job, with_random_flaws }
 
 test "the search finds a perfect fit that laying the largest first misses" {
   job = job_of([50, 40, 35, 30, 25, 20].map(width => rectangle(30, width)))
@@ -54,6 +54,13 @@ test "only a place along leaves bare cloth at the cut end, and less than a repea
     == bare
 }
 
+test "pieces move back together, until one of them comes to a flaw" {
+  job = with_flaws(job_of(List.filled(2, rectangle(20, 20))), [(200, 210), (50, 60), (0, 3)])
+  (before, after) = each(([7, 69], [3, 65]), ([12, 62], [10, 60]), ([3, 69], [3, 69]))
+  placements = before.map(x => Placement { corner: Point(x, 0), facing: :forward })
+  expect moved_to_cut_end(job, placements).map(placement => placement.corner.x) == after
+}
+
 test "the same seed gives the same layout" {
   var rng = random.new(7)
   job = job_of(List.filled_by(6, _ => random_star(edit rng, 50)), cloth: plain_cloth)
@@ -86,7 +93,7 @@ test "no cloth is left bare at the cut end when the first piece slides to match"
 }
 
 test "a small job is laid out just if its seams and places can be matched" (seed: u32) {
-  job = small_job(seed)
+  job = each(small_job(seed), with_random_flaws(small_job(seed), seed))
   if can_match(job, job.match_indexes()) {
     expect plan(job, 12, seed).length <= plan(job, 0, seed).length
   } else {
@@ -125,7 +132,8 @@ fn matchable_job(edit rng: Rng) -> Job {
 
 test "odd shapes with loops of seams get a layout that passes the check" (seed: u32) {
   var rng = random.new(seed)
-  job = matchable_job(edit rng)
+  sound = matchable_job(edit rng)
+  job = each(sound, with_random_flaws(sound, seed, scale: 600))
   layout = plan(job, 8, seed)
   expect Layout.checked(job, layout.placements).length == layout.length
 }

@@ -3,7 +3,7 @@
 import ./clusters { clusters, matches_by_piece }
 import ./geometry { Axis, Bounds, Point }
 import ./job { Job, PiecePoint, Place }
-import ./layout { landing, length_on_cloth, mismatch, miss }
+import ./layout { is_on_flaw, landing, length_on_cloth, mismatch, miss }
 import ./pieces { Placement }
 import ./polygons
 
@@ -53,6 +53,7 @@ fn slid(
   for piece in moving { slide(edit after[piece], axis, distance) }
 
   if (try length_on_cloth(job, after)) > (try length_on_cloth(job, before)) { return none }
+  if moving.any(piece => is_on_flaw(job, piece, after[piece])) { return none }
   if job.match_indexes().any(index => is_spoiled(job, index, before, after, axis)) { return none }
   if total_error(job, after, axis) > total_error(job, before, axis) { return none }
   if moving.all(piece => in_the_way(job, after, piece, moving).is_empty()) { after } else { none }
@@ -72,7 +73,7 @@ fn slid_into_place(job: Job, before: [Placement], place: Place, axis: Axis) -> L
 }
 
 // Slides a piece, and just those that have to go with it to keep the gap or a seam. Returns none if
-// that spoils a place, or needs more cloth.
+// that spoils a place, puts a piece on a flaw or needs more cloth.
 fn pushed(
   job: Job,
   before: [Placement],
@@ -90,6 +91,7 @@ fn pushed(
       moved.add(piece)
       may_collide.push(piece)
       slide(edit after[piece], axis, distance)
+      if is_on_flaw(job, piece, after[piece]) { return none }
       for index in matches_at[piece] {
         if not is_spoiled(job, index, before, after, axis) { continue }
         partners = job.match_at(index).pieces()

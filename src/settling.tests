@@ -1,8 +1,8 @@
 import ./job { Seam }
 import ./layout { Layout }
-import ./samples { job_of, place_of, rectangle, seam_of, with_places }
+import ./samples { job_of, place_of, rectangle, seam_of, with_flaws, with_places }
 import ./search
-import ./small_worlds { small_job }
+import ./small_worlds { small_job, with_random_flaws }
 
 fn forward_at(corners: [(Int, Int)]) -> List<Placement> {
   corners.map(((x, y)) => Placement { corner: Point(x, y), facing: :forward })
@@ -68,8 +68,21 @@ test "a place whose nearest spot is over the selvage goes to the next, with what
   expect placements == forward_at([(0, 7), (0, 55)])
 }
 
+test "neither a seam nor a place is made exact by sliding a piece onto a flaw" {
+  (flaw_from, slip) = each((30, 1), (29, 0))
+  pieces = List.filled(3, rectangle(20, 15))
+  loose = with_flaws(job_of(pieces, tolerance: 1), [(flaw_from, 40), (0, 9)])
+  job = each(Job { ..loose, seams: [seam_of((2, 0, 0), (0, 0, 0))] }, with_places(loose, [
+    place_of((0, 0, 0), along: 0),
+  ]))
+  var placements = forward_at([(9, 0), (9, 24), (40, 0)])
+  settle(job, edit placements)
+  expect placements == forward_at([(9 + slip, 0), (9, 24), (40, 0)])
+}
+
 test "no place is left off if sliding some of the pieces would make it exact for free" (seed: u32) {
-  job = Job { ..small_job(seed), tolerance: each(1, 2) }
+  sound = Job { ..small_job(seed), tolerance: each(1, 2) }
+  job = each(sound, with_random_flaws(sound, seed))
   laid = search.plan(job, 0, 1) catch _ { return }
   axis = each(Axis.all)
   errors = mismatches(job, laid.placements, axis)

@@ -2,7 +2,7 @@
 import random
 import ./geometry { Axis, Point }
 import ./job { Cloth, Job, PiecePoint, Place }
-import ./samples { job_of, place_of, rectangle, seam_of, with_places }
+import ./samples { job_of, place_of, rectangle, seam_of, with_flaws, with_places }
 
 pub fn small_job(seed: Int) -> Job {
   var rng = random.new(seed)
@@ -29,6 +29,16 @@ pub fn small_job(seed: Int) -> Job {
 
   places = List.filled_by(rng.below(4), _ => small_place(edit rng, rng.below(pieces.size)))
   with_places(job, places, check: Point(rng.below(20) - 10, rng.below(20) - 10))
+}
+
+// Adds up to four flaws, in any order. Each is shorter than `scale`, and begins within four times
+// that.
+pub fn with_random_flaws(job: Job, seed: Int, scale: Int = 6) -> Job {
+  var rng = random.stream(seed, 1)
+  with_flaws(job, List.filled_by(1 + rng.below(4), _ => {
+    from = rng.below(4 * scale)
+    (from, from + 1 + rng.below(scale - 1))
+  }))
 }
 
 fn small_place(edit rng: random.Rng, piece: Size) -> Place {
