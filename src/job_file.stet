@@ -1,6 +1,6 @@
 // Reads the text of a job. README.md describes the format.
 import ./geometry { Axis, Edge, Point }
-import ./job { Cloth, Job, PiecePoint, Place, Seam }
+import ./job { Cloth, Flaw, Job, PiecePoint, Place, Seam }
 import ./lengths { Unit, is_exactly, length_text, max_units, parse_length }
 import ./pieces { Drawing, Piece }
 import ./polygons
@@ -22,6 +22,7 @@ data Sections {
   pieces: List<PieceLines> = [],
   seams: List<Line> = [],
   places: List<Line> = [],
+  flaws: List<Line> = [],
 }
 
 pub fn parse(text: Str) -> Job {
@@ -36,6 +37,7 @@ pub fn parse(text: Str) -> Job {
 
   gap = read_distance(sections.setting("gap"))
   tolerance = read_distance(sections.setting("tolerance"))
+  flaws = sections.flaws.map(read_flaw)
 
   pieces = read_pieces(sections.pieces, unit)
   if pieces.is_empty() { fail Mistake { line: none, message: "there are no pieces" } }
@@ -45,7 +47,7 @@ pub fn parse(text: Str) -> Job {
   }
 
   places = sections.places.map(line => read_place(line, pieces))
-  parsed = Job { unit, cloth, gap, tolerance, pieces, seams, places }
+  parsed = Job { unit, cloth, gap, tolerance, pieces, seams, places, flaws }
   refuse_exact_on_slant(parsed)
   parsed
 }
@@ -69,6 +71,7 @@ fn split_sections(text: Str) -> Sections {
       }
       "seam" => sections.seams.push(line)
       "place" => sections.places.push(line)
+      "flaw" => sections.flaws.push(line)
       else => fail line.mistake("`{keyword}` isn't a word that can begin a line")
     }
   }
@@ -134,6 +137,16 @@ fn read_repeat(line: Line) -> Point {
 fn read_check(line: Line) -> Point {
   [along, across] = line.values else fail line.expected("ALONG ACROSS")
   Point(line.length(along), line.length(across))
+}
+
+fn read_flaw(line: Line) -> Flaw {
+  [first, second] = line.values else fail line.expected("FROM TO")
+  (from, to) = (line.distance(first, "start of a flaw"), line.length(second))
+  if to <= from {
+    fail line.mistake("a flaw has to end further along than it starts")
+  }
+
+  Flaw { from, to }
 }
 
 fn read_pieces(sections: [PieceLines], unit: Unit) -> List<Piece> {
