@@ -1,7 +1,7 @@
 // Draws a layout as an SVG image. The cloth is seen from its face, with its cut end on the left.
 import markup
 import ./geometry { Bounds, Point }
-import ./job { Job, PiecePoint }
+import ./job { Flaw, Job, PiecePoint }
 import ./labels { Label, fit_label }
 import ./layout { Layout, landing }
 import ./lengths { length_text, round_number_up_to, ticks_per_unit }
@@ -18,6 +18,7 @@ const line_height = 20.0
 const text_size = 14.0
 const label_size = 15.0
 const main_line_width = 2.0
+const hatch_spacing = 6.0
 
 const colors: [Str] = ["#9cc3e6", "#f2b8a0", "#a9d6a5", "#e3cf7f", "#c9b3e0", "#8fd3cd", "#f0b3c9"]
 
@@ -90,7 +91,16 @@ fn footnotes(layout: Layout) -> List<Text> {
     "Cut in one layer, face up. Arrows show the grain, and numbers show the {marked} points.",
   ]
   for index in job.match_indexes() { lines.push("{index + 1}. {match_text(job.match_at(index))}") }
+  for flaw in shown_flaws(layout) {
+    lines.push("Flaw from {length_text(flaw.from)} to {with_unit(job, flaw.to)}")
+  }
+
   lines
+}
+
+// No flaw reaches past the end of the last piece, unless it's wholly beyond it.
+fn shown_flaws(layout: Layout) -> List<Flaw> {
+  layout.job.flaws.filter(flaw => flaw.from < layout.length)
 }
 
 fn paragraph(lines: [Text], first_y: F64) -> List<Html> {
@@ -117,7 +127,7 @@ fn Page.cloth(self) -> Html {
     {@check_pattern()}
     <rect width="{length_text(@layout.length)}" height="{length_text(@layout.job.cloth.width)}"
       fill="url(#check)" stroke="#654"/>
-    {outlines}</g>
+    {@hatching(hatch_spacing / unit)}{outlines}</g>
 
     """
 }
@@ -157,6 +167,32 @@ fn Page.check_pattern(self) -> Html {
 // On a fine check the lines are thinner, so that they don't run together.
 fn Page.main_stroke(self, repeat: Int) -> Text {
   length_text(min(@ticks(main_line_width), repeat.ceil_div(8)))
+}
+
+// The lines are slanted and red, unlike the check's, and the border keeps a thin flaw in sight.
+// `spacing` is in the job's units.
+fn Page.hatching(self, spacing: F64) -> List<Html> {
+  flaws = shown_flaws(@layout)
+  if flaws.is_empty() { return [] }
+
+  var parts = List<Html>()
+  parts.push("""
+    <pattern id="flaw" patternUnits="userSpaceOnUse" width="{spacing}" height="{spacing}"
+      patternTransform="rotate(45)">
+    <line x1="{spacing / 2.0}" y1="0" x2="{spacing / 2.0}" y2="{spacing}" stroke="#d21"
+      stroke-width="{spacing / 3.0}"/>
+    </pattern>
+
+    """)
+  for flaw in flaws {
+    parts.push("""
+      <rect x="{length_text(flaw.from)}" width="{length_text(flaw.to - flaw.from)}"
+        height="{length_text(@layout.job.cloth.width)}" fill="url(#flaw)" stroke="#d21"/>
+
+      """)
+  }
+
+  parts
 }
 
 fn Page.corners(self, index: Size) -> List<Point> {

@@ -1,6 +1,6 @@
 import ./job { Cloth, Job, Seam }
 import ./pieces { Placement }
-import ./samples { job_of, piece_of, rectangle, seam_of }
+import ./samples { job_of, piece_of, rectangle, seam_of, with_flaws }
 
 // The cloth is 100 cm wide, so a cm is 8 pixels, from a corner at 60,130. A triangle is at 0,0 and
 // a turned one at 30,50, both 40 cm by 30 cm. Each has a dart that pairs 5,3 with 11,5.
@@ -127,4 +127,32 @@ test "the page is as wide as its longest line needs, in the heading or the key" 
   }
 
   expect needed <= numbers(attribute(page, "width"))[0] <= needed + 1.0
+}
+
+// One piece lies from 90 to 110 cm, on cloth 100 cm wide. The flaws are in mm.
+fn drawn_with_flaws(stretches: [(Int, Int)]) -> Text {
+  (cm, mm) = (ticks_per_unit, ticks_per_unit / 10)
+  cloth = Cloth { width: 100 * cm, repeat: Point(cm, cm), has_nap: true }
+  sound = job_of([rectangle(20 * cm, 20 * cm)], [seam_of((0, 0, 0), (0, cm, cm))], cloth)
+  job = with_flaws(sound, stretches.map(((from, to)) => (from * mm, to * mm)))
+  draw(Layout.checked(job, [Placement { corner: Point(90 * cm, 0), facing: :forward }]))
+}
+
+test "flaws are hatched from selvage to selvage, and end the key in file order" {
+  image = drawn_with_flaws([(840, 865), (1100, 1200), (0, 30), (850, 900)])
+  hatched = elements(image, "rect").filter(rect => rect.contains("url(#flaw)"))
+  expect hatched.map(rect => ["x", "width", "height"].map(name => attribute(rect, name)).join(" "))
+    == ["84 2.5 100", "0 3 100", "85 5 100"]
+  expect elements(image, "pattern").map(pattern => attribute(pattern, "id")) == ["check", "flaw"]
+  expect elements(image, "text").last_items(4).filter_map(text => text.cut('>').1) == [
+    "1. seam (first with second)",
+    "Flaw from 84 to 86.5 cm",
+    "Flaw from 0 to 3 cm",
+    "Flaw from 85 to 90 cm",
+  ]
+}
+
+test "a flaw beyond the last piece leaves no trace" {
+  image = drawn_with_flaws([each((1100, 1101), (5000, 6000))])
+  expect image == drawn_with_flaws([]) and not image.lower_ascii().contains("flaw")
 }

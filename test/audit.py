@@ -55,7 +55,8 @@ class Terms:
 class Job:
     """Each seam has a name, and then two points as (a piece's index, the point's name).
 
-    Each place has a name and one point. `terms` goes by the name of a seam or a place.
+    Each place has a name and one point. `terms` goes by the name of a seam or a place. Each
+    flaw is where it starts and ends.
     """
 
     pieces: list
@@ -64,6 +65,7 @@ class Job:
     check: complex | None = None
     places: list = field(default_factory=list)
     terms: dict = field(default_factory=lambda: defaultdict(Terms))
+    flaws: list = field(default_factory=list)
 
     def point_name(self, point):
         return f"{self.pieces[point[0]].name}.{point[1]}"
@@ -127,6 +129,14 @@ def with_places(job):
     return job
 
 
+def with_flaws(job, count, reach):
+    """Adds a ragged end, a flaw that's far beyond the last piece, and `count` more."""
+    rng = random.Random(count)
+    starts = [rng.randrange(4 * reach) / 4 for _ in range(count)]
+    job.flaws = [(at, at + rng.randint(1, 40) / 4) for at in starts] + [(9000, 9001), (0, 3)]
+    return job
+
+
 def job_text(job):
     def text(point):
         return f"{point.real:.6f},{point.imag:.6f}"
@@ -143,6 +153,7 @@ def job_text(job):
         for name, *points in matches:
             words = [keyword, name, *map(job.point_name, points)]
             lines += [" ".join(words) + job.terms[name].text()]
+    lines += [f"flaw {start} {end}" for start, end in job.flaws]
     return "\n".join(lines)
 
 
@@ -286,6 +297,19 @@ def check_cloth(diagram):
     assert diagram.stripes == [complex(along / 2, across), complex(along, across / 2)]
 
 
+def check_flaws(job, diagram):
+    for outline, (start, end) in itertools.product(diagram.outlines, job.flaws):
+        xs = [point.real for point in outline]
+        assert max(xs) <= start or min(xs) >= end, "a piece is on a flaw"
+
+    shown = [(start, end) for start, end in job.flaws if start < diagram.cloth.real]
+    assert diagram.flaws == [(start, complex(end - start, WIDTH)) for start, end in shown]
+    key = [line for line, at in diagram.prose if at.imag > WIDTH]
+    assert key[1 + len(job.seams + job.places):] == [
+        f"Flaw from {start:g} to {end:g} cm" for start, end in shown
+    ], "the key doesn't fit the flaws"
+
+
 def check_main_lines(job, diagram):
     """They're drawn in one repeat of the check, measured from its corner."""
     if job.check is None:
@@ -397,6 +421,7 @@ def audit(job, tries):
     check_marks(job, diagram)
     check_nothing_is_hidden(diagram)
     check_cloth(diagram)
+    check_flaws(job, diagram)
     check_main_lines(job, diagram)
     check_rulers(diagram)
     check_page(job, diagram, report)
@@ -413,3 +438,6 @@ audit(wavy_job(count=8, corners=500, radius=40, has_nap=False), tries=1000)
 audit(wavy_job(count=1000, corners=12, radius=20, has_nap=False), tries=8)
 audit(with_places(wavy_job(count=20, corners=40, radius=30, has_nap=False)), tries=1000)
 audit(with_places(wavy_job(count=1000, corners=12, radius=20, has_nap=False)), tries=8)
+audit(with_flaws(trimmings_job(), count=3, reach=60), tries=100)
+audit(with_flaws(with_places(wavy_job(20, 40, 30, has_nap=False)), count=4, reach=150), tries=1000)
+audit(with_flaws(with_places(wavy_job(200, 12, 20, has_nap=False)), count=30, reach=1500), tries=8)

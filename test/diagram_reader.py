@@ -29,7 +29,8 @@ class Diagram:
         self.page_end = self.on_cloth(pair(page, "width", "height"))
         assert page.get("viewBox") == f"0 0 {page.get('width')} {page.get('height')}"
 
-        [cloth], [check] = group.findall(SVG + "rect"), group.findall(SVG + "pattern")
+        cloth, *flaws = group.findall(SVG + "rect")
+        check, *hatches = group.findall(SVG + "pattern")
         assert cloth.get("fill") == f"url(#{check.get('id')})"
         assert check.get("patternUnits") == "userSpaceOnUse" and pair(cloth, "x", "y") == 0
         self.cloth, self.repeat = pair(cloth, "width", "height"), pair(check, "width", "height")
@@ -39,6 +40,12 @@ class Diagram:
             (pair(line, "x1", "y1"), pair(line, "x2", "y2"), float(line.get("stroke-width")))
             for line in check.findall(SVG + "line")
         ]
+        self.flaws = [(pair(flaw, "x", "y"), pair(flaw, "width", "height")) for flaw in flaws]
+        assert len(hatches) == (1 if flaws else 0)
+        for hatch in hatches:
+            assert all(flaw.get("fill") == f"url(#{hatch.get('id')})" for flaw in flaws)
+            assert hatch.get("id") != check.get("id") and hatch.get("patternTransform") == "rotate(45)"
+            assert 3 < float(hatch.get("width")) * self.scale < 10, "the hatching can't be made out"
         self.outlines = [points(polygon) for polygon in group.findall(SVG + "polygon")]
         self.titles = [title.text for title in group.iter(SVG + "title")]
         self.arrows = [list(map(self.on_cloth, points(p))) for p in page.findall(SVG + "polyline")]
