@@ -89,10 +89,10 @@ pub type Side = near | far
 // go on empty cloth.
 data Request { shape: read Shape, windows: Windows, side: Side, first_x: Int }
 
-// Returns a free place inside the windows, as near to the cloth's start as it can find. The window
-// across has to allow some position on the cloth.
-pub fn Board.find_room(self, shape: Shape, windows: Windows, side: Side) -> Point {
-  request = Request { shape, windows, side, first_x: shape.first_from(0, windows.along) }
+// Returns a free place inside the windows, as soon after `start` as it can find. The window across
+// has to allow some position on the cloth.
+pub fn Board.find_room(self, shape: Shape, windows: Windows, side: Side, start: Int = 0) -> Point {
+  request = Request { shape, windows, side, first_x: shape.first_from(start, windows.along) }
   var found: Point? = none
   for y in @promising_ys(request) { found = @better_place(request, y, found) else found }
 

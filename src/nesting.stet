@@ -16,8 +16,9 @@ fn BothWays.get(self, is_turned: Bool) -> read T {
 // The piece to lay next, as a group and one of its nodes.
 pub data Step { group: Size, node: Size, side: Side = :near }
 
-// All that decides a layout. `is_turned` has an entry for each group.
-pub data Recipe { steps: List<Step>, is_turned: List<Bool> }
+// All that decides a layout. `is_turned` and `starts` have an entry for each group. A group's first
+// piece goes no nearer the cut end than its start.
+pub data Recipe { steps: List<Step>, is_turned: List<Bool>, starts: List<Int> }
 
 // A recipe, and the corner that each of its steps led to.
 pub data Nest { recipe: Recipe, corners: List<Point> = [], length: Int = 0 }
@@ -26,6 +27,7 @@ pub type Nester {
   pub readonly job: Job,
   pub readonly may_turn: List<Bool>,  // This has an entry for each group.
   groups: List<BothWays<Group>>,
+  flaw_ends: List<Int>,  // These are in order along the cloth.
   shapes: List<BothWays<List<Shape>>>,
 }
 
@@ -46,7 +48,7 @@ pub fn Nester.new(job: Job, matches: [Matched]) -> Nester {
       and not matched.cluster.matches.any(index => job.match_at(index) is :place(_))
   })
 
-  Nester { job, may_turn, groups, shapes }
+  Nester { job, may_turn, groups, flaw_ends: job.flaws.map(flaw => flaw.to).sorted(), shapes }
 }
 
 fn shapes_of(job: Job, board: Board, group: Group) -> List<Shape> {
@@ -58,6 +60,11 @@ fn Nester.piece_index(self, step: Step) -> Size { @groups[step.group].straight.p
 
 pub fn Nester.size_of(self, step: Step) -> Point { @job.pieces[@piece_index(step)].size }
 
+// Returns the far edges of the flaws that come before the layout's end.
+pub fn Nester.flaws_passed(self, nest: Nest) -> [Int] {
+  @flaw_ends[..@flaw_ends.partition_point(end => end < nest.length)]
+}
+
 pub fn Nester.largest_first(self) -> Recipe {
   var steps = List<Step>()
   for group, ways in @groups {
@@ -65,7 +72,11 @@ pub fn Nester.largest_first(self) -> Recipe {
   }
 
   steps.sort_by(step => -@size_of(step).x * @size_of(step).y)
-  Recipe { steps, is_turned: List.filled(@groups.size, false) }
+  Recipe {
+    steps,
+    is_turned: List.filled(@groups.size, false),
+    starts: List.filled(@groups.size, 0),
+  }
 }
 
 // Returns none as soon as the layout is longer than `max_length`. `known` has the corners of the
@@ -83,7 +94,8 @@ pub fn Nester.lay_out(
     is_turned = recipe.is_turned[step.group]
     shape = @shapes[step.group].get(is_turned)[step.node]
     windows = @groups[step.group].get(is_turned).windows(step.node, pins[step.group])
-    corner = known.get(at) else board.find_room(shape, windows, step.side)
+    start = if pins[step.group].is_empty() { recipe.starts[step.group] } else { 0 }
+    corner = known.get(at) else board.find_room(shape, windows, step.side, start)
     nest.length = max(nest.length, corner.x + @size_of(step).x)
     if nest.length > max_length { return none }
 
@@ -98,7 +110,9 @@ pub fn Nester.lay_out(
 // Returns the corners of the first steps that another recipe takes in just the same way.
 pub fn Nest.corners_shared_with(self, other: Recipe) -> [Point] {
   for at, step in @recipe.steps {
-    if step != other.steps[at] or @recipe.is_turned[step.group] != other.is_turned[step.group] {
+    if step != other.steps[at]
+        or @recipe.is_turned[step.group] != other.is_turned[step.group]
+        or @recipe.starts[step.group] != other.starts[step.group] {
       return @corners[..at]
     }
   }

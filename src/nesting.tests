@@ -28,3 +28,12 @@ test "reusing the first steps changes nothing, and a turned group still matches"
   expect nester.lay_out(edit board, recipe, before.corners_shared_with(recipe)) == after
   expect Layout.checked(nester.job, nester.placements(after)).length == after.length
 }
+
+test "only a group's first piece is held back, and a new start isn't taken for the old one" {
+  nester = three_panels()
+  var board = Board(100, 0), recipe = nester.largest_first()
+  before = nester.lay_out(edit board, recipe) else panic("there's no limit")
+  recipe.starts[recipe.steps[0].group] = 104
+  after = nester.lay_out(edit board, recipe, before.corners_shared_with(recipe))
+  expect after?.corners == [Point(104, 0), Point(7, 7), Point(0, 37)]
+}

@@ -79,7 +79,8 @@ fn anneal(nester: Nester, start: Nest, tries: Size, edit rng: Rng) -> Nest {
     temperature = starting_temperature * F64(best.length) * F64(tries - done) / F64(tries)
     allowance = (-temperature * (1.0 - rng.float()).ln()).to_int() else panic("the draw is finite")
 
-    recipe = varied(current.recipe, nester.may_turn, edit rng)
+    var recipe = varied(current.recipe, nester.may_turn, edit rng)
+    vary_start(edit recipe, nester.flaws_passed(current), edit rng)
     known = current.corners_shared_with(recipe)
     current = nester.lay_out(edit board, recipe, known, current.length + allowance) else continue
     if current.length < best.length { best = current }
@@ -107,4 +108,12 @@ fn varied(take recipe: Recipe, may_turn: [Bool], edit rng: Rng) -> Recipe {
 
     if rng.chance(0.6) { return recipe }
   }
+}
+
+// A group's first piece decides where on the check the others go. So now and then it's held back to
+// lie right against a flaw's far edge, with the others before or after it, or it's let go again.
+fn vary_start(edit recipe: Recipe, flaw_ends: [Int], edit rng: Rng) {
+  if flaw_ends.is_empty() or not rng.chance(0.1) { return }
+  edit start = recipe.starts[rng.below(recipe.starts.size)]
+  start = if start == 0 { flaw_ends[rng.below(flaw_ends.size)] } else { 0 }
 }

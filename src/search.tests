@@ -54,6 +54,48 @@ test "only a place along leaves bare cloth at the cut end, and less than a repea
     == bare
 }
 
+test "sewn pieces leave the cut end bare, if that lets one lie right after a flaw" {
+  sewn = job_of(List.filled(2, rectangle(20, 100)), [seam_of((0, 0, 0), (1, 0, 0))])
+  job = with_flaws(sewn, [(24, 34), (54, 500)])
+  expect plan(job, 0, 1).length == 520
+  expect plan(job, default_tries(job), 1).placements.map(each => each.corner.x).sorted() == [4, 34]
+}
+
+// Three pieces that are as wide as the cloth, of which two or all are sewn together.
+fn single_file_job(seed: Int) -> Job {
+  var rng = random.new(seed)
+  pieces = List.filled_by(3, _ => rectangle(2 + rng.below(6), 4))
+  seams = List.filled_by(1 + rng.below(2), i => seam_of((i, rng.below(3), 0), (i + 1, 0, 0)))
+  cloth = Cloth { width: 4, repeat: Point(2 + rng.below(5), 1), has_nap: true }
+  with_random_flaws(job_of(pieces, seams, cloth, gap: rng.below(2)), seed)
+}
+
+// Tries every position within that length, for each piece that has no `xs` yet.
+fn fits_within(job: Job, length: Int, xs: [Int]) -> Bool {
+  size = (job.pieces.get(xs.size) else return true).size.x
+  for x in 0..=length - size {
+    all_xs = xs + [x]
+    if job.flaws.any(flaw => x + size > flaw.from and x < flaw.to) { continue }
+    is_apart = every i, other in xs {
+      x + size + job.gap <= other or other + job.pieces[i].size.x + job.gap <= x
+    }
+
+    is_matched = job.seams.filter(seam => seam.second.piece == xs.size).all(seam => {
+      (xs[seam.first.piece] + seam.first.at.x - x) % job.cloth.repeat.x == 0
+    })
+
+    if is_apart and is_matched and fits_within(job, length, all_xs) { return true }
+  }
+
+  false
+}
+
+test "three pieces in single file get the shortest layout that their flaws allow" {
+  job = single_file_job(each(0..200))
+  length = plan(job, default_tries(job), 1).length
+  expect fits_within(job, length, []) and not fits_within(job, length - 1, [])
+}
+
 test "pieces move back together, until one of them comes to a flaw" {
   job = with_flaws(job_of(List.filled(2, rectangle(20, 20))), [(200, 210), (50, 60), (0, 3)])
   (before, after) = each(([7, 69], [3, 65]), ([12, 62], [10, 60]), ([3, 69], [3, 69]))
