@@ -96,6 +96,14 @@ test "three pieces in single file get the shortest layout that their flaws allow
   expect fits_within(job, length, []) and not fits_within(job, length - 1, [])
 }
 
+test "a flaw that a job's layout doesn't reach changes nothing in it" (seed: u32) {
+  var rng = random.new(seed)
+  job = matchable_job(edit rng)
+  layout = plan(job, 8, seed)
+  from = layout.length + each(0, 50)
+  expect plan(with_flaws(job, [(from, from + 1000)]), 8, seed).placements == layout.placements
+}
+
 test "pieces move back together, until one of them comes to a flaw" {
   job = with_flaws(job_of(List.filled(2, rectangle(20, 20))), [(200, 210), (50, 60), (0, 3)])
   (before, after) = each(([7, 69], [3, 65]), ([12, 62], [10, 60]), ([3, 69], [3, 69]))
@@ -132,6 +140,7 @@ test "no cloth is left bare at the cut end when the first piece slides to match"
     """)
   layout = plan(job, 0, 1)
   expect layout.placements[0].corner.x == 0 and layout.length == 1_102_000
+  expect plan(with_flaws(job, [(1_102_000, 1_200_000)]), 0, 1).placements == layout.placements
 }
 
 test "a small job is laid out just if its seams and places can be matched" (seed: u32) {
