@@ -54,6 +54,7 @@ pub fn Board.shape_of(self, outline: [Point], flaws: [Flaw] = []) -> Shape {
 // Returns the first position from `start` on that's in the window, with the piece on no flaw.
 fn Shape.first_from(self, start: Int, along: Window) -> Int {
   var x = along.first_from(start)
+  if @barred.runs.is_empty() { return x }  // This is in the search's innermost loop.
   while @barred.end_of_overlap(Run { from: x, to: x + 1 }) is some(end) {
     x = along.first_from(end)
   }

@@ -64,3 +64,12 @@ for n in $(seq 2 600); do
 done >> gores.txt
 timeout 60 "$PROGRAM" gores.txt gores.svg --tries 0 > out
 grep -qE '^1198 +hem600 +0.1 +-$' out
+
+# Here 999 gores have to pass 10,000 flaws, with no room between them.
+sed '/^piece g2 /,$d' gores.txt > flawed.txt
+for n in $(seq 2 999); do echo "piece g$n copies g1"; done >> flawed.txt
+for n in $(seq 9999 -1 0); do echo "flaw $n $n.5"; done >> flawed.txt
+timeout 60 "$PROGRAM" flawed.txt flawed.svg > out
+grep -qE '^g[0-9]+ +9999.5 ' out
+test "$(awk '/^g/ && $2 >= 9999.5' out | wc -l)" = 999
+test "$(grep -c '>Flaw from ' flawed.svg)" = 10000
