@@ -27,6 +27,7 @@ None.
   of the cloth.
 - The check runs on through a flaw, and the cloth runs on past the last one. So a flaw never stops a job
   from being laid out, and is never blamed.
+- Adding flaws beyond the last piece to a job that had none leaves its layout as it was.
 - A flaw that begins just where the last piece ends is beyond it. Flaws that touch, overlap or are given
   twice each keep their own line in the key.
 - A point may be less than 1 mm outside its outline. Further out, it's refused as a mistake.

@@ -1,8 +1,8 @@
 # cutplan
 
 Lays out garment pieces on checked cloth with little waste, keeping to the grain and the nap and
-matching the check at the seams. It can also put a point on a chosen part of the check. It saves a
-labeled cutting diagram as an SVG image.
+matching the check at the seams. It can also put a point on a chosen part of the check, and skip flawed
+stretches of cloth. It saves a labeled cutting diagram as an SVG image.
 
     stet build -o tmp/cutplan
     tmp/cutplan examples/jacket.txt tmp/jacket.svg
@@ -84,6 +84,21 @@ searches for longer, and `--seed 2` searches differently.
 
 examples/placed-jacket.txt has places and one-way seams.
 
+### Skipping flaws
+
+    flaw 0 3        # a ragged cut end
+    flaw 84 86.5    # a weaving fault
+
+- `flaw FROM TO` says that the cloth's whole width is unusable between those distances from the cut end.
+  FROM can't be negative, and TO has to be more than FROM.
+- Each piece lies wholly before a flaw or wholly after it, and may touch its edge. The good cloth before
+  and between flaws is used, and the layout may begin with bare cloth.
+- There may be any number of these lines, anywhere in the job and in any order. They may touch or overlap.
+- Positions and the length are still measured from the cut end, so flawed and bare cloth before the end
+  of the last piece count in the length and the waste. A flaw beyond that adds nothing, and isn't shown.
+- The diagram hatches the other flaws in red, and its key ends with a line for each, in file order.
+- A job with a flaw near the end of its layout may be searched twice, which takes twice as long.
+
 ## How sure it is
 
 **Checked on every run.** The search isn't proved. Its finished layout is checked in exact arithmetic,
@@ -94,6 +109,7 @@ and if that fails, the command stops with an internal error and saves nothing.
   corner reaches that length.
 - For every two pieces, no side of one crosses a side of the other, and no point of one outline is less
   than the gap from any point of the other.
+- Each piece lies wholly before each flaw, or wholly after it.
 - No piece is turned on cloth with nap. On any cloth, pieces that are sewn together face the same way.
 - Paired points are a whole number of repeats apart, in the ways that their seam asks for and within its
   tolerance.
@@ -106,7 +122,8 @@ And of the command:
 - It only ever saves the drawing of such a layout, for the job in the file that you named, and under the
   name that you gave. It changes no other file, and saves nothing unless it has found that this name
   ends in `.svg` and isn't the job's own file. Refusing a link to another kind of file is only tested.
-- That layout begins at the cut end or, if the job has a place `along`, less than a repeat from it.
+- That layout begins at the cut end or, if the job has a place `along`, less than a repeat from it. In a
+  job with flaws, some piece may instead begin in that way at a flaw's far edge.
 - The report is on that same layout, and is printed after the diagram is saved.
 - The length to cut is worked out to be enough, with less than 0.01 of a unit to spare, and each
   seam's and place's distances are worked out exactly, in just the ways that it asks for. Printing them
@@ -119,7 +136,8 @@ report. They don't say that a layout is found, or that the command never stops o
 - That one piece isn't lying inside another, or with `gap 0`, overlapping it where their outlines only
   touch. It's proved that every pair is put to this test. The test itself is compared with trying every
   point, on small shapes.
-- That a job which can be laid out is, and how short the layout is.
+- That a job which can be laid out is, and how short the layout is. With flaws, that's compared with
+  trying every position, for three pieces in single file.
 - That seams and places are called contradictory just when they are, and that each one named is needed
   for the contradiction. This is compared with trying every position, on small jobs.
 - That matches are made exact where there's room. For places, this is compared with sliding every set of
@@ -128,8 +146,8 @@ report. They don't say that a layout is found, or that the command never stops o
   when the search gives up.
 - Reading the job, squaring pieces up, the waste, and what the diagram and the report show.
   test/audit.py measures jobs of up to 1,000 pieces against their own text: the outlines, names, arrows,
-  marks, key, check, main lines and rulers, every figure in the report, and that no number hides another.
-  It reads the SVG, and doesn't render it.
+  marks, key, check, main lines, flaws and rulers, every figure in the report, and that no number hides
+  another. It reads the SVG, and doesn't render it.
 
 ## How it works
 

@@ -73,7 +73,7 @@ pub spec fn begins_at_cut_end(layout: Layout) -> Bool {
   }
 }
 
-// A flaw's far edge may stand in for the cut end.
+// In a job with flaws, the far edge of one may stand in for the cut end.
 pub spec fn may_begin_at(job: Job, x: Int) -> Bool {
   may_leave_bare(job, x) or any flaw in job.flaws { may_leave_bare(job, x - flaw.to) }
 }
