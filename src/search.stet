@@ -3,7 +3,7 @@ import parallel
 import random { Rng }
 import ./board { Board }
 import ./geometry { Point }
-import ./job { Flaw, Job }
+import ./job { Job }
 import ./layout { Layout, begins_at_cut_end, is_on_flaw, may_begin_at }
 import ./matching { Matched }
 import ./nesting { Nest, Nester, Recipe }
@@ -27,38 +27,29 @@ pub fn default_tries(job: Job) -> Size {
 pub fn plan(job: Job, tries: Size, seed: Int) -> Layout {
   claim if succeeds { identical(result.job, job) and begins_at_cut_end(result) }
 
-  // A flaw just beyond the layout's end would throw the search off, since the layouts that lead to
-  // a short one would have to jump it. So the first search leaves out those that it may never
-  // reach.
+  // A flaw just beyond the layout's end would throw the search off, since the tries that lead to a
+  // short layout would have to jump it. So the first search leaves out any that it may not reach.
   matches = matching.match_seams(job)
-  var placements = arranged(job, unavoidable_flaws(job), matches, tries, seed)
+  var placements = arranged(job, length_with_no_waste(job), matches, tries, seed)
   if any piece, placement in placements { is_on_flaw(job, piece, placement) } {
-    placements = arranged(job, job.flaws, matches, tries, seed)
+    placements = arranged(job, Int.max_value(), matches, tries, seed)
   }
 
   Layout.checked(job, placements) catch fault { panic("the search broke a rule: {fault}") }
 }
 
-// Returns the flaws that the pieces would reach even with no waste.
-fn unavoidable_flaws(job: Job) -> List<Flaw> {
-  least_length = job.pieces.sum(piece => polygons.twice_area(piece.outline)) / (2 * job.cloth.width)
-  job.flaws.filter(flaw => flaw.from < least_length)
+fn length_with_no_waste(job: Job) -> i128 {
+  job.pieces.sum(piece => polygons.twice_area(piece.outline)) / (2 * job.cloth.width)
 }
 
-// Keeps off just the flaws that it's given.
-fn arranged(
-  job: Job,
-  flaws: [Flaw],
-  matches: [Matched],
-  tries: Size,
-  seed: Int,
-) -> List<Placement> {
+// Keeps off just the flaws that begin before `reach`.
+fn arranged(job: Job, reach: i128, matches: [Matched], tries: Size, seed: Int) -> List<Placement> {
   claim any placement in result { may_begin_at(job, placement.corner.x) }
 
-  nester = Nester(Job { ..job, flaws }, matches)
+  nester = Nester(Job { ..job, flaws: job.flaws.filter(flaw => flaw.from < reach) }, matches)
   var placements = nester.placements(shortest_nest(nester, tries, seed))
   settle(nester.job, edit placements)
-  moved_to_cut_end(job, placements)
+  moved_to_cut_end(nester.job, placements)
 }
 
 // Settling may slide the first piece along. Moving all the pieces back together changes no seam,
