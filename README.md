@@ -104,33 +104,34 @@ examples/placed-jacket.txt has places and one-way seams.
 **Checked on every run.** The search isn't proved. Its finished layout is checked in exact arithmetic,
 and if that fails, the command stops with an internal error and saves nothing.
 
-**Proved.** In any layout that passes the check:
+**Proved.** The proofs start once the job has been read and each piece squared up, which means rotated so
+that its grain line runs along the cloth. They stop before the diagram is drawn and the report is worded.
+They don't say that a layout is found, that it's short, or that the command never stops on an internal error.
+
+In any layout that passes the check:
 - Each piece is there once. Every corner is within the cloth's width and the layout's length, and some
   corner reaches that length.
 - For every two pieces, no side of one crosses a side of the other, and no point of one outline is less
-  than the gap from any point of the other.
+  than the gap from any point of the other. The rest of "pieces never overlap" is only tested: see below.
 - Each piece lies wholly before each flaw, or wholly after it.
 - No piece is turned on cloth with nap. On any cloth, pieces that are sewn together face the same way.
 - Paired points are a whole number of repeats apart, in the ways that their seam asks for and within its
   tolerance.
 - Each placed point is on the part of the check that its place asks for, within its tolerance, and its
   piece faces forward.
-- Each piece, as it was squared up to its grain line, has that line along the cloth, and is neither
-  stretched nor flipped over.
+- Laying a piece out keeps its grain line along the cloth, and never stretches it or flips it over.
 
 And of the command:
-- It only ever saves the drawing of such a layout, for the job in the file that you named, and under the
-  name that you gave. It changes no other file, and saves nothing unless it has found that this name
-  ends in `.svg` and isn't the job's own file. Refusing a link to another kind of file is only tested.
-- That layout begins at the cut end or, if the job has a place `along`, less than a repeat from it. In a
-  job with flaws, some piece may instead begin in that way at a flaw's far edge.
+- All that it saves is the drawing of such a layout, for the job that you named and under the name that
+  you gave.
+- It first checks that this name ends in `.svg`, and isn't the job's own file. If the name is a link, the
+  file that it leads to is saved. Refusing a link to another kind of file is only tested, and a link to a
+  missing file creates that file, whatever its name.
+- Some piece touches the cut end or a flaw's far edge. In a job with a place `along`, it may instead begin
+  less than a repeat beyond one. Using the good cloth before and between flaws is only tested.
 - The report is on that same layout, and is printed after the diagram is saved.
-- The length to cut is worked out to be enough, with less than 0.01 of a unit to spare, and each
-  seam's and place's distances are worked out exactly, in just the ways that it asks for. Printing them
-  is only tested.
-
-The proofs start at the job as it's been read and squared up, and stop at the calls that draw and
-report. They don't say that a layout is found, or that the command never stops on an internal error.
+- The length to cut is enough for that layout, with less than 0.01 of a unit to spare.
+- How far off each seam and place is gets worked out exactly, in just the ways that it asks for.
 
 **Only tested.**
 - That one piece isn't lying inside another, or with `gap 0`, overlapping it where their outlines only
