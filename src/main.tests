@@ -729,3 +729,8 @@ test "a mistake in a flaw is refused, with its line" with scenarios {
     expect read_file("out.svg") is none
   })
 }
+
+test "a flaw isn't lost in the comment above it" with scenarios {
+  job = flawed_job("# ragged end\rflaw 0 3\n# crease\u{2028}flaw 20 22", [("panel", 20)])
+  expect_layout(job, "42", "52.4% (220.0 sq cm)", ["panel  22     0       forward"])
+}
