@@ -41,6 +41,35 @@ test "a file saved on Windows reads the same" {
   expect parse("\u{feff}" + sample.replace("\n", "\r\n")) == parse(sample)
 }
 
+const line_endings: List<Text> = [
+  "\n",
+  "\r\n",
+  "\r",
+  "\u{b}",
+  "\u{c}",
+  "\u{85}",
+  "\u{2028}",
+  "\u{2029}",
+]
+
+// A job holds its seams' line numbers, so those are compared too.
+test "a job reads the same however each of its lines is ended" (seed: u32) {
+  var rng = random.new(seed), text = ""
+  for line in sample.lines() {
+    // The space keeps a CR and a blank line's LF from being one ending.
+    text.add(line + if rng.chance(0.5) { " # … ‧ Å" } else if line.is_empty() { " " } else { "" })
+    text.add(line_endings[rng.below(line_endings.size)])
+  }
+
+  expect parse(text) == parse(sample)
+}
+
+test "any two line endings count as two, except for CRLF" {
+  endings = each(line_endings) + each(line_endings)
+  expect mistake_with(sample, "#{endings}oops")
+    == "{if endings == "\r\n" { 2 } else { 3 }}: `oops` isn't a word that can begin a line"
+}
+
 // Returns the mistake in the sample once `right` has been replaced by `wrong`.
 fn mistake_with(right: Str, wrong: Str) -> Text {
   _ = parse(sample.replace(right, wrong)) catch e {
