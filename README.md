@@ -45,6 +45,8 @@ searches for longer, and `--seed 2` searches differently.
     seam center left-front.middle right-front.middle
 
 - These six settings are all needed. A name is one word, and `#` begins a comment.
+- A line ends at LF, CRLF, a lone CR, a vertical tab, a form feed, U+0085, U+2028 or U+2029, even in a
+  comment. Each counts once in line numbers.
 - A `repeat` can have up to four decimal places.
 - Draw each piece face up, on a page of its own, with x to the right and **y downward**.
 - `outline` lists the corners of the cutting line in order, with the seam allowance included. Give a

@@ -52,9 +52,19 @@ pub fn parse(text: Str) -> Job {
   parsed
 }
 
+// An editor may show any of these as a new line. CRLF comes first, so that it counts once.
+fn with_plain_line_endings(text: Str) -> Text {
+  var plain = copy text
+  for ending in ["\r\n", "\r", "\u{b}", "\u{c}", "\u{85}", "\u{2028}", "\u{2029}"] {
+    plain = plain.replace(ending, "\n")
+  }
+
+  plain
+}
+
 fn split_sections(text: Str) -> Sections {
   var sections = Sections {}
-  for index, content in text.trim_prefix("\u{feff}").lines() {
+  for index, content in with_plain_line_endings(text.trim_prefix("\u{feff}")).lines() {
     words = content.cut('#').0.words().list()
     keyword = words.first() else continue
     line = Line { number: index + 1, keyword, values: words[1..].map(word => copy word) }
