@@ -734,3 +734,65 @@ test "a flaw isn't lost in the comment above it" with scenarios {
   job = flawed_job("# ragged end\rflaw 0 3\n# crease\u{2028}flaw 20 22", [("panel", 20)])
   expect_layout(job, "42", "52.4% (220.0 sq cm)", ["panel  22     0       forward"])
 }
+
+// `rest` begins on line 12.
+fn inch_sleeve(half: Str, rest: Str) -> Text {
+  """
+    units inch
+    width 12
+    repeat 2 2.0625
+    nap yes
+    gap 0.25
+    tolerance 0
+    piece sleeve
+      outline -6,0 6,0 6,24 -6,24
+      grain 0,1 0,9
+      point a -{half},10
+      point b {half},10
+    {rest}
+
+    """
+}
+
+test "a true match in thirty-seconds of an inch isn't called contradictory" with scenarios {
+  job = inch_sleeve("5.15625", "seam under sleeve.a sleeve.b")
+  with_job(job, () => {
+    expect run_command("job out.svg") == CommandResult {
+      exit_code: 2,
+      stderr: "cutplan: job:12: seam under needs a tolerance of at least 0.0001, since point"
+        + " sleeve.a is rounded to four decimal places\n",
+    }
+
+    write_file("job", job.replace("tolerance 0", "tolerance 0.0001"))
+    expect run_command("job out.svg").exit_code == 0
+  })
+}
+
+test "a place with a rounded distance needs a tolerance" with scenarios {
+  job = inch_sleeve("4.125", "check 0 0\nplace hem sleeve.a along 0.03125")
+  with_job(job.replace("\n", each("\n", "\r")), () => {
+    expect run_command("job out.svg") == CommandResult {
+      exit_code: 2,
+      stderr: "cutplan: job:13: place hem needs a tolerance of at least 0.0001, since its distance"
+        + " along is rounded to four decimal places\n",
+    }
+  })
+}
+
+test "trailing zeros and an unused point's rounding refuse nothing" with scenarios {
+  with_job(inch_sleeve("4.125000", "point notch 0.03125,5\nseam under sleeve.a sleeve.b"), () => {
+    expect run_command("job out.svg") == CommandResult {
+      stdout: """
+        Length used: 24 inch of cloth 12 inch wide
+        Waste: 0.0% (0.0 sq inch)
+
+        Piece   Along  Across  Facing
+        sleeve  0      0       forward
+
+        Mark  Seam   Off along  Off across
+        1     under  0          0
+
+        """,
+    }
+  })
+}
