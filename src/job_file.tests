@@ -317,6 +317,104 @@ test "a slanted piece goes by the tolerance that applies to its place, and the f
   expect parse(exact.replace("seam", "#") + " tolerance 0.0001") succeeds
 }
 
+// Writes a number of sixty-fourths exactly.
+fn sixty_fourths(count: Int) -> Text { (F64(count) / 64.0).to_fixed(6) }
+
+// Every match is exact as it's written, if the piece lies with its page's corner at the cloth's.
+fn truly_matched(edit rng: random.Rng, tolerance: Str) -> Text {
+  step = [1, 2, 4][rng.below(3)]
+  [x, y, bar, stripe] = List.filled_by(4, _ => step * rng.between(-200, 200)) else panic("four")
+  other = Point(x + 128 * rng.between(-3, 3), y + 132 * rng.between(-3, 3))
+  matches: List<Text> = [
+    "seam s a.p a.q",
+    "place p a.p along {sixty_fourths(x - bar)} across {sixty_fourths(y - stripe)}",
+    "place q a.q along {sixty_fourths(other.x - bar)} across {sixty_fourths(other.y - stripe)}",
+  ]
+  """
+    units inch
+    width 60
+    repeat 2 2.0625
+    nap yes
+    gap 0
+    tolerance {tolerance}
+    check {sixty_fourths(bar)} {sixty_fourths(stripe)}
+    piece a
+    outline -20,-20 20,-20 20,20 -20,20
+    grain 0,0 1,0
+    point p {sixty_fourths(x)},{sixty_fourths(y)}
+    point q {sixty_fourths(other.x)},{sixty_fourths(other.y)}
+    {matches.filter(_ => rng.chance(0.7)).join("\n")}
+    """
+}
+
+test "matches that are exact as they're written are never called contradictory" {
+  var rng = random.new(each(0..200))
+  tolerance = each("0", "0.0001")
+  job = parse(truly_matched(edit rng, tolerance)) catch e {
+    expect tolerance == "0" and e.message.contains("needs a tolerance of at least 0.0001")
+    return
+  }
+
+  expect match_seams(job) succeeds
+}
+
+// Each capital stands for a number, and the first line is left for a match.
+const lettered = """
+
+  units cm
+  width 9W
+  repeat 5 4
+  nap no
+  gap G
+  tolerance 0
+  check B S
+  flaw F 9
+  piece first
+  outline 0,0 9,0 9,9 O,9
+  grain 0,0 0,N
+  point p X,Y
+  point unused U,U
+  piece copy copies first
+  piece mirror mirrors copy
+  piece other
+  outline 0,0 9,0 9,9 0,9
+  grain 0,0 0,1
+  point p P,Q
+  point unused 1,1
+  """
+
+// Gives one letter that number, and the others 2.
+fn with_number(text: Str, letter: Str, number: Str) -> Text {
+  var job = text.replace(letter, number)
+  for other in "ABCFGNOPQSUWXY".chars { job = job.replace("{other}", "2") }
+  job
+}
+
+test "an exact match is refused just if it relies on a number that rounding changes" {
+  piece = each("first", "copy", "mirror")
+  (line, relied_on) = each<(Text, Str)>(
+    ("seam s {piece}.p other.p", "XYPQ"),
+    ("seam s other.unused {piece}.p along", "XY"),
+    ("place p {piece}.p along A across C", "XYACBS"),
+    ("place p {piece}.p across C", "XYCBS"),
+  )
+  for letter in "ABCFGNOPQSUWXY".char_list().map(capital => "{capital}") {
+    for exact in ["1.0625", "1.062500000000000000000000", "106.25e-2"] {
+      expect parse(with_number(line + lettered, letter, exact)) succeeds
+    }
+
+    for rounded in ["1.03125", "1.00000000000000000001", "103125e-5"] {
+      expect parse(with_number("{line} tolerance 0.0001{lettered}", letter, rounded)) succeeds
+      job = with_number(line + lettered, letter, rounded)
+      if relied_on.contains(letter) {
+        expect parse(job) fails Mistake { line: some(1), .. }
+      } else {
+        expect parse(job) succeeds
+      }
+    }
+  }
+}
+
 test "damaged text is read or refused, without a panic" (position: u16, inserted: Text?) {
   job = each(
     copy sample,
