@@ -63,6 +63,11 @@ searches for longer, and `--seed 2` searches differently.
 - A seam or a place on a slanted piece needs its tolerance to be at least 0.0001, or the job is refused.
   A piece is slanted if the ends of its grain line differ in both x and y, and so are its copies and
   mirrors. Its points are rounded when it's squared up, so an exact match can't be promised.
+- Numbers are rounded to four decimal places as they're read. So a seam or a place also needs a
+  tolerance of at least 0.0001 if rounding changes a number that it relies on: either coordinate of its
+  points, even on a copy or a mirror, or for a place, its distances or either number of `check`. A
+  thirty-second of an inch is such a number. Trailing zeros refuse nothing, and nor do other rounded
+  numbers, such as an unused point's.
 - Pieces that seams tie together, directly or through others, all face the same way. Without nap they
   may be turned together to save room, as may an unsewn piece. A turn is never used to make a match.
 

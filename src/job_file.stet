@@ -1,7 +1,7 @@
 // Reads the text of a job. README.md describes the format.
 import ./geometry { Axis, Edge, Point }
-import ./job { Cloth, Flaw, Job, PiecePoint, Place, Seam }
-import ./lengths { Unit, is_exactly, length_text, max_units, parse_length }
+import ./job { Cloth, Flaw, Job, Match, PiecePoint, Place, Seam }
+import ./lengths { Unit, is_rounded, length_text, max_units, parse_length }
 import ./pieces { Drawing, Piece }
 import ./polygons
 
@@ -33,6 +33,7 @@ pub fn parse(text: Str) -> Job {
     repeat: read_repeat(sections.setting("repeat")),
     has_nap: read_nap(sections.setting("nap")),
     check: if sections.settings.get("check") is some(line) { read_check(line) } else { none },
+    was_check_rounded: sections.settings.get("check") is some(line) and line.values.any(is_rounded),
   }
 
   gap = read_distance(sections.setting("gap"))
@@ -48,7 +49,7 @@ pub fn parse(text: Str) -> Job {
 
   places = sections.places.map(line => read_place(line, pieces))
   parsed = Job { unit, cloth, gap, tolerance, pieces, seams, places, flaws }
-  refuse_exact_on_slant(parsed)
+  refuse_exact_if_rounded(parsed)
   parsed
 }
 
@@ -135,7 +136,7 @@ fn read_repeat(line: Line) -> Point {
   [along, across] = line.values else fail line.expected("ALONG ACROSS")
   repeat = Point(line.length(along), line.length(across))
   if repeat.x <= 0 or repeat.y <= 0 { fail line.mistake("a repeat has to be more than 0") }
-  if not is_exactly(along, repeat.x) or not is_exactly(across, repeat.y) {
+  if is_rounded(along) or is_rounded(across) {
     fail line.mistake(
       "a repeat can have up to four decimal places, since rounding it would add up from check to check"
     )
@@ -197,7 +198,9 @@ fn read_drawing(section: PieceLines, unit: Unit) -> Drawing {
     fail section.heading.mistake("this piece needs an outline of three or more corners")
   }
 
-  Drawing { outline, grain: read_grain(section), points: read_points(section, outline, unit) }
+  var drawing = Drawing { outline, grain: read_grain(section) }
+  for line in section.lines_with("point") { add_point(edit drawing, line, unit) }
+  drawing
 }
 
 fn PieceLines.lines_with(self, keyword: Str) -> List<Line> {
@@ -211,23 +214,19 @@ fn read_grain(section: PieceLines) -> Edge {
   Edge { from: line.point(from), to: line.point(to) }
 }
 
-fn read_points(section: PieceLines, outline: [Point], unit: Unit) -> Map<Text, Point> {
-  var points = Map<Text, Point>()
-  for line in section.lines_with("point") {
-    [name, position] = line.values else fail line.expected("NAME X,Y")
-    if points.has(name) {
-      fail line.mistake("this piece already has a point named {name}")
-    }
-
-    // A point that's measured on a slanted edge may fall just outside it.
-    point = line.point(position)
-    is_on_piece = polygons.contains(outline, point)
-      or polygons.outline_is_near(outline, [point], unit.ticks_per_millimeter)
-    if not is_on_piece { fail line.mistake("point {name} is outside its piece") }
-    points[name] = point
+fn add_point(edit drawing: Drawing, line: Line, unit: Unit) {
+  [name, position] = line.values else fail line.expected("NAME X,Y")
+  if drawing.points.has(name) {
+    fail line.mistake("this piece already has a point named {name}")
   }
 
-  points
+  // A point that's measured on a slanted edge may fall just outside it.
+  point = line.point(position)
+  is_on_piece = polygons.contains(drawing.outline, point)
+    or polygons.outline_is_near(drawing.outline, [point], unit.ticks_per_millimeter)
+  if not is_on_piece { fail line.mistake("point {name} is outside its piece") }
+  drawing.points[name] = point
+  if position.split(',').any(is_rounded) { drawing.rounded_points.add(name) }
 }
 
 fn read_seam(line: Line, pieces: [Piece]) -> Seam {
@@ -264,6 +263,7 @@ fn read_place(line: Line, pieces: [Piece]) -> Place {
     along,
     across,
     tolerance,
+    rounded_way: first_rounded_way(line.values[2..next]),
   }
 }
 
@@ -273,6 +273,12 @@ fn read_way(line: Line, way: Axis, edit next: Size) -> Int? {
   if word != way.name { return none }
   next += 2
   line.length(distance)
+}
+
+// The words are pairs of a way and its distance.
+fn first_rounded_way(words: [Text]) -> Axis? {
+  pair = try words.chunks(2).first_where(each => is_rounded(each[1]))
+  Axis.from_name(pair[0])
 }
 
 // Reads the rest of a line, from the value at `start`. Only a tolerance may be left.
@@ -291,20 +297,35 @@ fn read_piece_point(line: Line, name: Str, pieces: [Piece]) -> PiecePoint {
     else fail line.mistake("no piece is named {piece_name}")
   at = pieces[piece].points.get(point_name)
     else fail line.mistake("{piece_name} has no point named {point_name}")
-  PiecePoint { piece, name, at }
+  PiecePoint { piece, name, at, was_rounded: pieces[piece].rounded_points.has(point_name) }
 }
 
-// Rounding moves each point by up to half a tick, so an exact match may need a tolerance of one.
-fn refuse_exact_on_slant(job: Job) {
+// Rounding moves each number by up to half a tick, so an exact match may need a tolerance of one.
+fn refuse_exact_if_rounded(job: Job) {
   for index in job.in_file_order(job.match_indexes()) {
     wanted = job.match_at(index)
     if job.tolerance_for(wanted.own_tolerance()) > 0 { continue }
-    for piece in wanted.pieces() {
-      if not job.pieces[piece].was_slanted { continue }
-      message = "{wanted.keyword()} {wanted.name()} needs a tolerance of at least"
-        + " {length_text(1)}, since piece {job.pieces[piece].name} has a slanted grain line"
-        + " and its points are rounded"
-      fail Mistake { line: wanted.line(), message }
-    }
+    cause = rounding_behind(job, wanted) else continue
+    message = "{wanted.keyword()} {wanted.name()} needs a tolerance of at least {length_text(1)},"
+      + " since {cause}"
+    fail Mistake { line: wanted.line(), message }
   }
+}
+
+// Says what was rounded, of all that a match relies on.
+fn rounding_behind(job: Job, wanted: Match) -> Text? {
+  if wanted.pieces().first_where(index => job.pieces[index].was_slanted) is some(piece) {
+    return "piece {job.pieces[piece].name} has a slanted grain line and its points are rounded"
+  }
+
+  rounded = match wanted {
+    :seam(seam) if seam.first.was_rounded => "point {seam.first.name}"
+    :seam(seam) if seam.second.was_rounded => "point {seam.second.name}"
+    :place(place) if place.point.was_rounded => "point {place.point.name}"
+    :place(Place { rounded_way: some(way), .. }) => "its distance {way.name}"
+    :place(_) if job.cloth.was_check_rounded => "a number of `check`"
+    else => return none
+  }
+
+  "{rounded} is rounded to four decimal places"
 }

@@ -1,5 +1,6 @@
 // Every length is a whole number of ticks, so that the geometry is exact. A tick is a
 // ten-thousandth of the job's unit, which is fine enough for a sixteenth of an inch.
+import decimal
 
 pub const ticks_per_unit = 10_000
 
@@ -21,9 +22,10 @@ pub fn parse_length(text: Str) -> Int? {
   (units * F64(ticks_per_unit)).round().to_int(-max_ticks, max_ticks)
 }
 
-// Returns true if the text is that many ticks without any rounding.
-pub fn is_exactly(text: Str, ticks: Int) -> Bool {
-  text.to_float() == F64(ticks) / F64(ticks_per_unit)
+// Returns true if the text is a number that isn't a whole number of ticks. This goes by its digits,
+// since a float would lose the last of them.
+pub fn is_rounded(text: Str) -> Bool {
+  decimal.Unbounded.read(text) is some(number) and number.size().1 > 4
 }
 
 // Writes a length exactly, as a number of units.
