@@ -1,4 +1,5 @@
-import ./job { Seam }
+import random
+import ./job { Cloth, Seam }
 import ./layout { Layout }
 import ./samples { job_of, place_of, rectangle, seam_of, with_flaws, with_places }
 import ./search
@@ -80,21 +81,51 @@ test "neither a seam nor a place is made exact by sliding a piece onto a flaw" {
   expect placements == forward_at([(9 + slip, 0), (9, 24), (40, 0)])
 }
 
-test "no place is left off if sliding some of the pieces would make it exact for free" (seed: u32) {
+test "no match is left off if sliding some of the pieces would make it exact for free" (seed: u32) {
   sound = Job { ..small_job(seed), tolerance: each(1, 2) }
   job = each(sound, with_random_flaws(sound, seed))
-  laid = search.plan(job, 0, 1) catch _ { return }
-  axis = each(Axis.all)
-  errors = mismatches(job, laid.placements, axis)
-  for placements in all_slides(laid.placements, axis, job.cloth.repeat.on(axis)) {
-    other = Layout.checked(job, placements) catch _ { continue }
-    others = mismatches(job, placements, axis)
-    if other.length > laid.length or any i in 0..errors.size { errors[i] == 0 and others[i] != 0 } {
-      continue
-    }
+  expect_no_free_slide(search.plan(job, 0, 1) catch _ { return })
+}
 
-    expect every i in job.seams.size..errors.size { errors[i] == 0 or others[i] != 0 }
+test "nor is one left off among pieces that lie side by side, or between flaws" {
+  seed = each(0..150)
+  job = each(crowded_job(seed), with_random_flaws(crowded_job(seed), seed))
+  expect_no_free_slide(search.plan(job, 0, 1) catch _ { return })
+}
+
+// Four pieces of unlike sizes, which the search will push as far as their tolerance allows.
+fn crowded_job(seed: Int) -> Job {
+  var rng = random.new(seed)
+  repeat = Point(3 + rng.below(4), 3 + rng.below(4))
+  cloth = Cloth { width: 8 + rng.below(14), repeat, has_nap: rng.chance(0.5) }
+  pieces = List.filled_by(4, _ => rectangle(2 + rng.below(8), 2 + rng.below(6)))
+  seams = List.filled_by(1 + rng.below(4), _ => {
+    seam_of((rng.below(2), rng.below(3), rng.below(3)), (1 + rng.below(3), 0, 0))
+  })
+
+  job = job_of(pieces, seams, cloth, gap: rng.below(2), tolerance: 1 + rng.below(2))
+  with_places(job, List.filled_by(rng.below(2), _ => {
+    place_of((rng.below(4), 0, 0), rng.below(6), rng.below(6))
+  }))
+}
+
+fn expect_no_free_slide(laid: Layout) {
+  job = laid.job
+  for axis in Axis.all {
+    errors = errors_on(axis, job, laid.placements)
+    if errors.all(error => error is none | some(0)) { continue }
+    for placements in all_slides(laid.placements, axis, job.cloth.repeat.on(axis)) {
+      other = Layout.checked(job, placements) catch _ { continue }
+      others = errors_on(axis, job, placements)
+      spoils_one = any i in 0..errors.size { errors[i] == 0 and others[i] != 0 }
+      if other.length > laid.length or spoils_one { continue }
+      expect every i in 0..errors.size { errors[i] == 0 or others[i] != 0 }
+    }
   }
+}
+
+fn errors_on(axis: Axis, job: Job, placements: [Placement]) -> List<Int?> {
+  job.match_indexes().map(index => miss(job, placements, job.match_at(index)).on(axis))
 }
 
 // Slides each set of the pieces by each distance that's less than a repeat.
