@@ -16,6 +16,8 @@ None.
 9. Every placed point lands on the part of the check that I asked for, within its tolerance.
 10. A placed piece faces forward, with or without nap, and so does everything that's sewn to it.
 11. No part of any piece lies inside a flaw.
+12. No seam or place is left off where a slide would make it exact, without taking more cloth, breaking a
+    rule or spoiling an exact match.
 
 ## Other rules
 - Numbers run from -10,000 to 10,000 units. They're rounded to 0.0001 of a unit when they're read, and
@@ -33,9 +35,10 @@ None.
 - A point may be less than 1 mm outside its outline. Further out, it's refused as a mistake.
 - The length used is rounded up to 0.01 of a unit. Waste is all the cloth in no piece, gaps included.
 - Seams are between pieces, so without places the cloth may begin at any part of the check.
-- To make a place exact, its piece slides by less than a repeat either way, and takes along any pieces
-  that have to move with it. No seam or place that's already exact is given up for that, but one that
-  isn't may end up further off, within its tolerance.
+- To make a place exact, its piece slides by less than a repeat either way, and any pieces that have to
+  move with it slide just as far. For a seam, either of its pieces slides like that while the other stays.
+  If two matches need the same room, a seam that needs only a short slide and no neighbor to move comes
+  first, then a place, and then any other seam.
 - Each contradiction is a set of seams and places that could be matched if any one of them were dropped.
   Those that share no line are all reported in one run. The heading gives the job's tolerance, even if
   every line below it has its own.

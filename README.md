@@ -70,6 +70,9 @@ searches for longer, and `--seed 2` searches differently.
   numbers, such as an unused point's.
 - Pieces that seams tie together, directly or through others, all face the same way. Without nap they
   may be turned together to save room, as may an unsewn piece. A turn is never used to make a match.
+- A seam is made exact by sliding either of its pieces along or across, with any pieces that have to move
+  too, whenever that takes no more cloth, keeps every rule and spoils no exact match. A match that wasn't
+  exact may end up further off, within its tolerance.
 
 ### Placing the check
 
@@ -148,8 +151,8 @@ And of the command:
   trying every position, for three pieces in single file.
 - That seams and places are called contradictory just when they are, and that each one named is needed
   for the contradiction. This is compared with trying every position, on small jobs.
-- That matches are made exact where there's room. For places, this is compared with sliding every set of
-  pieces, on small jobs.
+- That seams and places are made exact where there's room. This is compared with sliding every set of
+  pieces by every distance that's less than a repeat, on small jobs.
 - That nap never changes whether seams and places can be matched or which are blamed, and what's said
   when the search gives up.
 - Reading the job, squaring pieces up, the waste, and what the diagram and the report show.

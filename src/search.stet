@@ -9,7 +9,7 @@ import ./matching { Matched }
 import ./nesting { Nest, Nester, Recipe }
 import ./pieces { Placement }
 import ./polygons
-import ./settling { settle }
+import ./settling { push_seams, settle }
 
 // This doesn't depend on the machine's cores, so that a job has the same layout everywhere.
 const run_count = 4
@@ -47,9 +47,22 @@ fn arranged(job: Job, reach: i128, matches: [Matched], tries: Size, seed: Int) -
   claim any placement in result { may_begin_at(job, placement.corner.x) }
 
   nester = Nester(Job { ..job, flaws: job.flaws.filter(flaw => flaw.from < reach) }, matches)
-  var placements = nester.placements(shortest_nest(nester, tries, seed))
-  settle(nester.job, edit placements)
-  moved_to_cut_end(nester.job, placements)
+  tidied(nester.job, nester.placements(shortest_nest(nester, tries, seed)))
+}
+
+// Each of these steps may make room for another, so they go on until the pieces stay put. That
+// ends, since each one that moves anything makes a match exact or the layout shorter.
+fn tidied(job: Job, take placements: List<Placement>) -> List<Placement> {
+  claim any placement in result { may_begin_at(job, placement.corner.x) }
+
+  loop {
+    settle(job, edit placements)
+    moved = moved_to_cut_end(job, placements)
+    var pushed = copy moved
+    push_seams(job, edit pushed)
+    if pushed == placements { return moved }
+    placements = pushed
+  }
 }
 
 // Settling may slide the first piece along. Moving all the pieces back together changes no seam,

@@ -111,6 +111,13 @@ test "pieces move back together, until one of them comes to a flaw" {
   expect moved_to_cut_end(job, placements).map(placement => placement.corner.x) == after
 }
 
+test "a seam is made exact in the room that moving back leaves before a flaw" {
+  pieces = List.filled(2, rectangle(20, 20))
+  job = with_flaws(job_of(pieces, [seam_of((0, 0, 0), (1, 2, 0))], tolerance: 2), [(22, 40)])
+  placements = [1, 41].map(x => Placement { corner: Point(x, 0), facing: :forward })
+  expect tidied(job, placements).map(placement => placement.corner.x) == [2, 40]
+}
+
 test "the same seed gives the same layout" {
   var rng = random.new(7)
   job = job_of(List.filled_by(6, _ => random_star(edit rng, 50)), cloth: plain_cloth)

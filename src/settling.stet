@@ -2,7 +2,7 @@
 // This slides pieces back to an exact match wherever there's room.
 import ./clusters { clusters, matches_by_piece }
 import ./geometry { Axis, Bounds, Point }
-import ./job { Job, PiecePoint, Place }
+import ./job { Job, PiecePoint, Place, Seam }
 import ./layout { is_on_flaw, landing, length_on_cloth, mismatch, miss }
 import ./pieces { Placement }
 import ./polygons
@@ -34,6 +34,21 @@ pub fn settle(job: Job, edit placements: List<Placement>) {
   }
 }
 
+// Tries harder with each seam that's still off, as for a place. This has to wait for `settle`,
+// since its slides may use up the room that a place or an easier seam needs.
+pub fn push_seams(job: Job, edit placements: List<Placement>) {
+  var has_slid = true
+  while has_slid {
+    has_slid = false
+    for seam in job.seams {
+      for axis in Axis.all {
+        placements = pushed_to_match(job, placements, seam, axis) else continue
+        has_slid = true
+      }
+    }
+  }
+}
+
 // Slides one point's piece to match the other point, along with the pieces that it already matches
 // exactly. Returns none if that's no improvement.
 fn slid(
@@ -59,27 +74,50 @@ fn slid(
   if moving.all(piece => in_the_way(job, after, piece, moving).is_empty()) { after } else { none }
 }
 
-// Tries the nearest spot that the place asks for, and then the nearest on its other side. Returns
-// none if there's no room at either, or nothing to mend.
-fn slid_into_place(job: Job, before: [Placement], place: Place, axis: Axis) -> List<Placement>? {
-  target = try job.target(place, axis)
-  repeat = job.cloth.repeat.on(axis)
-  ahead = (target - landing(job, before, place.point).on(axis)).floor_mod(repeat)
-  if ahead == 0 { return none }
+// Slides either of a seam's pieces while the other stays. Returns none if there's no room for that,
+// or nothing to mend.
+fn pushed_to_match(job: Job, before: [Placement], seam: Seam, axis: Axis) -> List<Placement>? {
+  if seam.is_free(axis) { return none }
 
-  (near, far) = if 2 * ahead < repeat { (ahead, ahead - repeat) } else { (ahead - repeat, ahead) }
-  pushed(job, before, place.point.piece, axis, near)
-    else pushed(job, before, place.point.piece, axis, far)
+  (first, second) = (seam.first.piece, seam.second.piece)
+  apart = landing(job, before, seam.first).minus(landing(job, before, seam.second)).on(axis)
+  for distance in mending_slides(apart, job.cloth.repeat.on(axis)) {
+    return pushed(job, before, second, axis, distance, staying: first)
+      else pushed(job, before, first, axis, -distance, staying: second)
+      else continue
+  }
+
+  none
+}
+
+// Returns none if there's no room, or nothing to mend.
+fn slid_into_place(job: Job, before: [Placement], place: Place, axis: Axis) -> List<Placement>? {
+  apart = (try job.target(place, axis)) - landing(job, before, place.point).on(axis)
+  for distance in mending_slides(apart, job.cloth.repeat.on(axis)) {
+    return pushed(job, before, place.point.piece, axis, distance) else continue
+  }
+
+  none
+}
+
+// Returns the slides of less than a repeat that bring a point to the same part of the check as a
+// spot that's `apart` further on. The shorter comes first, and there are none if it's there
+// already.
+fn mending_slides(apart: Int, repeat: Int) -> List<Int> {
+  ahead = apart.floor_mod(repeat)
+  if ahead == 0 { return [] }
+  if 2 * ahead < repeat { [ahead, ahead - repeat] } else { [ahead - repeat, ahead] }
 }
 
 // Slides a piece, and just those that have to go with it to keep the gap or a seam. Returns none if
-// that spoils a place, puts a piece on a flaw or needs more cloth.
+// that moves the piece that's staying, spoils a place, puts a piece on a flaw or needs more cloth.
 fn pushed(
   job: Job,
   before: [Placement],
   first: Size,
   axis: Axis,
   distance: Int,
+  staying: Size? = none,
 ) -> List<Placement>? {
   length = try length_on_cloth(job, before)
   matches_at = matches_by_piece(job, job.match_indexes())
@@ -87,6 +125,7 @@ fn pushed(
   var waiting: List<Size> = [first]
   loop {
     while waiting.pop() is some(piece) {
+      if piece == staying { return none }
       if moved.has(piece) { continue }
       moved.add(piece)
       may_collide.push(piece)

@@ -26,6 +26,18 @@ test "the tolerance stays in use where it saves cloth" {
   expect settled([50, 41], [(0, 0), (9, 24)]) == [(0, 0), (9, 24)]
 }
 
+test "a seam's piece is pushed the long way if it has to be, but never with its partner" {
+  job = job_of(
+    [rectangle(19, 15), rectangle(41, 15)],
+    [seam_of((0, 0, 0), (1, 0, 0))],
+    tolerance: 1,
+  )
+  (before, after) = each(((9, 24), (0, 24)), ((19, 0), (19, 0)))
+  var placements = forward_at([(0, 0), before])
+  push_seams(job, edit placements)
+  expect placements == forward_at([(0, 0), after])
+}
+
 test "a piece isn't slid into its neighbor" {
   expect settled([19, 20, 20], [(0, 0), (19, 0), (40, 0)]) == [(0, 0), (20, 0), (40, 0)]
   expect settled([19, 21, 20], [(0, 0), (19, 0), (40, 0)]) == [(0, 0), (19, 0), (40, 0)]
