@@ -711,6 +711,12 @@ test "the good cloth before a flaw is used" with scenarios {
   expect_layout(job, "35", "14.3% (50.0 sq cm)", rows)
 }
 
+test "flaws beyond the last piece and the other flaws cost no cloth" with scenarios {
+  job = flawed_job("flaw 10 15\nflaw 36 38\nflaw 40 10000", [("panel", 20), ("cuff", 10)])
+  rows: [Str] = ["panel  15     0       forward", "cuff   0      0       forward"]
+  expect_layout(job, "35", "14.3% (50.0 sq cm)", rows)
+}
+
 test "flaws may overlap, and come in any order" with scenarios {
   job = flawed_job("flaw 28 30\nflaw 4 8", [("panel", 20), ("cuff", 12)]) + "flaw 2 5\n"
   rows: [Str] = ["panel  8      0       forward", "cuff   30     0       forward"]
