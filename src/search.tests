@@ -104,6 +104,25 @@ test "a flaw that a job's layout doesn't reach changes nothing in it" (seed: u32
   expect plan(with_flaws(job, [(from, from + 1000)]), 8, seed).placements == layout.placements
 }
 
+test "flaws beyond the last piece and up to five other flaws never cost cloth" {
+  seed = each(0..100)
+  var rng = random.new(seed)
+  pieces = List.filled_by(6, _ => rectangle(rng.between(10, 40), rng.between(20, 70)))
+  sound = job_of(pieces, [seam_of((0, 0, 0), (1, 3, 2))], plain_cloth, gap: 1, tolerance: 1)
+
+  // Each flaw begins a little before the layout's end so far, where it does the most harm.
+  var stretches = List<(Int, Int)>(), layout = plan(sound, 40, seed)
+  for _ in 0..5 {
+    from = layout.length - rng.between(1, 12)
+    stretches.insert(rng.below(stretches.size + 1), (from, from + rng.between(1, 4)))
+    layout = plan(with_flaws(sound, stretches), 40, seed)
+
+    start = max(layout.length, layout.job.flaws.map(flaw => flaw.to).max() else 0) + rng.below(3)
+    beyond = List.filled_by(rng.between(1, 8), i => (start + 9 * i, start + 9 * i + 5))
+    expect plan(with_flaws(sound, beyond + stretches), 40, seed).length <= layout.length
+  }
+}
+
 test "pieces move back together, until one of them comes to a flaw" {
   job = with_flaws(job_of(List.filled(2, rectangle(20, 20))), [(200, 210), (50, 60), (0, 3)])
   (before, after) = each(([7, 69], [3, 65]), ([12, 62], [10, 60]), ([3, 69], [3, 69]))
