@@ -18,6 +18,8 @@ None.
 11. No part of any piece lies inside a flaw.
 12. No seam or place is left off where a slide would make it exact, without taking more cloth, breaking a
     rule or spoiling an exact match.
+13. If my job has up to five flaws, adding any more beyond them and beyond my last piece never costs me
+    cloth.
 
 ## Other rules
 - Numbers run from -10,000 to 10,000 units. They're rounded to 0.0001 of a unit when they're read, and
@@ -29,7 +31,8 @@ None.
   of the cloth.
 - The check runs on through a flaw, and the cloth runs on past the last one. So a flaw never stops a job
   from being laid out, and is never blamed.
-- Adding flaws beyond the last piece to a job that had none leaves its layout as it was.
+- Within the limit of rule 13, adding flaws beyond the last piece and the other flaws leaves the whole
+  layout as it was.
 - A flaw that begins just where the last piece ends is beyond it. Flaws that touch, overlap or are given
   twice each keep their own line in the key.
 - A point may be less than 1 mm outside its outline. Further out, it's refused as a mistake.

@@ -107,7 +107,14 @@ examples/placed-jacket.txt has places and one-way seams.
 - Positions and the length are still measured from the cut end, so flawed and bare cloth before the end
   of the last piece count in the length and the waste. A flaw beyond that adds nothing, and isn't shown.
 - The diagram hatches the other flaws in red, and its key ends with a line for each, in file order.
-- A job with a flaw near the end of its layout may be searched twice, which takes twice as long.
+- With the same options, adding flaws that begin at or beyond the end of the last piece, and beyond every
+  other flaw, never lengthens the layout. The limit is that the job had no more than five flaws before,
+  and any number may be added. Flaws that begin within the length that the pieces would take with no waste
+  don't count toward the five.
+- Each of those five that the layout reaches takes another search, and any more take one between them. So a
+  job with flaws may take up to seven times as long.
+- Near a flaw, another `--seed` may save much cloth, since a piece that just misses fitting before a flaw
+  has to go wholly after it.
 
 ## How sure it is
 
@@ -149,6 +156,7 @@ And of the command:
   point, on small shapes.
 - That a job which can be laid out is, and how short the layout is. With flaws, that's compared with
   trying every position, for three pieces in single file.
+- That a flaw beyond the last piece and the other flaws costs no cloth.
 - That seams and places are called contradictory just when they are, and that each one named is needed
   for the contradiction. This is compared with trying every position, on small jobs.
 - That seams and places are made exact where there's room. This is compared with sliding every set of

@@ -17,6 +17,9 @@ const run_count = 4
 // At first, a layout that's worse by this share of its length is taken about a third of the time.
 const starting_temperature = 0.002
 
+// Each flaw that's let in by itself takes a search, so after this many the rest are let in at once.
+const max_flaws_in_turn = 5
+
 // With few pieces there's little to try, and with many each try is slow.
 pub fn default_tries(job: Job) -> Size {
   pairs = job.pieces.size * job.pieces.size
@@ -27,15 +30,27 @@ pub fn default_tries(job: Job) -> Size {
 pub fn plan(job: Job, tries: Size, seed: Int) -> Layout {
   claim if succeeds { identical(result.job, job) and begins_at_cut_end(result) }
 
-  // A flaw just beyond the layout's end would throw the search off, since the tries that lead to a
-  // short layout would have to jump it. So the first search leaves out any that it may not reach.
-  matches = matching.match_seams(job)
-  var placements = arranged(job, length_with_no_waste(job), matches, tries, seed)
-  if any piece, placement in placements { is_on_flaw(job, piece, placement) } {
-    placements = arranged(job, Int.max_value(), matches, tries, seed)
+  placements = clear_of_flaws(job, matching.match_seams(job), tries, seed)
+  Layout.checked(job, placements) catch fault { panic("the search broke a rule: {fault}") }
+}
+
+// A flaw just beyond the layout's end would throw the search off, since the tries that lead to a
+// short layout would have to jump it. So the flaws that it may not reach are let in one at a time,
+// until a layout is clear of them all. Flaws further on can't change any of those searches.
+fn clear_of_flaws(job: Job, matches: [Matched], tries: Size, seed: Int) -> List<Placement> {
+  claim any placement in result { may_begin_at(job, placement.corner.x) }
+
+  least = length_with_no_waste(job)
+  var doubtful = job.flaws.map(flaw => i128(flaw.from)).filter(from => from >= least).sorted()
+  doubtful.dedup()
+  for reach in [least] + doubtful.first_items(max_flaws_in_turn).map(from => from + 1) {
+    placements = arranged(job, reach, matches, tries, seed)
+    if not any piece, placement in placements { is_on_flaw(job, piece, placement) } {
+      return placements
+    }
   }
 
-  Layout.checked(job, placements) catch fault { panic("the search broke a rule: {fault}") }
+  arranged(job, Int.max_value(), matches, tries, seed)
 }
 
 fn length_with_no_waste(job: Job) -> i128 {

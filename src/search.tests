@@ -119,8 +119,18 @@ test "flaws beyond the last piece and up to five other flaws never cost cloth" {
 
     start = max(layout.length, layout.job.flaws.map(flaw => flaw.to).max() else 0) + rng.below(3)
     beyond = List.filled_by(rng.between(1, 8), i => (start + 9 * i, start + 9 * i + 5))
-    expect plan(with_flaws(sound, beyond + stretches), 40, seed).length <= layout.length
+    other = plan(with_flaws(sound, beyond + stretches), 40, seed)
+    expect other.length <= layout.length and other.placements == layout.placements
   }
+}
+
+test "a layout keeps off more flaws than are let in one at a time" {
+  count = max_flaws_in_turn + each(0..3)
+  job = with_flaws(
+    job_of([rectangle(20, 100)]),
+    List.filled_by(1 + count, i => { (19 + 15 * i, 20 + 15 * i) }),
+  )
+  expect plan(job, 4, 1).length == 40 + 15 * count
 }
 
 test "pieces move back together, until one of them comes to a flaw" {
