@@ -1,0 +1,49 @@
+#!/usr/bin/env python3
+"""Runs $PROGRAM on curved and bias pieces, with the default options.
+
+Each job should take under ten seconds on four cores. Scripts run side by side, so this counts
+processor time, and leaves room for a slower machine.
+"""
+import os
+import re
+import resource
+import subprocess
+from math import cos, sin
+
+MAX_PROCESSOR_SECONDS = 60
+
+
+def piece(corners, grain="0,1"):
+    return f"grain 0,0 {grain}\noutline " + " ".join(f"{x:.1f},{y:.1f}" for x, y in corners)
+
+
+def spiral(depth=8, steps=95):
+    def edge(r):
+        return [((r + 1.6 * t) * cos(t), (r + 1.6 * t) * sin(t)) for t in angles]
+
+    angles = [i / 5 for i in range(steps)]
+    return piece(edge(2 + depth) + edge(2)[::-1])
+
+
+def bias_strip(length=150):
+    return piece([(0, 0), (4, 0), (4, length), (0, length)], grain="1,1")
+
+
+def limit_time():
+    resource.setrlimit(resource.RLIMIT_CPU, (MAX_PROCESSOR_SECONDS, MAX_PROCESSOR_SECONDS))
+
+
+def check(name, width, pieces, full_search_length):
+    """The length is what all of the usual tries find, if they're given as long as they need."""
+    with open("job", "w") as file:
+        file.write(f"units cm\nwidth {width}\nrepeat 5 4\nnap no\ngap 0.5\ntolerance 0.1\n")
+        file.writelines(f"piece p{i}\n{text}\n" for i, text in enumerate(pieces))
+    command = [os.environ["PROGRAM"], "job", "out.svg"]
+    run = subprocess.run(command, text=True, stdout=subprocess.PIPE, preexec_fn=limit_time)
+    assert run.returncode == 0, f"{name}: it failed, or ran out of time"
+    length = float(re.search(r"Length used: (\S+)", run.stdout)[1])
+    assert length <= 1.01 * full_search_length, f"{name}: it took {length} cm"
+
+
+check("flounces", 137, [spiral()] * 16, 592.01)
+check("bias strips", 139, [bias_strip()] * 15, 170.77)
