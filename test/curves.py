@@ -8,7 +8,7 @@ import os
 import re
 import resource
 import subprocess
-from math import cos, sin
+from math import cos, pi, sin
 
 MAX_PROCESSOR_SECONDS = 60
 
@@ -23,6 +23,18 @@ def spiral(depth=8, steps=95):
 
     angles = [i / 5 for i in range(steps)]
     return piece(edge(2 + depth) + edge(2)[::-1])
+
+
+def arc(radius, angle, steps):
+    return [(radius * cos(t), radius * sin(t)) for t in (angle * i / steps for i in range(steps + 1))]
+
+
+def open_ring(radius=20):
+    return piece(arc(radius + 10, 6.1, 40) + arc(radius, 6.1, 40)[::-1])
+
+
+def quarter_circle():
+    return piece(arc(65, pi / 2, 20) + arc(12, pi / 2, 8)[::-1])
 
 
 def bias_strip(length=150):
@@ -47,3 +59,13 @@ def check(name, width, pieces, full_search_length):
 
 check("flounces", 137, [spiral()] * 16, 592.01)
 check("bias strips", 139, [bias_strip()] * 15, 170.77)
+
+# Fewer tries would make these two longer.
+check("circle skirt", 139, [quarter_circle()] * 8 + [open_ring()] * 8, 450.45)
+mixture = [spiral(), open_ring(), quarter_circle(), bias_strip()]
+check("mixture", 137, [text for text in mixture for _ in range(4)], 411.19)
+
+# No two of these pieces are alike.
+check("graded flounces", 137, [spiral(8 - i * 0.2, 95 - i) for i in range(16)], 485.17)
+check("graded rings", 137, [open_ring(12 + i) for i in range(16)], 348.84)
+check("graded strips", 139, [bias_strip(150 - 5 * i) for i in range(15)], 108.9)
