@@ -172,7 +172,7 @@ And of the command:
 
 `job_file` reads the job. `matching` and `solver` decide whether the matches can be made, and `groups`
 turns their answer into the positions that each piece may take. `search` tries orders of the pieces,
-which `nesting` lays out on a `board`. `settling` makes matches exact where there's room, `layout`
-checks the result, and `report` and `diagram` show it. `labels` and `marks` find room for the diagram's
-names and numbers. `clearance` says what keeping the gap means, for the proofs. NOTES.md has the finer
-rules.
+which `nesting` lays out on a `board`. Where it saves time, `clashes` first works out how near each two
+shapes can come. `settling` makes matches exact where there's room, `layout` checks the result, and
+`report` and `diagram` show it. `labels` and `marks` find room for the diagram's names and numbers.
+`clearance` says what keeping the gap means, for the proofs. NOTES.md has the finer rules.

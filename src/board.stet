@@ -1,19 +1,39 @@
 // The cloth as it fills up, and where there's still room on it for a piece.
+import parallel
+import ./clashes { Clashes, bands, work_to_find }
 import ./geometry { Bounds, Point }
 import ./groups { Windows }
 import ./job { Flaw }
 import ./lengths { round_number_up_to }
 import ./polygons
-import ./spans { Window }
+import ./spans { Span, Window }
 import ./strips { Run, Strip, cover, widened }
 
 // On cloth 150 cm wide, these make a lane 2 mm wide, and a piece is first tried at every 1.6 cm.
 const min_lanes = 700
 const lanes_per_stride = 8
 
-// `lanes` are the cloth's own strips, and hold the pieces with their gaps. `boxes` are the
-// rectangles around the pieces, in order along the cloth.
-pub type Board { width: Int, gap: Int, pitch: Int, lanes: List<Strip>, boxes: List<Bounds> = [] }
+// These keep a board's clashes to a few hundred megabytes, and to about two seconds on four cores.
+const max_kinds = 100
+const max_preparing = 600_000_000
+
+// In a layout that's made by lanes, each probe costs at least this much of `work_to_find`'s work.
+const work_per_probe = 4
+
+// A piece that's down: the rectangle around it, its shape's kind, and the lanes where it begins.
+data Laid { box: Bounds, kind: Size, first_lane: Int, last_lane: Int }
+
+// `lanes` are the cloth's own strips, and hold the pieces with their gaps. A board that has
+// `clashes` for every two kinds of shape finds just the same room by them, and leaves its lanes
+// empty. `laid` is in order along the cloth.
+pub type Board {
+  width: Int,
+  gap: Int,
+  pitch: Int,
+  lanes: List<Strip>,
+  laid: List<Laid> = [],
+  clashes: Frozen<List<List<Clashes>>>? = none,
+}
 
 pub fn Board.new(width: Int, gap: Int) -> Board {
   // With a round pitch, a tailor's measurements tend to fall between lanes, where nothing is lost.
@@ -29,10 +49,17 @@ data Probe { strip: Int, run: Run }
 // An outline that's ready for one board. `probes` cover the piece, and `halo` covers its gap too.
 // `barred` has each x that would put the piece on a flaw, so that all the stretches that are too
 // short for it are passed at once. A run's `to` isn't barred.
-pub type Shape { size: Point, probes: List<Probe>, halo: List<Strip>, barred: Strip }
+pub type Shape {
+  kind: Size,
+  size: Point,
+  strips: List<Strip>,
+  probes: List<Probe>,
+  halo: List<Strip>,
+  barred: Strip,
+}
 
 // The rectangle around the outline has to begin at 0,0.
-pub fn Board.shape_of(self, outline: [Point], flaws: [Flaw] = []) -> Shape {
+pub fn Board.shape_of(self, outline: [Point], flaws: [Flaw] = [], kind: Size = 0) -> Shape {
   strips = cover(outline, @pitch)
   var probes = List<Probe>()
   for index, strip in strips {
@@ -48,7 +75,8 @@ pub fn Board.shape_of(self, outline: [Point], flaws: [Flaw] = []) -> Shape {
     barred.add(Run { from: flaw.from - size.x + 1, to: flaw.to })
   }
 
-  Shape { size, probes, halo: widened(strips, @pitch, @gap, @margin()), barred }
+  halo = widened(strips, @pitch, @gap, @margin())
+  Shape { kind, size, strips, probes, halo, barred }
 }
 
 // Returns the first position from `start` on that's in the window, with the piece on no flaw.
@@ -62,25 +90,54 @@ fn Shape.first_from(self, start: Int, along: Window) -> Int {
   x
 }
 
+// Finds the clashes of these shapes, if that will save time over so many layouts of so many pieces.
+// Each shape's kind has to be its index, and the board has to be empty. From then on it's only for
+// these shapes.
+pub fn Board.prepare_for(edit self, shapes: [Shape], pieces: Size, layouts: Size) {
+  // Clashes take a look at each piece that's down, where lanes take one for each probe.
+  probes = shapes.sum(shape => shape.probes.size)
+  if shapes.size > max_kinds or probes < pieces * shapes.size { return }
+
+  moving = shapes.map(shape => bands(shape.strips))
+  fixed = shapes.map(shape => bands(shape.halo, -@margin()))
+  work_in_lanes = layouts * work_per_probe * probes
+  if work_to_find(moving.join([]), fixed.join([])) > min(work_in_lanes, max_preparing) { return }
+
+  @clashes = Frozen.of(parallel.map(shapes, shape => {
+    shapes.map(other => Clashes(moving[shape.kind], fixed[other.kind], @offsets(shape, other)))
+  }))
+}
+
+// Returns how many lanes further across one shape can be than another, with both on the cloth and
+// near enough to clash.
+fn Board.offsets(self, moving: Shape, fixed: Shape) -> Span {
+  Span(
+    -min(@lanes_under(@width - fixed.size.y).1, moving.strips.size + @margin()),
+    min(@lanes_under(@width - moving.size.y).1, fixed.strips.size + @margin()),
+  )
+}
+
 pub fn Board.clear(edit self) {
   for edit lane in @lanes { lane.clear() }
-  @boxes.clear()
+  @laid.clear()
 }
 
 // Returns the first and last lanes under a strip that begins at y. It may straddle two.
 fn Board.lanes_under(self, y: Int) -> (Int, Int) { (y / @pitch, y.ceil_div(@pitch)) }
 
 pub fn Board.put(edit self, shape: Shape, corner: Point) {
-  (first, last) = @lanes_under(corner.y)
-  for start in first - @margin()..=last - @margin() {
+  (first_lane, last_lane) = @lanes_under(corner.y)
+  box = Bounds { low: corner, high: corner.plus(shape.size) }
+  at = @laid.partition_point(other => other.box.low.x <= corner.x)
+  @laid.insert(at, Laid { box, kind: shape.kind, first_lane, last_lane })
+  if @clashes is not none { return }
+
+  for start in first_lane - @margin()..=last_lane - @margin() {
     for index, strip in shape.halo {
       edit lane = @lanes.get(start + index) else continue  // A gap may hang over the selvage.
       for run in strip.runs { lane.add(run.shifted(corner.x)) }
     }
   }
-
-  at = @boxes.partition_point(box => box.low.x <= corner.x)
-  @boxes.insert(at, Bounds { low: corner, high: corner.plus(shape.size) })
 }
 
 // The selvage that a piece keeps toward, when two places are equally far along.
@@ -119,7 +176,7 @@ fn Board.promising_ys(self, request: Request) -> List<Int> {
   }
 
   ys.push(window.last_up_to(room))
-  for box in @boxes {
+  for Laid { box, .. } in @laid {
     ys.push(window.last_up_to(box.low.y - @gap - request.shape.size.y))
     ys.push(window.first_from(box.high.y + @gap))
   }
@@ -141,7 +198,13 @@ fn Board.better_place(self, request: Request, y: Int, best: Point?) -> Point? {
 
   // Either test is enough. Boxes are exact for rectangles, and lanes let other shapes interlock.
   by_boxes = @first_clear_of_boxes(request, y)
-  x = @first_clear_in_lanes(request, y, min(limit, by_boxes)) else by_boxes
+  by_strips = match @clashes {
+    some(table) =>
+      @first_clear_of_clashes(request, y, min(limit, by_boxes), table[request.shape.kind])
+    none => @first_clear_in_lanes(request, y, min(limit, by_boxes))
+  }
+
+  x = by_strips else by_boxes
   if x < limit { Point(x, y) } else { none }
 }
 
@@ -149,13 +212,42 @@ fn Board.first_clear_of_boxes(self, request: Request, y: Int) -> Int {
   (shape, along) = (request.shape, request.windows.along)
   size = shape.size
   var x = request.first_x
-  for box in @boxes {
+  for Laid { box, .. } in @laid {
     if box.low.x >= x + size.x + @gap { break }
     is_in_line = box.low.y < y + size.y + @gap and y < box.high.y + @gap
     if is_in_line and x < box.high.x + @gap { x = shape.first_from(box.high.x + @gap, along) }
   }
 
   x
+}
+
+// `with_kind` has this shape's clashes with each kind.
+fn Board.first_clear_of_clashes(
+  self,
+  request: Request,
+  y: Int,
+  limit: Int,
+  with_kind: [Clashes],
+) -> Int? {
+  (shape, along) = (request.shape, request.windows.along)
+  (first, last) = @lanes_under(y)
+  var x = request.first_x
+  while x < limit {
+    // Moving past one piece may lead into another that was clear before.
+    start = x
+    for Laid { box, kind, first_lane, last_lane } in @laid {
+      if box.low.x >= x + shape.size.x + @gap or x >= limit { break }
+      if box.high.x + @gap <= x { continue }
+      for offset in first - last_lane..=last - first_lane {
+        clear = with_kind[kind].next_clear(offset, x - box.low.x) else continue
+        x = shape.first_from(box.low.x + clear, along)
+      }
+    }
+
+    if x == start { return x }
+  }
+
+  none
 }
 
 fn Board.first_clear_in_lanes(self, request: Request, y: Int, limit: Int) -> Int? {

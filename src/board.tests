@@ -89,3 +89,26 @@ test "a stretch is passed over if the piece only fits it outside its window" {
   windows = Windows { ..anywhere, along: Window { span: Span(phase, phase), repeat: 10 } }
   expect board.find_room(shape, windows, :near) == Point(x, 0)
 }
+
+test "a board finds just the same room by its clashes as by its lanes" (seed: u32) {
+  var rng = random.new(seed)
+  (width, gap) =
+    (each(rng.between(200, 300), rng.between(1400, 4000)), rng.below(3) * rng.below(30))
+  var by_lanes = Board(width, gap), by_clashes = Board(width, gap)
+  flaws = List.filled_by(rng.below(3), i => Flaw { from: width * i / 2, to: width * i / 2 + 9 })
+  outlines = List.filled_by(2, _ => random_star(edit rng, width / (3 + rng.below(2))).outline)
+    + [rectangle(rng.between(1, 100), rng.between(1, width)).outline]
+  shapes = List.filled_by(3, kind => by_lanes.shape_of(outlines[kind], flaws, kind))
+  by_clashes.prepare_for(shapes, 10, 1000)
+  expect by_clashes.clashes is not none
+
+  for _ in 0..10 {
+    (shape, side) = (shapes[rng.below(3)], Side.all[rng.below(2)])
+    along = Window { span: Span(0, rng.below(20)), repeat: 1 + rng.below(60) }
+    windows = Windows { ..anywhere, along }
+    corner = by_lanes.find_room(shape, windows, side)
+    expect by_clashes.find_room(shape, windows, side) == corner
+    by_lanes.put(shape, corner)
+    by_clashes.put(shape, corner)
+  }
+}

@@ -27,33 +27,52 @@ pub type Nester {
   pub readonly job: Job,
   pub readonly may_turn: List<Bool>,  // This has an entry for each group.
   groups: List<BothWays<Group>>,
-  flaw_ends: List<Int>,  // These are in order along the cloth.
-  shapes: List<BothWays<List<Shape>>>,
+  flaw_ends: List<Int>,               // These are in order along the cloth.
+  kinds: List<BothWays<List<Size>>>,  // Each node's shape is the one with this index.
+  shapes: List<Shape>,
 }
 
 pub fn Nester.new(job: Job, matches: [Matched]) -> Nester {
-  board = Board(job.cloth.width, job.gap)
-  groups = matches.map(matched => {
-    straight = Group(job, matched)
-    BothWays { straight, turned: straight.turned(job) }
-  })
-
-  shapes = groups.map(group => BothWays {
-    straight: shapes_of(job, board, group.straight),
-    turned: shapes_of(job, board, group.turned),
-  })
-
   may_turn = matches.map(matched => {
     not job.cloth.has_nap
       and not matched.cluster.matches.any(index => job.match_at(index) is :place(_))
   })
 
-  Nester { job, may_turn, groups, flaw_ends: job.flaws.map(flaw => flaw.to).sorted(), shapes }
+  groups = List.filled_by(matches.size, index => {
+    straight = Group(job, matches[index])
+    BothWays { straight, turned: if may_turn[index] { straight.turned(job) } else { straight } }
+  })
+
+  var outlines = Map<List<Point>, Size>()
+  kinds = groups.map(group => BothWays {
+    straight: kinds_of(job, group.straight, edit outlines),
+    turned: kinds_of(job, group.turned, edit outlines),
+  })
+
+  board = Board(job.cloth.width, job.gap)
+  shapes = outlines.map((outline, kind) => board.shape_of(outline, job.flaws, kind))
+  Nester {
+    job,
+    may_turn,
+    groups,
+    flaw_ends: job.flaws.map(flaw => flaw.to).sorted(),
+    kinds,
+    shapes,
+  }
 }
 
-fn shapes_of(job: Job, board: Board, group: Group) -> List<Shape> {
+// Pieces that lie with the same outline are of one kind. This adds any outline that's new.
+fn kinds_of(job: Job, group: Group, edit outlines: Map<List<Point>, Size>) -> List<Size> {
   placement = Placement { corner: Point(0, 0), facing: group.facing }
-  group.pieces.map(piece => board.shape_of(job.pieces[piece].outline_at(placement), job.flaws))
+  group.pieces.map(piece => {
+    outlines.get_or_insert(job.pieces[piece].outline_at(placement), outlines.size)
+  })
+}
+
+pub fn Nester.board_for(self, tries: Size) -> Board {
+  var board = Board(@job.cloth.width, @job.gap)
+  board.prepare_for(@shapes, @job.pieces.size, tries)
+  board
 }
 
 fn Nester.piece_index(self, step: Step) -> Size { @groups[step.group].straight.pieces[step.node] }
@@ -92,7 +111,7 @@ pub fn Nester.lay_out(
   var nest = Nest { recipe }, pins = List.filled(@groups.size, List<Pin>())
   for at, step in recipe.steps {
     is_turned = recipe.is_turned[step.group]
-    shape = @shapes[step.group].get(is_turned)[step.node]
+    shape = @shapes[@kinds[step.group].get(is_turned)[step.node]]
     windows = @groups[step.group].get(is_turned).windows(step.node, pins[step.group])
     start = if pins[step.group].is_empty() { recipe.starts[step.group] } else { 0 }
     corner = known.get(at) else board.find_room(shape, windows, step.side, start)

@@ -108,18 +108,18 @@ fn room_behind(job: Job, x: Int) -> Int {
 }
 
 fn shortest_nest(nester: Nester, tries: Size, seed: Int) -> Nest {
-  var board = Board(nester.job.cloth.width, nester.job.gap)
+  var board = nester.board_for(tries)
   start = nester.lay_out(edit board, nester.largest_first()) else panic("the length has no limit")
   nests = parallel.filled_by(run_count, run => {
     var rng = random.stream(seed, run)
-    anneal(nester, start, tries.ceil_div(run_count), edit rng)
+    anneal(nester, board, start, tries.ceil_div(run_count), edit rng)
   })
 
   nests.min_by(nest => nest.length) else panic("there's at least one run")
 }
 
-fn anneal(nester: Nester, start: Nest, tries: Size, edit rng: Rng) -> Nest {
-  var board = Board(nester.job.cloth.width, nester.job.gap), current = start, best = start
+fn anneal(nester: Nester, take board: Board, start: Nest, tries: Size, edit rng: Rng) -> Nest {
+  var current = start, best = start
   for done in 0..tries {
     // Drawing the longest acceptable length first lets a bad layout be dropped partway.
     temperature = starting_temperature * F64(best.length) * F64(tries - done) / F64(tries)
