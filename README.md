@@ -16,8 +16,11 @@ The diagram's name has to end in `.svg`, in capitals or not. An older file of th
 unless it's the job itself. The page is made wide enough for every line of its heading and key. The width
 of text is an estimate, which takes a character as 0.6 of its font size.
 
-A garment takes a few seconds. The layout is short, but may not be the shortest: `--tries 200000`
-searches for longer, and `--seed 2` searches differently.
+A garment takes a few seconds on four cores, even with curved or bias pieces. The layout is short, but may
+not be the shortest: `--tries 200000` searches for longer, and `--seed 2` searches differently. By default,
+a job with dozens of different curved pieces gets fewer tries, so that it still takes seconds. That can cost
+1 or 2% more cloth. `--tries N` tries N layouts, however long they take. The same job and options give the
+same layout on every machine.
 
 | Exit code | Meaning |
 |-|-|
@@ -156,6 +159,7 @@ And of the command:
   point, on small shapes.
 - That a job which can be laid out is, and how short the layout is. With flaws, that's compared with
   trying every position, for three pieces in single file.
+- How long a job takes. test/curves.py times flounces, rings and bias strips.
 - That a flaw beyond the last piece and the other flaws costs no cloth.
 - That seams and places are called contradictory just when they are, and that each one named is needed
   for the contradiction. This is compared with trying every position, on small jobs.

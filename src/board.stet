@@ -33,6 +33,7 @@ pub type Board {
   lanes: List<Strip>,
   laid: List<Laid> = [],
   clashes: Frozen<List<List<Clashes>>>? = none,
+  pub readonly lane_visits: Int = 0,  // These stand for the time that all its layouts have taken.
 }
 
 pub fn Board.new(width: Int, gap: Int) -> Board {
@@ -136,6 +137,7 @@ pub fn Board.put(edit self, shape: Shape, corner: Point) {
     for index, strip in shape.halo {
       edit lane = @lanes.get(start + index) else continue  // A gap may hang over the selvage.
       for run in strip.runs { lane.add(run.shifted(corner.x)) }
+      @lane_visits += strip.runs.size
     }
   }
 }
@@ -149,20 +151,29 @@ data Request { shape: read Shape, windows: Windows, side: Side, first_x: Int }
 
 // Returns a free place inside the windows, as soon after `start` as it can find. The window across
 // has to allow some position on the cloth.
-pub fn Board.find_room(self, shape: Shape, windows: Windows, side: Side, start: Int = 0) -> Point {
+pub fn Board.find_room(
+  edit self,
+  shape: Shape,
+  windows: Windows,
+  side: Side,
+  start: Int = 0,
+) -> Point {
   request = Request { shape, windows, side, first_x: shape.first_from(start, windows.along) }
-  var found: Point? = none
-  for y in @promising_ys(request) { found = @better_place(request, y, found) else found }
+  var found: Point? = none, visits = 0
+  for y in @promising_ys(request) {
+    found = @better_place(request, y, found, edit visits) else found
+  }
 
   var best = found else panic("the window misses the cloth"), step = lanes_per_stride / 2 * @pitch
   while step >= @pitch {
     for y in [windows.across.last_up_to(best.y - step), windows.across.first_from(best.y + step)] {
-      best = @better_place(request, y, best) else best
+      best = @better_place(request, y, best, edit visits) else best
     }
 
     step /= 2
   }
 
+  @lane_visits += visits
   best
 }
 
@@ -188,7 +199,7 @@ fn Board.promising_ys(self, request: Request) -> List<Int> {
 }
 
 // Returns the first free place at this y, if that's on the cloth and beats `best`.
-fn Board.better_place(self, request: Request, y: Int, best: Point?) -> Point? {
+fn Board.better_place(self, request: Request, y: Int, best: Point?, edit visits: Int) -> Point? {
   if y < 0 or y + request.shape.size.y > @width { return none }
   var limit = Int.max_value()
   if best is some(rival) {
@@ -201,7 +212,7 @@ fn Board.better_place(self, request: Request, y: Int, best: Point?) -> Point? {
   by_strips = match @clashes {
     some(table) =>
       @first_clear_of_clashes(request, y, min(limit, by_boxes), table[request.shape.kind])
-    none => @first_clear_in_lanes(request, y, min(limit, by_boxes))
+    none => @first_clear_in_lanes(request, y, min(limit, by_boxes), edit visits)
   }
 
   x = by_strips else by_boxes
@@ -250,18 +261,25 @@ fn Board.first_clear_of_clashes(
   none
 }
 
-fn Board.first_clear_in_lanes(self, request: Request, y: Int, limit: Int) -> Int? {
+fn Board.first_clear_in_lanes(
+  self,
+  request: Request,
+  y: Int,
+  limit: Int,
+  edit visits: Int,
+) -> Int? {
   (shape, along) = (request.shape, request.windows.along)
   (first, last) = @lanes_under(y)
   var x = request.first_x, latest_hit = shape.probes[0]
   while x < limit {
     // The probe that has just hit something is the likeliest to again.
+    visits += last - first + 1
     if @push_needed(latest_hit, x, first, last) is some(push) {
       x = shape.first_from(x + push, along)
     } else {
-      latest_hit = shape.probes.first_where(
-        probe => @push_needed(probe, x, first, last) is not none
-      ) else return x
+      hit = shape.probes.find_where(probe => @push_needed(probe, x, first, last) is not none)
+      visits += (hit else shape.probes.size) * (last - first + 1)
+      latest_hit = shape.probes[hit else return x]
     }
   }
 

@@ -79,7 +79,7 @@ test "a piece takes the first good stretch that's long enough, and keeps no gap 
 }
 
 test "a stretch is passed over if the piece only fits it outside its window" {
-  board = Board(10, 0)
+  var board = Board(10, 0)
   shape = board.shape_of(
     rectangle(8, 10).outline,
     [(0, 1), (12, 13), (29, 30)].map(((from, to)) => { Flaw { from, to } }),

@@ -130,8 +130,7 @@ fn read_job(options: Options) -> Job {
 fn plan_or_explain(job: Job, options: Options) -> Layout {
   claim if succeeds { identical(result.job, job) and begins_at_cut_end(result) }
 
-  tries = if options.tries is some(count) { Size(count) } else { search.default_tries(job) }
-  search.plan(job, tries, options.seed) catch impossible {
+  search.plan(job, options.tries.map(count => Size(count)), options.seed) catch impossible {
     for obstacle in impossible.obstacles { io.print_error(obstacle_report(job, obstacle)) }
     is_stale = io.exists(options.diagram.path()) catch e { fail Failure(:bad_input, "{e}") }
     warning = if is_stale {

@@ -20,37 +20,50 @@ const starting_temperature = 0.002
 // Each flaw that's let in by itself takes a search, so after this many the rest are let in at once.
 const max_flaws_in_turn = 5
 
+// This is about five seconds of one run. A count, unlike a clock, is the same on every machine.
+const default_lane_visits = 350_000_000
+
+// How long a search goes on. If there's a limit on each run's visits to the board's lanes, it may
+// make fewer tries.
+data Effort { tries: Size, max_lane_visits: Size? = none }
+
 // With few pieces there's little to try, and with many each try is slow.
-pub fn default_tries(job: Job) -> Size {
+fn default_tries(job: Job) -> Size {
   pairs = job.pieces.size * job.pieces.size
   min(200 * pairs, 12_000_000 / pairs)
 }
 
+// Tries that are asked for are all made, however long they take.
+fn Effort.new(job: Job, tries: Size?) -> Effort {
+  if tries is some(count) { return Effort { tries: count } }
+  Effort { tries: default_tries(job), max_lane_visits: default_lane_visits }
+}
+
 // Fails with `matching.Impossible` if there's no layout.
-pub fn plan(job: Job, tries: Size, seed: Int) -> Layout {
+pub fn plan(job: Job, tries: Size?, seed: Int) -> Layout {
   claim if succeeds { identical(result.job, job) and begins_at_cut_end(result) }
 
-  placements = clear_of_flaws(job, matching.match_seams(job), tries, seed)
+  placements = clear_of_flaws(job, matching.match_seams(job), Effort(job, tries), seed)
   Layout.checked(job, placements) catch fault { panic("the search broke a rule: {fault}") }
 }
 
 // A flaw just beyond the layout's end would throw the search off, since the tries that lead to a
 // short layout would have to jump it. So the flaws that it may not reach are let in one at a time,
 // until a layout is clear of them all. Flaws further on can't change any of those searches.
-fn clear_of_flaws(job: Job, matches: [Matched], tries: Size, seed: Int) -> List<Placement> {
+fn clear_of_flaws(job: Job, matches: [Matched], effort: Effort, seed: Int) -> List<Placement> {
   claim any placement in result { may_begin_at(job, placement.corner.x) }
 
   least = length_with_no_waste(job)
   var doubtful = job.flaws.map(flaw => i128(flaw.from)).filter(from => from >= least).sorted()
   doubtful.dedup()
   for reach in [least] + doubtful.first_items(max_flaws_in_turn).map(from => from + 1) {
-    placements = arranged(job, reach, matches, tries, seed)
+    placements = arranged(job, reach, matches, effort, seed)
     if not any piece, placement in placements { is_on_flaw(job, piece, placement) } {
       return placements
     }
   }
 
-  arranged(job, Int.max_value(), matches, tries, seed)
+  arranged(job, Int.max_value(), matches, effort, seed)
 }
 
 fn length_with_no_waste(job: Job) -> i128 {
@@ -58,11 +71,17 @@ fn length_with_no_waste(job: Job) -> i128 {
 }
 
 // Keeps off just the flaws that begin before `reach`.
-fn arranged(job: Job, reach: i128, matches: [Matched], tries: Size, seed: Int) -> List<Placement> {
+fn arranged(
+  job: Job,
+  reach: i128,
+  matches: [Matched],
+  effort: Effort,
+  seed: Int,
+) -> List<Placement> {
   claim any placement in result { may_begin_at(job, placement.corner.x) }
 
   nester = Nester(Job { ..job, flaws: job.flaws.filter(flaw => flaw.from < reach) }, matches)
-  tidied(nester.job, nester.placements(shortest_nest(nester, tries, seed)))
+  tidied(nester.job, nester.placements(shortest_nest(nester, effort, seed)))
 }
 
 // Each of these steps may make room for another, so they go on until the pieces stay put. That
@@ -107,20 +126,25 @@ fn room_behind(job: Job, x: Int) -> Int {
   room
 }
 
-fn shortest_nest(nester: Nester, tries: Size, seed: Int) -> Nest {
-  var board = nester.board_for(tries)
+fn shortest_nest(nester: Nester, effort: Effort, seed: Int) -> Nest {
+  var board = nester.board_for(effort.tries)
   start = nester.lay_out(edit board, nester.largest_first()) else panic("the length has no limit")
   nests = parallel.filled_by(run_count, run => {
     var rng = random.stream(seed, run)
-    anneal(nester, board, start, tries.ceil_div(run_count), edit rng)
+    anneal(nester, board, start, effort, edit rng)
   })
 
   nests.min_by(nest => nest.length) else panic("there's at least one run")
 }
 
-fn anneal(nester: Nester, take board: Board, start: Nest, tries: Size, edit rng: Rng) -> Nest {
+fn anneal(nester: Nester, take board: Board, start: Nest, effort: Effort, edit rng: Rng) -> Nest {
   var current = start, best = start
-  for done in 0..tries {
+  tries = effort.tries.ceil_div(run_count)
+  for tried in 0..tries {
+    // A slow try counts as several, so that a run that's cut short still cools all the way.
+    done = max(tried, effort.max_lane_visits.map(most => tries * board.lane_visits / most) else 0)
+    if done >= tries { break }
+
     // Drawing the longest acceptable length first lets a bad layout be dropped partway.
     temperature = starting_temperature * F64(best.length) * F64(tries - done) / F64(tries)
     allowance = (-temperature * (1.0 - rng.float()).ln()).to_int() else panic("the draw is finite")

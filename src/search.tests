@@ -13,6 +13,18 @@ test "the search finds a perfect fit that laying the largest first misses" {
   expect plan(job, 200, 1).length == 60
 }
 
+test "a run stops when its visits to the lanes are used up, unless its tries were asked for" {
+  job = job_of([50, 40, 35, 30, 25, 20].map(width => rectangle(30, width)))
+  expect Effort(job, 4_000_000_000) == Effort { tries: 4_000_000_000, max_lane_visits: none }
+
+  nester = Nester(job, matching.match_seams(job))
+  var board = Board(100, 0), rng = random.new(1)
+  start = nester.lay_out(edit board, nester.largest_first()) else panic("there's no limit")
+  (layouts, length) = each((1, 90), (500, 60))
+  effort = Effort { tries: 4_000_000_000, max_lane_visits: layouts * board.lane_visits }
+  expect anneal(nester, board, start, effort, edit rng).length == length
+}
+
 test "a triangle is turned to save room, unless the cloth has nap" {
   triangles = List.filled(2, piece_of([(0, 0), (100, 0), (0, 100)]))
   expect plan(job_of(triangles, cloth: plain_cloth), 40, 1).length == 101
@@ -58,7 +70,7 @@ test "sewn pieces leave the cut end bare, if that lets one lie right after a fla
   sewn = job_of(List.filled(2, rectangle(20, 100)), [seam_of((0, 0, 0), (1, 0, 0))])
   job = with_flaws(sewn, [(24, 34), (54, 500)])
   expect plan(job, 0, 1).length == 520
-  expect plan(job, default_tries(job), 1).placements.map(each => each.corner.x).sorted() == [4, 34]
+  expect plan(job, none, 1).placements.map(each => each.corner.x).sorted() == [4, 34]
 }
 
 // Three pieces that are as wide as the cloth, of which two or all are sewn together.
@@ -92,7 +104,7 @@ fn fits_within(job: Job, length: Int, xs: [Int]) -> Bool {
 
 test "three pieces in single file get the shortest layout that their flaws allow" {
   job = single_file_job(each(0..200))
-  length = plan(job, default_tries(job), 1).length
+  length = plan(job, none, 1).length
   expect fits_within(job, length, []) and not fits_within(job, length - 1, [])
 }
 

@@ -69,3 +69,6 @@ check("mixture", 137, [text for text in mixture for _ in range(4)], 411.19)
 check("graded flounces", 137, [spiral(8 - i * 0.2, 95 - i) for i in range(16)], 485.17)
 check("graded rings", 137, [open_ring(12 + i) for i in range(16)], 348.84)
 check("graded strips", 139, [bias_strip(150 - 5 * i) for i in range(15)], 108.9)
+
+# These are too many for their clashes to be worked out, so they get fewer tries.
+check("forty flounces", 137, [spiral(8 - i * 0.02) for i in range(40)], 1421.78)
