@@ -18,7 +18,7 @@ const max_kinds = 100
 const max_preparing = 600_000_000
 
 // In a layout that's made by lanes, each probe costs at least this much of `work_to_find`'s work.
-const work_per_probe = 4
+const work_per_probe = 6
 
 // A piece that's down: the rectangle around it, its shape's kind, and the lanes where it begins.
 data Laid { box: Bounds, kind: Size, first_lane: Int, last_lane: Int }
@@ -47,9 +47,10 @@ fn Board.margin(self) -> Int { min(@gap, @width).ceil_div(@pitch) }
 
 data Probe { strip: Int, run: Run }
 
-// An outline that's ready for one board. `probes` cover the piece, and `halo` covers its gap too.
-// `barred` has each x that would put the piece on a flaw, so that all the stretches that are too
-// short for it are passed at once. A run's `to` isn't barred.
+// An outline that's ready for one board. `strips` cover the piece, `probes` are their runs, and
+// `halo` covers its gap too. `barred` has each x that would put the piece on a flaw, so that all
+// the stretches that are too short for it are passed at once. A run's `to` isn't barred. `kind` is
+// for looking up clashes.
 pub type Shape {
   kind: Size,
   size: Point,
@@ -96,12 +97,12 @@ fn Shape.first_from(self, start: Int, along: Window) -> Int {
 // these shapes.
 pub fn Board.prepare_for(edit self, shapes: [Shape], pieces: Size, layouts: Size) {
   // Clashes take a look at each piece that's down, where lanes take one for each probe.
-  probes = shapes.sum(shape => shape.probes.size)
-  if shapes.size > max_kinds or probes < pieces * shapes.size { return }
+  mean_probes = shapes.sum(shape => shape.probes.size) / shapes.size
+  if shapes.size > max_kinds or mean_probes < pieces { return }
 
   moving = shapes.map(shape => bands(shape.strips))
   fixed = shapes.map(shape => bands(shape.halo, -@margin()))
-  work_in_lanes = layouts * work_per_probe * probes
+  work_in_lanes = i128(layouts) * pieces * mean_probes * work_per_probe
   if work_to_find(moving.join([]), fixed.join([])) > min(work_in_lanes, max_preparing) { return }
 
   @clashes = Frozen.of(parallel.map(shapes, shape => {

@@ -72,3 +72,5 @@ check("graded strips", 139, [bias_strip(150 - 5 * i) for i in range(15)], 108.9)
 
 # These are too many for their clashes to be worked out, so they get fewer tries.
 check("forty flounces", 137, [spiral(8 - i * 0.02) for i in range(40)], 1421.78)
+
+check("a thousand flounces", 137, [spiral()] * 1000, 35354.72)
