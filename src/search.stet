@@ -44,7 +44,16 @@ pub fn plan(job: Job, tries: Size?, seed: Int) -> Layout {
   claim if succeeds { identical(result.job, job) and begins_at_cut_end(result) }
 
   placements = clear_of_flaws(job, matching.match_seams(job), Effort(job, tries), seed)
-  Layout.checked(job, placements) catch fault { panic("the search broke a rule: {fault}") }
+  layout = Layout.checked(job, placements) catch fault { panic("the search broke a rule: {fault}") }
+
+  // Each piece has a corner at the near side of the rectangle around it, whichever way it faces.
+  prove every i, piece in job.pieces {
+    any corner in piece.outline {
+      piece.landing(corner, placements[i]).x == placements[i].corner.x
+    }
+  }
+
+  layout
 }
 
 // A flaw just beyond the layout's end would throw the search off, since the tries that lead to a
