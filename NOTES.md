@@ -1,7 +1,8 @@
 # Notes
 
 ## Open questions about the spec
-None.
+- Should time or cloth give way for a job with dozens of different curved pieces? The full search takes
+  minutes there. For now the default stays under ten seconds, and may take 1 or 2% more cloth.
 
 ## Rules that must always hold
 1. Every piece is laid out once, in its own shape. No two overlap, or come closer than my cutting gap.
