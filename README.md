@@ -17,10 +17,8 @@ unless it's the job itself. The page is made wide enough for every line of its h
 of text is an estimate, which takes a character as 0.6 of its font size.
 
 A garment takes a few seconds on four cores, even with curved or bias pieces. The layout is short, but may
-not be the shortest: `--tries 200000` searches for longer, and `--seed 2` searches differently. By default,
-a job with dozens of different curved pieces gets fewer tries, so that it still takes seconds. That can cost
-1 or 2% more cloth. `--tries N` tries N layouts, however long they take. The same job and options give the
-same layout on every machine.
+not be the shortest: `--tries 200000` searches for longer, and `--seed 2` searches differently. The same job
+and options give the same layout on every machine.
 
 | Exit code | Meaning |
 |-|-|
@@ -118,6 +116,16 @@ examples/placed-jacket.txt has places and one-way seams.
   job with flaws may take up to seven times as long.
 - Near a flaw, another `--seed` may save much cloth, since a piece that just misses fitting before a flaw
   has to go wholly after it.
+
+## Limits
+
+- With dozens of different curved pieces, time wins over cloth. Such a job gets fewer tries by default, so
+  that it still takes seconds, and that can cost 1 or 2% more cloth. `--tries N` tries N layouts, however
+  long they take.
+- A slanted piece whose points have more than four decimals is rounded twice, once as it's read and once
+  as it's squared up. So a true match on it can need a little more tolerance than 0.0001. With
+  `grain 0,0 3,4` and `repeat 2 1.875`, a seam from `-0.16465,4.85965` to `2.83535,2.60965` is called
+  contradictory at 0.0001, and matches at 0.0002.
 
 ## How sure it is
 
