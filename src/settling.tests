@@ -1,4 +1,5 @@
 import random
+import ./geometry { Point }
 import ./job { Cloth, Seam }
 import ./layout { Layout }
 import ./samples { job_of, place_of, rectangle, seam_of, with_flaws, with_places }
@@ -147,7 +148,7 @@ fn all_slides(placements: [Placement], axis: Axis, repeat: Int) -> List<List<Pla
     for chosen in 1..(1 << placements.size) {
       var after = copy placements
       for piece, edit placement in after {
-        if ((chosen >> piece) & 1) == 1 { slide(edit placement, axis, distance) }
+        if ((chosen >> piece) & 1) == 1 { shift(edit placement, axis, distance) }
       }
 
       slides.push(after)
