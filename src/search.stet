@@ -1,13 +1,12 @@
 // Searches for a short layout, and decides which of the job's flaws each search keeps off.
 import ./annealing { Effort, shortest_nest }
-import ./geometry { Point }
 import ./job { Job }
 import ./layout { Layout, begins_at_cut_end, is_on_flaw, may_begin_at }
 import ./matching { Matched }
 import ./nesting { Nester }
 import ./pieces { Placement }
 import ./polygons
-import ./settling { push_seams, settle }
+import ./settling { settled }
 
 // Each flaw that's let in by itself takes a search, so after this many the rest are let in at once.
 const max_flaws_in_turn = 5
@@ -63,47 +62,5 @@ fn arranged(
   claim any placement in result { may_begin_at(job, placement.corner.x) }
 
   nester = Nester(Job { ..job, flaws: job.flaws.filter(flaw => flaw.from < reach) }, matches)
-  tidied(nester.job, nester.placements(shortest_nest(nester, effort, seed)))
-}
-
-// Each of these steps may make room for another, so they go on until the pieces stay put. That
-// ends, since each one that moves anything makes a match exact or the layout shorter.
-fn tidied(job: Job, take placements: List<Placement>) -> List<Placement> {
-  claim any placement in result { may_begin_at(job, placement.corner.x) }
-
-  loop {
-    settle(job, edit placements)
-    moved = moved_to_cut_end(job, placements)
-    var pushed = copy moved
-    push_seams(job, edit pushed)
-    if pushed == placements { return moved }
-    placements = pushed
-  }
-}
-
-// Settling may slide the first piece along. Moving all the pieces back together changes no seam,
-// but a place along the cloth only lets them move by whole repeats. They stop when one of them
-// comes to the cut end or to a flaw.
-fn moved_to_cut_end(job: Job, placements: [Placement]) -> List<Placement> {
-  claim any placement in result { may_begin_at(job, placement.corner.x) }
-
-  first = placements.min_by(placement => room_behind(job, placement.corner.x))
-    else panic("a job has pieces")
-  room = room_behind(job, first.corner.x)
-  is_placed_along = job.places.any(place => place.along is not none)
-  bare = if is_placed_along { room.floor_mod(job.cloth.repeat.x) } else { 0 }
-  shift = Point(room - bare, 0)
-  placements.map(placement => Placement { ..placement, corner: placement.corner.minus(shift) })
-}
-
-// Returns how far back it is from x to a flaw, or else to the cut end.
-fn room_behind(job: Job, x: Int) -> Int {
-  claim result == x or any flaw in job.flaws { result == x - flaw.to }
-
-  var room = x
-  for flaw in job.flaws {
-    if flaw.to <= x { room = min(room, x - flaw.to) }
-  }
-
-  room
+  settled(nester.job, nester.placements(shortest_nest(nester, effort, seed)))
 }

@@ -51,8 +51,6 @@ test "only a place along leaves bare cloth at the cut end, and less than a repea
   (place, bare) = each((place_of((0, 0, 0), along: 3), 3), (place_of((0, 0, 0), across: 0), 0))
   job = with_places(job_of([rectangle(20, 20)]), [place])
   expect plan(job, 4, 1).length == 20 + bare
-  expect moved_to_cut_end(job, [Placement { corner: Point(23, 0), facing: :forward }])[0].corner.x
-    == bare
 }
 
 test "sewn pieces leave the cut end bare, if that lets one lie right after a flaw" {
@@ -132,20 +130,6 @@ test "a layout keeps off more flaws than are let in one at a time" {
     List.filled_by(1 + count, i => { (19 + 15 * i, 20 + 15 * i) }),
   )
   expect plan(job, 4, 1).length == 40 + 15 * count
-}
-
-test "pieces move back together, until one of them comes to a flaw" {
-  job = with_flaws(job_of(List.filled(2, rectangle(20, 20))), [(200, 210), (50, 60), (0, 3)])
-  (before, after) = each(([7, 69], [3, 65]), ([12, 62], [10, 60]), ([3, 69], [3, 69]))
-  placements = before.map(x => Placement { corner: Point(x, 0), facing: :forward })
-  expect moved_to_cut_end(job, placements).map(placement => placement.corner.x) == after
-}
-
-test "a seam is made exact in the room that moving back leaves before a flaw" {
-  pieces = List.filled(2, rectangle(20, 20))
-  job = with_flaws(job_of(pieces, [seam_of((0, 0, 0), (1, 2, 0))], tolerance: 2), [(22, 40)])
-  placements = [1, 41].map(x => Placement { corner: Point(x, 0), facing: :forward })
-  expect tidied(job, placements).map(placement => placement.corner.x) == [2, 40]
 }
 
 test "the same seed gives the same layout" {

@@ -1,51 +1,62 @@
 // The search pushes each piece as far as the tolerance lets it, even where that saves no cloth.
-// This slides pieces back to an exact match wherever there's room.
-import ./geometry { Axis }
+// This slides pieces back to an exact match wherever there's room, and leaves no needless cloth
+// bare at the start.
+import ./geometry { Axis, Point }
 import ./job { Job, PiecePoint, Place, Seam }
-import ./layout { landing, miss }
+import ./layout { landing, may_begin_at, miss }
 import ./pieces { Placement }
 import ./slides { Slide, Slider, shift }
 
+// The ways to make a match exact. Each has a function of the same name, below.
+type Remedy = nudge_seam | push_place | push_seam
+
+// This order decides which match gets the room that two of them need. Places wait for the nudges,
+// since a piece that's exactly placed can't slide. Pushing a seam comes last, since it may use up
+// the room that a place or an easier seam needs.
+const before_moving_back: [Remedy] = [:nudge_seam, :push_place]
+const after_moving_back: [Remedy] = [:push_seam]
+
 // The placements have to keep the rules already. They never come to need more cloth.
-pub fn settle(job: Job, edit placements: List<Placement>) {
+pub fn settled(job: Job, take placements: List<Placement>) -> List<Placement> {
+  claim any placement in result { may_begin_at(job, placement.corner.x) }
+
+  // Each step may make room for another, so they go on until the pieces stay put. That ends, since
+  // each one that moves anything makes a match exact or the layout shorter.
   slider = Slider(job)
-
-  // Each slide makes one more match exact, and spoils none that was, so this ends.
-  var has_slid = true
-  while has_slid {
-    has_slid = false
-    for seam in job.seams {
-      for axis in Axis.all {
-        placements = nudge_seam(slider, placements, seam, axis) else continue
-        has_slid = true
-      }
-    }
-
-    // Places wait until the seams have settled, since a piece that's exactly placed can't slide.
-    if has_slid { continue }
-    for place in job.places {
-      for axis in Axis.all {
-        placements = push_place(slider, placements, place, axis) else continue
-        has_slid = true
-      }
-    }
+  loop {
+    mend(slider, edit placements, before_moving_back)
+    moved = moved_back(job, placements)
+    var pushed = copy moved
+    mend(slider, edit pushed, after_moving_back)
+    if pushed == placements { return moved }
+    placements = pushed
   }
 }
 
-// Tries harder with each seam that's still off, as for a place. This has to wait for `settle`,
-// since its slides may use up the room that a place or an easier seam needs.
-pub fn push_seams(job: Job, edit placements: List<Placement>) {
-  slider = Slider(job)
-  var has_slid = true
-  while has_slid {
-    has_slid = false
-    for seam in job.seams {
-      for axis in Axis.all {
-        placements = push_seam(slider, placements, seam, axis) else continue
-        has_slid = true
+// A remedy is only tried once those before it can do no more. Each slide makes one more match
+// exact, and spoils none that was, so this ends.
+fn mend(slider: Slider, edit placements: List<Placement>, remedies: [Remedy]) {
+  while remedies.any(remedy => try_on_each_match(slider, edit placements, remedy)) {}
+}
+
+// Returns true if anything slid.
+fn try_on_each_match(slider: Slider, edit placements: List<Placement>, remedy: Remedy) -> Bool {
+  var has_slid = false
+  for index in slider.job.match_indexes() {
+    for axis in Axis.all {
+      after = match (remedy, slider.job.match_at(index)) {
+        (:nudge_seam, :seam(seam)) => nudge_seam(slider, placements, seam, axis)
+        (:push_place, :place(place)) => push_place(slider, placements, place, axis)
+        (:push_seam, :seam(seam)) => push_seam(slider, placements, seam, axis)
+        else => none
       }
+
+      placements = after else continue
+      has_slid = true
     }
   }
+
+  has_slid
 }
 
 // A nudge slides one of a seam's pieces the short way, with just the pieces that it already matches
@@ -118,3 +129,30 @@ fn mismatches(job: Job, placements: [Placement], axis: Axis) -> List<Int?> {
 }
 
 fn total(errors: [Int?]) -> Int { errors.filter_map(error => error).sum() }
+
+// A slide may take the first piece along. Moving all the pieces back together changes no seam,
+// but a place along the cloth only lets them move by whole repeats. They stop when one of them
+// comes to the cut end or to a flaw.
+fn moved_back(job: Job, placements: [Placement]) -> List<Placement> {
+  claim any placement in result { may_begin_at(job, placement.corner.x) }
+
+  first = placements.min_by(placement => room_behind(job, placement.corner.x))
+    else panic("a job has pieces")
+  room = room_behind(job, first.corner.x)
+  is_placed_along = job.places.any(place => place.along is not none)
+  bare = if is_placed_along { room.floor_mod(job.cloth.repeat.x) } else { 0 }
+  shift = Point(room - bare, 0)
+  placements.map(placement => Placement { ..placement, corner: placement.corner.minus(shift) })
+}
+
+// Returns how far back it is from x to a flaw, or else to the cut end.
+fn room_behind(job: Job, x: Int) -> Int {
+  claim result == x or any flaw in job.flaws { result == x - flaw.to }
+
+  var room = x
+  for flaw in job.flaws {
+    if flaw.to <= x { room = min(room, x - flaw.to) }
+  }
+
+  room
+}

@@ -1,5 +1,4 @@
 import random
-import ./geometry { Point }
 import ./job { Cloth, Seam }
 import ./layout { Layout }
 import ./samples { job_of, place_of, rectangle, seam_of, with_flaws, with_places }
@@ -11,20 +10,20 @@ fn forward_at(corners: [(Int, Int)]) -> List<Placement> {
 }
 
 // Each piece is sewn to the next at its corner.
-fn settled(lengths: [Int], corners: [(Int, Int)]) -> List<(Int, Int)> {
+fn mended_chain(lengths: [Int], corners: [(Int, Int)]) -> List<(Int, Int)> {
   seams = List.filled_by(lengths.size - 1, i => seam_of((i, 0, 0), (i + 1, 0, 0)))
   job = job_of(lengths.map(length => rectangle(length, 15)), seams, tolerance: 1)
   var placements = forward_at(corners)
-  settle(job, edit placements)
+  mend(Slider(job), edit placements, before_moving_back)
   placements.map(placement => (placement.corner.x, placement.corner.y))
 }
 
 test "matches become exact where there's room" {
-  expect settled([50, 20, 20], [(0, 0), (9, 23), (18, 46)]) == [(0, 0), (10, 24), (20, 48)]
+  expect mended_chain([50, 20, 20], [(0, 0), (9, 23), (18, 46)]) == [(0, 0), (10, 24), (20, 48)]
 }
 
 test "the tolerance stays in use where it saves cloth" {
-  expect settled([50, 41], [(0, 0), (9, 24)]) == [(0, 0), (9, 24)]
+  expect mended_chain([50, 41], [(0, 0), (9, 24)]) == [(0, 0), (9, 24)]
 }
 
 test "a seam's piece is pushed the long way if it has to be, but never with its partner" {
@@ -35,13 +34,13 @@ test "a seam's piece is pushed the long way if it has to be, but never with its 
   )
   (before, after) = each(((9, 24), (0, 24)), ((19, 0), (19, 0)))
   var placements = forward_at([(0, 0), before])
-  push_seams(job, edit placements)
+  mend(Slider(job), edit placements, after_moving_back)
   expect placements == forward_at([(0, 0), after])
 }
 
 test "a piece isn't slid into its neighbor" {
-  expect settled([19, 20, 20], [(0, 0), (19, 0), (40, 0)]) == [(0, 0), (20, 0), (40, 0)]
-  expect settled([19, 21, 20], [(0, 0), (19, 0), (40, 0)]) == [(0, 0), (19, 0), (40, 0)]
+  expect mended_chain([19, 20, 20], [(0, 0), (19, 0), (40, 0)]) == [(0, 0), (20, 0), (40, 0)]
+  expect mended_chain([19, 21, 20], [(0, 0), (19, 0), (40, 0)]) == [(0, 0), (19, 0), (40, 0)]
 }
 
 test "a seam's free way is neither settled nor in the way of another seam's" {
@@ -52,7 +51,7 @@ test "a seam's free way is neither settled nor in the way of another seam's" {
   ]
   job = job_of([50, 20, 20].map(length => rectangle(length, 15)), seams, tolerance: 1)
   var placements = forward_at([(0, 0), (9, 23), (17, 49)])
-  settle(job, edit placements)
+  mend(Slider(job), edit placements, before_moving_back)
   expect placements == forward_at([(0, 0), (10, 24), (20, 49)])
 }
 
@@ -63,7 +62,11 @@ test "a seam is settled by the piece that isn't exactly in its place" {
     tolerance: 1,
   )
   var placements = forward_at([(10, 0), (9, 24), (0, 48)])
-  settle(with_places(sewn, [place_of((1, 0, 0), along: 9)]), edit placements)
+  mend(
+    Slider(with_places(sewn, [place_of((1, 0, 0), along: 9)])),
+    edit placements,
+    before_moving_back,
+  )
   expect placements == forward_at([(9, 0), (9, 24), (0, 48)])
 }
 
@@ -71,14 +74,22 @@ test "a place is made exact by pushing a neighbor, unless that costs cloth" {
   (longest, push) = each((50, 1), (42, 0))
   job = job_of([20, 20, longest].map(length => rectangle(length, 15)), tolerance: 1)
   var placements = forward_at([(2, 0), (22, 0), (0, 50)])
-  settle(with_places(job, [place_of((0, 0, 0), along: 3)]), edit placements)
+  mend(
+    Slider(with_places(job, [place_of((0, 0, 0), along: 3)])),
+    edit placements,
+    before_moving_back,
+  )
   expect placements == forward_at([(2 + push, 0), (22 + push, 0), (0, 50)])
 }
 
 test "a place whose nearest spot is over the selvage goes to the next, with what's sewn to it" {
   job = job_of(List.filled(2, rectangle(20, 15)), [seam_of((0, 0, 0), (1, 0, 0))], tolerance: 1)
   var placements = forward_at([(0, 0), (0, 48)])
-  settle(with_places(job, [place_of((0, 0, 0), across: -1)]), edit placements)
+  mend(
+    Slider(with_places(job, [place_of((0, 0, 0), across: -1)])),
+    edit placements,
+    before_moving_back,
+  )
   expect placements == forward_at([(0, 7), (0, 55)])
 }
 
@@ -90,8 +101,28 @@ test "neither a seam nor a place is made exact by sliding a piece onto a flaw" {
     place_of((0, 0, 0), along: 0),
   ]))
   var placements = forward_at([(9, 0), (9, 24), (40, 0)])
-  settle(job, edit placements)
+  mend(Slider(job), edit placements, before_moving_back)
   expect placements == forward_at([(9 + slip, 0), (9, 24), (40, 0)])
+}
+
+test "only a place along stops pieces short of the cut end as they move back" {
+  (place, bare) = each((place_of((0, 0, 0), along: 3), 3), (place_of((0, 0, 0), across: 0), 0))
+  job = with_places(job_of([rectangle(20, 20)]), [place])
+  expect moved_back(job, forward_at([(23, 0)]))[0].corner.x == bare
+}
+
+test "pieces move back together, until one of them comes to a flaw" {
+  job = with_flaws(job_of(List.filled(2, rectangle(20, 20))), [(200, 210), (50, 60), (0, 3)])
+  (before, after) = each(([7, 69], [3, 65]), ([12, 62], [10, 60]), ([3, 69], [3, 69]))
+  placements = before.map(x => Placement { corner: Point(x, 0), facing: :forward })
+  expect moved_back(job, placements).map(placement => placement.corner.x) == after
+}
+
+test "a seam is made exact in the room that moving back leaves before a flaw" {
+  pieces = List.filled(2, rectangle(20, 20))
+  job = with_flaws(job_of(pieces, [seam_of((0, 0, 0), (1, 2, 0))], tolerance: 2), [(22, 40)])
+  placements = [1, 41].map(x => Placement { corner: Point(x, 0), facing: :forward })
+  expect settled(job, placements).map(placement => placement.corner.x) == [2, 40]
 }
 
 test "no match is left off if sliding some of the pieces would make it exact for free" (seed: u32) {
