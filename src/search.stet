@@ -1,6 +1,6 @@
 // Searches for a short layout, and decides which of the job's flaws each search keeps off.
 import ./annealing { Effort, shortest_nest }
-import ./job { Job }
+import ./job { Flaw, Job }
 import ./layout { Layout, begins_at_cut_end, is_on_flaw, may_begin_at }
 import ./matching { Matched }
 import ./nesting { Nester }
@@ -34,33 +34,41 @@ pub fn plan(job: Job, tries: Size?, seed: Int) -> Layout {
 fn clear_of_flaws(job: Job, matches: [Matched], effort: Effort, seed: Int) -> List<Placement> {
   claim any placement in result { may_begin_at(job, placement.corner.x) }
 
-  least = length_with_no_waste(job)
-  var doubtful = job.flaws.map(flaw => i128(flaw.from)).filter(from => from >= least).sorted()
-  doubtful.dedup()
-  for reach in [least] + doubtful.first_items(max_flaws_in_turn).map(from => from + 1) {
-    placements = arranged(job, reach, matches, effort, seed)
+  for flaws in flaws_in_turn(job) {
+    placements = arranged(Job { ..copy job, flaws }, matches, effort, seed)
     if not any piece, placement in placements { is_on_flaw(job, piece, placement) } {
       return placements
     }
   }
 
-  arranged(job, Int.max_value(), matches, effort, seed)
+  arranged(job, matches, effort, seed)
+}
+
+// Returns the flaws for each search to keep off. The first has those that every layout reaches, and
+// each of the others adds those that begin next.
+fn flaws_in_turn(job: Job) -> List<List<Flaw>> {
+  claim every flaws in result {
+    every flaw in flaws { job.flaws.has(flaw) }
+  }
+
+  least = length_with_no_waste(job)
+  var doubtful_starts = job.flaws.map(flaw => flaw.from).filter(from => from >= least).sorted()
+  doubtful_starts.dedup()
+  var turns: List<List<Flaw>> = [job.flaws.filter(flaw => flaw.from < least)]
+  for start in doubtful_starts.first_items(max_flaws_in_turn) {
+    turns.push(job.flaws.filter(flaw => flaw.from <= start))
+  }
+
+  turns
 }
 
 fn length_with_no_waste(job: Job) -> i128 {
   job.pieces.sum(piece => polygons.twice_area(piece.outline)) / (2 * job.cloth.width)
 }
 
-// Keeps off just the flaws that begin before `reach`.
-fn arranged(
-  job: Job,
-  reach: i128,
-  matches: [Matched],
-  effort: Effort,
-  seed: Int,
-) -> List<Placement> {
+fn arranged(job: Job, matches: [Matched], effort: Effort, seed: Int) -> List<Placement> {
   claim any placement in result { may_begin_at(job, placement.corner.x) }
 
-  nester = Nester(Job { ..job, flaws: job.flaws.filter(flaw => flaw.from < reach) }, matches)
-  settled(nester.job, nester.placements(shortest_nest(nester, effort, seed)))
+  nester = Nester(job, matches)
+  settled(job, nester.placements(shortest_nest(nester, effort, seed)))
 }

@@ -123,6 +123,12 @@ test "flaws beyond the last piece and up to five other flaws never cost cloth" {
   }
 }
 
+test "flaws that a layout may not reach are let in by where they begin, and stay in file order" {
+  job = with_flaws(job_of([rectangle(20, 100)]), [(30, 31), (19, 25), (20, 21), (30, 40)])
+  expect flaws_in_turn(job).map(flaws => flaws.map(flaw => flaw.to))
+    == [[25], [25, 21], [31, 25, 21, 40]]
+}
+
 test "a layout keeps off more flaws than are let in one at a time" {
   count = max_flaws_in_turn + each(0..3)
   job = with_flaws(
