@@ -3,14 +3,11 @@ import parallel
 import ./clashes { Clashes, bands, work_to_find }
 import ./geometry { Bounds, Point }
 import ./groups { Windows }
-import ./job { Flaw }
-import ./lengths { round_number_up_to }
-import ./polygons
-import ./spans { Span, Window }
-import ./strips { Run, Strip, cover, widened }
+import ./shapes { Grid, Probe, Shape, Shapes }
+import ./spans { Span }
+import ./strips { Strip }
 
-// On cloth 150 cm wide, these make a lane 2 mm wide, and a piece is first tried at every 1.6 cm.
-const min_lanes = 700
+// On cloth 150 cm wide, a piece is first tried at every 1.6 cm.
 const lanes_per_stride = 8
 
 // These keep a board's clashes to a few hundred megabytes, and to about two seconds on four cores.
@@ -27,81 +24,28 @@ data Laid { box: Bounds, kind: Size, first_lane: Int, last_lane: Int }
 // `clashes` for every two kinds of shape finds just the same room by them, and leaves its lanes
 // empty. `laid` is in order along the cloth.
 pub type Board {
-  width: Int,
-  gap: Int,
-  pitch: Int,
+  grid: Grid,
   lanes: List<Strip>,
   laid: List<Laid> = [],
   clashes: Frozen<List<List<Clashes>>>? = none,
   pub readonly lane_visits: Int = 0,  // These stand for the time that all its layouts have taken.
 }
 
-pub fn Board.new(width: Int, gap: Int) -> Board {
-  // With a round pitch, a tailor's measurements tend to fall between lanes, where nothing is lost.
-  pitch = round_number_up_to(width / min_lanes)
-  Board { width, gap, pitch, lanes: List.filled(width.ceil_div(pitch), Strip()) }
-}
-
-// How many lanes a gap can reach on each side of a piece.
-fn Board.margin(self) -> Int { min(@gap, @width).ceil_div(@pitch) }
-
-data Probe { strip: Int, run: Run }
-
-// An outline that's ready for one board. `strips` cover the piece, `probes` are their runs, and
-// `halo` covers its gap too. `barred` has each x that would put the piece on a flaw, so that all
-// the stretches that are too short for it are passed at once. A run's `to` isn't barred. `kind` is
-// for looking up clashes.
-pub type Shape {
-  kind: Size,
-  size: Point,
-  strips: List<Strip>,
-  probes: List<Probe>,
-  halo: List<Strip>,
-  barred: Strip,
-}
-
-// The rectangle around the outline has to begin at 0,0.
-pub fn Board.shape_of(self, outline: [Point], flaws: [Flaw] = [], kind: Size = 0) -> Shape {
-  strips = cover(outline, @pitch)
-  var probes = List<Probe>()
-  for index, strip in strips {
-    for run in strip.runs { probes.push(Probe { strip: index, run }) }
-  }
-
-  // A collision shows soonest if the outer strips come first, and the rest from coarse to fine.
-  probes.sort_by(probe => (0 < probe.strip < strips.size - 1, -(probe.strip & -probe.strip)))
-
-  size = polygons.bounds(outline).high
-  var barred = Strip()
-  for flaw in flaws {
-    barred.add(Run { from: flaw.from - size.x + 1, to: flaw.to })
-  }
-
-  halo = widened(strips, @pitch, @gap, @margin())
-  Shape { kind, size, strips, probes, halo, barred }
-}
-
-// Returns the first position from `start` on that's in the window, with the piece on no flaw.
-fn Shape.first_from(self, start: Int, along: Window) -> Int {
-  var x = along.first_from(start)
-  if @barred.runs.is_empty() { return x }  // This is in the search's innermost loop.
-  while @barred.end_of_overlap(Run { from: x, to: x + 1 }) is some(end) {
-    x = along.first_from(end)
-  }
-
-  x
+pub fn Board.new(grid: Grid) -> Board {
+  Board { grid, lanes: List.filled(grid.lane_count(), Strip()) }
 }
 
 // Finds the clashes of these shapes, if that will save time over so many layouts of so many pieces.
-// Each shape's kind has to be its index, and the board has to be empty. From then on it's only for
-// these shapes.
-pub fn Board.prepare_for(edit self, shapes: [Shape], pieces: Size, layouts: Size) {
+// The board has to be empty. From then on it's only for these shapes.
+pub fn Board.prepare_for(edit self, all: Shapes, pieces: Size, layouts: Size) {
+  shapes = all.by_kind
+
   // Clashes take a look at each piece that's down, where lanes take one for each probe.
   mean_probes = shapes.sum(shape => shape.probes.size) / shapes.size
   if shapes.size > max_kinds or mean_probes < pieces { return }
 
   moving = shapes.map(shape => bands(shape.strips))
-  fixed = shapes.map(shape => bands(shape.halo, -@margin()))
+  fixed = shapes.map(shape => bands(shape.halo, -@grid.margin()))
   work_in_lanes = i128(layouts) * pieces * mean_probes * work_per_probe
   if work_to_find(moving.join([]), fixed.join([])) > min(work_in_lanes, max_preparing) { return }
 
@@ -114,8 +58,8 @@ pub fn Board.prepare_for(edit self, shapes: [Shape], pieces: Size, layouts: Size
 // near enough to clash.
 fn Board.offsets(self, moving: Shape, fixed: Shape) -> Span {
   Span(
-    -min(@lanes_under(@width - fixed.size.y).1, moving.strips.size + @margin()),
-    min(@lanes_under(@width - moving.size.y).1, fixed.strips.size + @margin()),
+    -min(@grid.lanes_under(@grid.width - fixed.size.y).1, moving.strips.size + @grid.margin()),
+    min(@grid.lanes_under(@grid.width - moving.size.y).1, fixed.strips.size + @grid.margin()),
   )
 }
 
@@ -124,17 +68,14 @@ pub fn Board.clear(edit self) {
   @laid.clear()
 }
 
-// Returns the first and last lanes under a strip that begins at y. It may straddle two.
-fn Board.lanes_under(self, y: Int) -> (Int, Int) { (y / @pitch, y.ceil_div(@pitch)) }
-
 pub fn Board.put(edit self, shape: Shape, corner: Point) {
-  (first_lane, last_lane) = @lanes_under(corner.y)
+  (first_lane, last_lane) = @grid.lanes_under(corner.y)
   box = Bounds { low: corner, high: corner.plus(shape.size) }
   at = @laid.partition_point(other => other.box.low.x <= corner.x)
   @laid.insert(at, Laid { box, kind: shape.kind, first_lane, last_lane })
   if @clashes is not none { return }
 
-  for start in first_lane - @margin()..=last_lane - @margin() {
+  for start in first_lane - @grid.margin()..=last_lane - @grid.margin() {
     for index, strip in shape.halo {
       edit lane = @lanes.get(start + index) else continue  // A gap may hang over the selvage.
       for run in strip.runs { lane.add(run.shifted(corner.x)) }
@@ -165,8 +106,9 @@ pub fn Board.find_room(
     found = @better_place(request, y, found, edit visits) else found
   }
 
-  var best = found else panic("the window misses the cloth"), step = lanes_per_stride / 2 * @pitch
-  while step >= @pitch {
+  var best = found else panic("the window misses the cloth")
+  var step = lanes_per_stride / 2 * @grid.pitch
+  while step >= @grid.pitch {
     for y in [windows.across.last_up_to(best.y - step), windows.across.first_from(best.y + step)] {
       best = @better_place(request, y, best, edit visits) else best
     }
@@ -181,16 +123,16 @@ pub fn Board.find_room(
 // Returns positions against each selvage, against each piece, and at every stride between.
 fn Board.promising_ys(self, request: Request) -> List<Int> {
   window = request.windows.across
-  room = @width - request.shape.size.y
+  room = @grid.width - request.shape.size.y
   var ys = List<Int>()
-  for y in 0..=room by lanes_per_stride * @pitch {
+  for y in 0..=room by lanes_per_stride * @grid.pitch {
     ys.extend([window.last_up_to(y), window.first_from(y)])
   }
 
   ys.push(window.last_up_to(room))
   for Laid { box, .. } in @laid {
-    ys.push(window.last_up_to(box.low.y - @gap - request.shape.size.y))
-    ys.push(window.first_from(box.high.y + @gap))
+    ys.push(window.last_up_to(box.low.y - @grid.gap - request.shape.size.y))
+    ys.push(window.first_from(box.high.y + @grid.gap))
   }
 
   ys.sort()
@@ -201,7 +143,7 @@ fn Board.promising_ys(self, request: Request) -> List<Int> {
 
 // Returns the first free place at this y, if that's on the cloth and beats `best`.
 fn Board.better_place(self, request: Request, y: Int, best: Point?, edit visits: Int) -> Point? {
-  if y < 0 or y + request.shape.size.y > @width { return none }
+  if y < 0 or y + request.shape.size.y > @grid.width { return none }
   var limit = Int.max_value()
   if best is some(rival) {
     wins_tie = if request.side is :near { y < rival.y } else { y > rival.y }
@@ -225,9 +167,11 @@ fn Board.first_clear_of_boxes(self, request: Request, y: Int) -> Int {
   size = shape.size
   var x = request.first_x
   for Laid { box, .. } in @laid {
-    if box.low.x >= x + size.x + @gap { break }
-    is_in_line = box.low.y < y + size.y + @gap and y < box.high.y + @gap
-    if is_in_line and x < box.high.x + @gap { x = shape.first_from(box.high.x + @gap, along) }
+    if box.low.x >= x + size.x + @grid.gap { break }
+    is_in_line = box.low.y < y + size.y + @grid.gap and y < box.high.y + @grid.gap
+    if is_in_line and x < box.high.x + @grid.gap {
+      x = shape.first_from(box.high.x + @grid.gap, along)
+    }
   }
 
   x
@@ -242,14 +186,14 @@ fn Board.first_clear_of_clashes(
   with_kind: [Clashes],
 ) -> Int? {
   (shape, along) = (request.shape, request.windows.along)
-  (first, last) = @lanes_under(y)
+  (first, last) = @grid.lanes_under(y)
   var x = request.first_x
   while x < limit {
     // Moving past one piece may lead into another that was clear before.
     start = x
     for Laid { box, kind, first_lane, last_lane } in @laid {
-      if box.low.x >= x + shape.size.x + @gap or x >= limit { break }
-      if box.high.x + @gap <= x { continue }
+      if box.low.x >= x + shape.size.x + @grid.gap or x >= limit { break }
+      if box.high.x + @grid.gap <= x { continue }
       for offset in first - last_lane..=last - first_lane {
         clear = with_kind[kind].next_clear(offset, x - box.low.x) else continue
         x = shape.first_from(box.low.x + clear, along)
@@ -270,7 +214,7 @@ fn Board.first_clear_in_lanes(
   edit visits: Int,
 ) -> Int? {
   (shape, along) = (request.shape, request.windows.along)
-  (first, last) = @lanes_under(y)
+  (first, last) = @grid.lanes_under(y)
   var x = request.first_x, latest_hit = shape.probes[0]
   while x < limit {
     // The probe that has just hit something is the likeliest to again.

@@ -1,10 +1,11 @@
 // Lays out all of a job's pieces, one after another in a given order.
-import ./board { Board, Side, Shape }
+import ./board { Board, Side }
 import ./groups { Group, Pin }
 import ./job { Job }
 import ./matching { Matched }
 import ./geometry { Point }
 import ./pieces { Placement }
+import ./shapes { Grid, Shapes }
 
 // Something as it is when its group lies as it was matched, and when that's turned end for end.
 data BothWays<T> { straight: T, turned: T }
@@ -28,8 +29,8 @@ pub type Nester {
   pub readonly may_turn: List<Bool>,  // This has an entry for each group.
   groups: List<BothWays<Group>>,
   flaw_ends: List<Int>,               // These are in order along the cloth.
-  kinds: List<BothWays<List<Size>>>,  // Each node's shape is the one with this index.
-  shapes: List<Shape>,
+  kinds: List<BothWays<List<Size>>>,  // These have the kind of each node's shape.
+  shapes: Shapes,
 }
 
 pub fn Nester.new(job: Job, matches: [Matched]) -> Nester {
@@ -49,8 +50,7 @@ pub fn Nester.new(job: Job, matches: [Matched]) -> Nester {
     turned: kinds_of(job, group.turned, edit outlines),
   })
 
-  board = Board(job.cloth.width, job.gap)
-  shapes = outlines.map((outline, kind) => board.shape_of(outline, job.flaws, kind))
+  shapes = Shapes(Grid(job.cloth.width, job.gap), outlines.keys(), job.flaws)
   Nester {
     job,
     may_turn,
@@ -70,7 +70,7 @@ fn kinds_of(job: Job, group: Group, edit outlines: Map<List<Point>, Size>) -> Li
 }
 
 pub fn Nester.board_for(self, tries: Size) -> Board {
-  var board = Board(@job.cloth.width, @job.gap)
+  var board = Board(@shapes.grid)
   board.prepare_for(@shapes, @job.pieces.size, tries)
   board
 }
@@ -111,7 +111,7 @@ pub fn Nester.lay_out(
   var nest = Nest { recipe }, pins = List.filled(@groups.size, List<Pin>())
   for at, step in recipe.steps {
     is_turned = recipe.is_turned[step.group]
-    shape = @shapes[@kinds[step.group].get(is_turned)[step.node]]
+    shape = @shapes.by_kind[@kinds[step.group].get(is_turned)[step.node]]
     windows = @groups[step.group].get(is_turned).windows(step.node, pins[step.group])
     start = if pins[step.group].is_empty() { recipe.starts[step.group] } else { 0 }
     corner = known.get(at) else board.find_room(shape, windows, step.side, start)
