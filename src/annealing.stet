@@ -48,7 +48,8 @@ fn anneal(nester: Nester, take board: Board, start: Nest, effort: Effort, edit r
   tries = effort.tries.ceil_div(annealing_count)
   for tried in 0..tries {
     // A slow try counts as several, so that an annealing that's cut short still cools all the way.
-    done = max(tried, effort.max_lane_visits.map(most => tries * board.lane_visits / most) else 0)
+    visits = board.finder.lane_visits()
+    done = max(tried, effort.max_lane_visits.map(most => tries * visits / most) else 0)
     if done >= tries { break }
 
     // Drawing the longest acceptable length first lets a bad layout be dropped partway.

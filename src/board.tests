@@ -1,12 +1,19 @@
 import random
 import ./job { Flaw }
+import ./lanes { Lanes }
 import ./pieces { Piece }
 import ./polygons
 import ./samples { piece_of, random_star, rectangle }
-import ./spans { Window }
+import ./shapes { Shapes }
+import ./spans { Span, Window }
 
 const any_position = Window { span: Span(0, 0), repeat: 1 }
 const anywhere = Windows { along: any_position, across: any_position }
+
+pub fn board_with_lanes(width: Int, gap: Int) -> Board {
+  grid = Grid(width, gap)
+  Board(grid, :by_lanes(Lanes(grid)))
+}
 
 fn Board.shape_of(self, outline: [Point], flaws: [Flaw] = []) -> Shape {
   Shapes(@grid, [copy outline], flaws).by_kind[0]
@@ -20,13 +27,13 @@ fn Board.add(edit self, piece: Piece, windows: Windows = anywhere, side: Side = 
 }
 
 test "rectangles fit exactly, even between lanes" {
-  var board = Board(Grid(100_013, 7))
+  var board = board_with_lanes(100_013, 7)
   corners = List.filled_by(4, _ => board.add(rectangle(500, 33_333)))
   expect corners == [Point(0, 0), Point(0, 33_340), Point(0, 66_680), Point(507, 0)]
 }
 
 test "a small piece goes into a large one's hollow" {
-  var board = Board(Grid(30, 2))
+  var board = board_with_lanes(30, 2)
   _ = board.add(piece_of([
     (0, 0),
     (10, 0),
@@ -42,7 +49,7 @@ test "a small piece goes into a large one's hollow" {
 }
 
 test "a piece keeps to its windows, and to the side that it's asked to" {
-  var board = Board(Grid(100, 0))
+  var board = board_with_lanes(100, 0)
   windows = Windows {
     along: Window { span: Span(-3, -2), repeat: 10 },
     across: Window { span: Span(4, 5), repeat: 9 },
@@ -53,14 +60,14 @@ test "a piece keeps to its windows, and to the side that it's asked to" {
 }
 
 test "a gap may be far wider than the cloth" {
-  var board = Board(Grid(10, 100_000_000))
+  var board = board_with_lanes(10, 100_000_000)
   expect List.filled_by(2, _ => board.add(rectangle(3, 3))) == [Point(0, 0), Point(100_000_003, 0)]
 }
 
 test "pieces stay on the cloth and a gap apart, by exact geometry" (seed: u32) {
   var rng = random.new(seed)
   (width, gap) = (rng.between(200, 6000), rng.below(3) * rng.below(30))
-  var board = Board(Grid(width, gap)), placed = List<List<Point>>()
+  var board = board_with_lanes(width, gap), placed = List<List<Point>>()
   for _ in 0..6 {
     piece = random_star(edit rng, width / 3)
     corner = board.add(piece, side: Side.all[rng.below(2)])
@@ -72,7 +79,7 @@ test "pieces stay on the cloth and a gap apart, by exact geometry" (seed: u32) {
 }
 
 test "a piece takes the first good stretch that's long enough, and keeps no gap from a flaw" {
-  var board = Board(Grid(10, 2))
+  var board = board_with_lanes(10, 2)
   flaws = [(40, 45), (0, 3), (22, 26), (12, 20), (24, 30)].map(((from, to)) => Flaw { from, to })
   corners = [10, 10, 9, 1].map(length => {
     shape = board.shape_of(rectangle(length, 10).outline, flaws)
@@ -85,7 +92,7 @@ test "a piece takes the first good stretch that's long enough, and keeps no gap 
 }
 
 test "a stretch is passed over if the piece only fits it outside its window" {
-  var board = Board(Grid(10, 0))
+  var board = board_with_lanes(10, 0)
   shape = board.shape_of(
     rectangle(8, 10).outline,
     [(0, 1), (12, 13), (29, 30)].map(((from, to)) => { Flaw { from, to } }),
@@ -100,13 +107,13 @@ test "a board finds just the same room by its clashes as by its lanes" (seed: u3
   var rng = random.new(seed)
   (width, gap) =
     (each(rng.between(200, 300), rng.between(1400, 4000)), rng.below(3) * rng.below(30))
-  var by_lanes = Board(Grid(width, gap)), by_clashes = Board(Grid(width, gap))
   flaws = List.filled_by(rng.below(3), i => Flaw { from: width * i / 2, to: width * i / 2 + 9 })
   outlines = List.filled_by(2, _ => random_star(edit rng, width / (3 + rng.below(2))).outline)
     + [rectangle(rng.between(1, 100), rng.between(1, width)).outline]
   shapes = Shapes(Grid(width, gap), outlines, flaws)
-  by_clashes.prepare_for(shapes, 10, 1000)
-  expect by_clashes.clashes is not none
+  var by_lanes = board_with_lanes(width, gap)
+  var by_clashes = Board(shapes.grid, Finder.cheaper(shapes, 10, 1000))
+  expect by_clashes.finder is :by_clashes(_)
 
   for _ in 0..10 {
     (shape, side) = (shapes.by_kind[rng.below(3)], Side.all[rng.below(2)])

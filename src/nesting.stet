@@ -1,5 +1,6 @@
 // Lays out all of a job's pieces, one after another in a given order.
 import ./board { Board, Side }
+import ./finders { Finder }
 import ./groups { Group, Pin }
 import ./job { Job }
 import ./matching { Matched }
@@ -70,9 +71,7 @@ fn kinds_of(job: Job, group: Group, edit outlines: Map<List<Point>, Size>) -> Li
 }
 
 pub fn Nester.board_for(self, tries: Size) -> Board {
-  var board = Board(@shapes.grid)
-  board.prepare_for(@shapes, @job.pieces.size, tries)
-  board
+  Board(@shapes.grid, Finder.cheaper(@shapes, @job.pieces.size, tries))
 }
 
 fn Nester.piece_index(self, step: Step) -> Size { @groups[step.group].straight.pieces[step.node] }

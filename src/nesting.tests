@@ -1,3 +1,4 @@
+import ./board { board_with_lanes }
 import ./layout { Layout }
 import ./samples { job_of, plain_cloth, rectangle, seam_of }
 
@@ -9,7 +10,7 @@ fn three_panels() -> Nester {
 
 test "the largest piece goes first, and its partner waits for the check" {
   nester = three_panels()
-  var board = Board(Grid(100, 0))
+  var board = board_with_lanes(100, 0)
   nest = nester.lay_out(edit board, nester.largest_first()) else panic("there's no limit")
   expect nester.placements(nest).map(placement => placement.corner)
     == [Point(28, 60), Point(0, 0), Point(3, 63)]
@@ -19,7 +20,7 @@ test "the largest piece goes first, and its partner waits for the check" {
 
 test "reusing the first steps changes nothing, and a turned group still matches" {
   nester = three_panels()
-  var board = Board(Grid(100, 0)), recipe = nester.largest_first()
+  var board = board_with_lanes(100, 0), recipe = nester.largest_first()
   before = nester.lay_out(edit board, recipe) else panic("there's no limit")
   recipe.steps.swap(each(0..3), 2)
   recipe.is_turned = [each(false, true), each(false, true)]
@@ -31,7 +32,7 @@ test "reusing the first steps changes nothing, and a turned group still matches"
 
 test "only a group's first piece is held back, and a new start isn't taken for the old one" {
   nester = three_panels()
-  var board = Board(Grid(100, 0)), recipe = nester.largest_first()
+  var board = board_with_lanes(100, 0), recipe = nester.largest_first()
   before = nester.lay_out(edit board, recipe) else panic("there's no limit")
   recipe.starts[recipe.steps[0].group] = 104
   after = nester.lay_out(edit board, recipe, before.corners_shared_with(recipe))

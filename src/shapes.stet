@@ -1,5 +1,5 @@
 // Gets the pieces' outlines ready for a board, by covering them with strips as wide as its lanes.
-import ./geometry { Point }
+import ./geometry { Bounds, Point }
 import ./job { Flaw }
 import ./lengths { round_number_up_to }
 import ./polygons
@@ -81,3 +81,6 @@ pub fn Shape.first_from(self, start: Int, along: Window) -> Int {
 
   x
 }
+
+// A piece that's down: the rectangle around it, its shape's kind, and the lanes where it begins.
+pub data Laid { box: Bounds, kind: Size, first_lane: Int, last_lane: Int }
