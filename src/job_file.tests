@@ -415,6 +415,26 @@ test "an exact match is refused just if it relies on a number that rounding chan
   }
 }
 
+test "a refusal names the first rounded number of those that the match relies on" {
+  (seam, place) = ("seam s mirror.p other.p", "place p copy.p along A across C")
+  (line, letters, cause) = each<(Str, Str, Str)>(
+    (seam, "YP", "point mirror.p"),
+    (seam, "P", "point other.p"),
+    (place, "XACB", "point copy.p"),
+    (place, "ACB", "its distance along"),
+    (place, "CB", "its distance across"),
+    (place, "S", "a number of `check`"),
+  )
+  var job = line + lettered
+  for letter in letters.chars { job = job.replace("{letter}", "1.03125") }
+  expect mistake_with(sample, with_number(job, "N", "2"))
+    .ends_with(", since {cause} is rounded to four decimal places")
+
+  // A slanted piece comes before them all.
+  expect mistake_with(sample, with_number(job.replace("0,N", "1,1"), "N", "2"))
+    .ends_with(" has a slanted grain line and its points are rounded")
+}
+
 test "damaged text is read or refused, without a panic" (position: u16, inserted: Text?) {
   job = each(
     copy sample,
