@@ -4,16 +4,11 @@ import ./lengths { Unit }
 import ./pieces { Piece }
 
 // `check` is where a main bar crosses a main stripe, if the tailor has said.
-pub data Cloth {
-  width: Int,
-  repeat: Point,
-  has_nap: Bool,
-  check: Point? = none,
-  was_check_rounded: Bool = false,
-} where width > 0 and repeat.x > 0 and repeat.y > 0
+pub data Cloth { width: Int, repeat: Point, has_nap: Bool, check: Point? = none }
+  where width > 0 and repeat.x > 0 and repeat.y > 0
 
-// A named point on the piece with that index in the job. Reading it may have rounded it.
-pub data PiecePoint { piece: Size, name: Text, at: Point, was_rounded: Bool = false }
+// A named point on the piece with that index in the job.
+pub data PiecePoint { piece: Size, name: Text, at: Point }
 
 // Two points that have to land on the same part of the check. `line` is where the job's file says
 // so.
@@ -36,8 +31,7 @@ pub data Place {
   point: PiecePoint,
   along: Int?,
   across: Int?,
-  tolerance: Size? = none,    // This replaces the job's.
-  rounded_way: Axis? = none,  // This is the first whose distance was rounded as it was read.
+  tolerance: Size? = none,  // This replaces the job's.
 }
 
 fn Place.beyond(self, axis: Axis) -> Int? {

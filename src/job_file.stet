@@ -1,9 +1,10 @@
 // Reads the text of a job. README.md describes the format.
 import ./geometry { Axis, Edge, Point }
-import ./job { Cloth, Flaw, Job, Match, PiecePoint, Place, Seam }
+import ./job { Cloth, Flaw, Job, PiecePoint, Place, Seam }
 import ./lengths { Unit, is_rounded, length_text, max_units, parse_length }
 import ./pieces { Drawing, Piece }
 import ./polygons
+import ./rounding { Roundings }
 
 pub data Mistake { line: Int?, message: Text }
 
@@ -27,29 +28,33 @@ data Sections {
 
 pub fn parse(text: Str) -> Job {
   sections = split_sections(text)
+  var roundings = Roundings()
   unit = read_unit(sections.setting("units"))
   cloth = Cloth {
     width: read_width(sections.setting("width")),
     repeat: read_repeat(sections.setting("repeat")),
     has_nap: read_nap(sections.setting("nap")),
-    check: if sections.settings.get("check") is some(line) { read_check(line) } else { none },
-    was_check_rounded: sections.settings.get("check") is some(line) and line.values.any(is_rounded),
+    check: if sections.settings.get("check") is some(line) {
+      read_check(line, edit roundings)
+    } else {
+      none
+    },
   }
 
   gap = read_distance(sections.setting("gap"))
   tolerance = read_distance(sections.setting("tolerance"))
   flaws = sections.flaws.map(read_flaw)
 
-  pieces = read_pieces(sections.pieces, unit)
+  pieces = read_pieces(sections.pieces, unit, edit roundings)
   if pieces.is_empty() { fail Mistake { line: none, message: "there are no pieces" } }
   seams = sections.seams.map(line => read_seam(line, pieces))
   if cloth.check is none and sections.places.first() is some(line) {
     fail line.mistake("a place needs a `check` line, to say where the main bars and stripes lie")
   }
 
-  places = sections.places.map(line => read_place(line, pieces))
+  places = sections.places.map(line => read_place(line, pieces, edit roundings))
   parsed = Job { unit, cloth, gap, tolerance, pieces, seams, places, flaws }
-  refuse_exact_if_rounded(parsed)
+  refuse_exact_if_rounded(parsed, roundings)
   parsed
 }
 
@@ -145,8 +150,9 @@ fn read_repeat(line: Line) -> Point {
   repeat
 }
 
-fn read_check(line: Line) -> Point {
+fn read_check(line: Line, edit roundings: Roundings) -> Point {
   [along, across] = line.values else fail line.expected("ALONG ACROSS")
+  if line.values.any(is_rounded) { roundings.add(:check) }
   Point(line.length(along), line.length(across))
 }
 
@@ -160,12 +166,12 @@ fn read_flaw(line: Line) -> Flaw {
   Flaw { from, to }
 }
 
-fn read_pieces(sections: [PieceLines], unit: Unit) -> List<Piece> {
+fn read_pieces(sections: [PieceLines], unit: Unit, edit roundings: Roundings) -> List<Piece> {
   var drawings = Map<Text, Drawing>(), pieces = List<Piece>()
   for section in sections {
     heading = section.heading
     (name, drawing) = match heading.values {
-      [name] => (name, read_drawing(section, unit))
+      [name] => (name, read_drawing(name, section, unit, edit roundings))
       [name, "copies", original] => (name, earlier_drawing(section, drawings, original))
       [name, "mirrors", original] => (name, earlier_drawing(section, drawings, original).mirrored())
       else => fail heading.expected("NAME [copies|mirrors OTHER]")
@@ -177,6 +183,8 @@ fn read_pieces(sections: [PieceLines], unit: Unit) -> List<Piece> {
 
     if drawings.has(name) { fail heading.mistake("there's already a piece named {name}") }
     pieces.push(Piece(name, drawing) catch e { fail heading.mistake("piece {name}: {e.message}") })
+    if heading.values is [_, _, original] { roundings.add_copy(name, original) }
+    if drawing.is_slanted() { roundings.add(:slanted_piece(name)) }
     drawings[name] = drawing
   }
 
@@ -191,7 +199,7 @@ fn earlier_drawing(section: PieceLines, drawings: Map<Text, Drawing>, name: Str)
   drawings.get(name) else fail section.heading.mistake("no piece above is named {name}")
 }
 
-fn read_drawing(section: PieceLines, unit: Unit) -> Drawing {
+fn read_drawing(name: Str, section: PieceLines, unit: Unit, edit roundings: Roundings) -> Drawing {
   outline =
     section.lines_with("outline").flat_map(line => line.values.map(word => line.point(word)))
   if outline.size < 3 {
@@ -199,7 +207,10 @@ fn read_drawing(section: PieceLines, unit: Unit) -> Drawing {
   }
 
   var drawing = Drawing { outline, grain: read_grain(section) }
-  for line in section.lines_with("point") { add_point(edit drawing, line, unit) }
+  for line in section.lines_with("point") {
+    add_point(edit drawing, name, line, unit, edit roundings)
+  }
+
   drawing
 }
 
@@ -214,7 +225,7 @@ fn read_grain(section: PieceLines) -> Edge {
   Edge { from: line.point(from), to: line.point(to) }
 }
 
-fn add_point(edit drawing: Drawing, line: Line, unit: Unit) {
+fn add_point(edit drawing: Drawing, piece: Str, line: Line, unit: Unit, edit roundings: Roundings) {
   [name, position] = line.values else fail line.expected("NAME X,Y")
   if drawing.points.has(name) {
     fail line.mistake("this piece already has a point named {name}")
@@ -226,7 +237,7 @@ fn add_point(edit drawing: Drawing, line: Line, unit: Unit) {
     or polygons.outline_is_near(drawing.outline, [point], unit.ticks_per_millimeter)
   if not is_on_piece { fail line.mistake("point {name} is outside its piece") }
   drawing.points[name] = point
-  if position.split(',').any(is_rounded) { drawing.rounded_points.add(name) }
+  if position.split(',').any(is_rounded) { roundings.add(:point(piece, name)) }
 }
 
 fn read_seam(line: Line, pieces: [Piece]) -> Seam {
@@ -245,12 +256,12 @@ fn read_seam(line: Line, pieces: [Piece]) -> Seam {
   }
 }
 
-fn read_place(line: Line, pieces: [Piece]) -> Place {
+fn read_place(line: Line, pieces: [Piece], edit roundings: Roundings) -> Place {
   form = "NAME PIECE.POINT [along D] [across D] [tolerance T]"
   [name, point, ..] = line.values else fail line.expected(form)
   var next: Size = 2
-  along = read_way(line, :along, edit next)
-  across = read_way(line, :across, edit next)
+  along = read_way(line, :along, edit next, edit roundings)
+  across = read_way(line, :across, edit next, edit roundings)
   tolerance = read_own_tolerance(line, next, form)
   if along is none and across is none {
     fail line.mistake("a place needs `along D`, `across D` or both")
@@ -263,22 +274,16 @@ fn read_place(line: Line, pieces: [Piece]) -> Place {
     along,
     across,
     tolerance,
-    rounded_way: first_rounded_way(line.values[2..next]),
   }
 }
 
 // If this way and a distance come next, reads the distance and moves past them.
-fn read_way(line: Line, way: Axis, edit next: Size) -> Int? {
+fn read_way(line: Line, way: Axis, edit next: Size, edit roundings: Roundings) -> Int? {
   [word, distance, ..] = line.values[next..] else return none
   if word != way.name { return none }
   next += 2
+  if is_rounded(distance) { roundings.add(:distance(line.number, way)) }
   line.length(distance)
-}
-
-// The words are pairs of a way and its distance.
-fn first_rounded_way(words: [Text]) -> Axis? {
-  pair = try words.chunks(2).first_where(each => is_rounded(each[1]))
-  Axis.from_name(pair[0])
 }
 
 // Reads the rest of a line, from the value at `start`. Only a tolerance may be left.
@@ -297,35 +302,17 @@ fn read_piece_point(line: Line, name: Str, pieces: [Piece]) -> PiecePoint {
     else fail line.mistake("no piece is named {piece_name}")
   at = pieces[piece].points.get(point_name)
     else fail line.mistake("{piece_name} has no point named {point_name}")
-  PiecePoint { piece, name, at, was_rounded: pieces[piece].rounded_points.has(point_name) }
+  PiecePoint { piece, name, at }
 }
 
 // Rounding moves each number by up to half a tick, so an exact match may need a tolerance of one.
-fn refuse_exact_if_rounded(job: Job) {
+fn refuse_exact_if_rounded(job: Job, roundings: Roundings) {
   for index in job.in_file_order(job.match_indexes()) {
     wanted = job.match_at(index)
     if job.tolerance_for(wanted.own_tolerance()) > 0 { continue }
-    cause = rounding_behind(job, wanted) else continue
+    cause = roundings.behind(job, wanted) else continue
     message = "{wanted.keyword()} {wanted.name()} needs a tolerance of at least {length_text(1)},"
-      + " since {cause}"
+      + " since {cause.explanation()}"
     fail Mistake { line: wanted.line(), message }
   }
-}
-
-// Says what was rounded, of all that a match relies on.
-fn rounding_behind(job: Job, wanted: Match) -> Text? {
-  if wanted.pieces().first_where(index => job.pieces[index].was_slanted) is some(piece) {
-    return "piece {job.pieces[piece].name} has a slanted grain line and its points are rounded"
-  }
-
-  rounded = match wanted {
-    :seam(seam) if seam.first.was_rounded => "point {seam.first.name}"
-    :seam(seam) if seam.second.was_rounded => "point {seam.second.name}"
-    :place(place) if place.point.was_rounded => "point {place.point.name}"
-    :place(Place { rounded_way: some(way), .. }) => "its distance {way.name}"
-    :place(_) if job.cloth.was_check_rounded => "a number of `check`"
-    else => return none
-  }
-
-  "{rounded} is rounded to four decimal places"
 }

@@ -9,8 +9,6 @@ pub type Piece {
   pub readonly size: Point,
   pub readonly grain: Edge,
   pub readonly points: Map<Text, Point>,
-  pub readonly was_slanted: Bool,          // If so, squaring it up rounded its corners and points.
-  pub readonly rounded_points: Set<Text>,  // These were rounded before that, as they were read.
 }
   claim @outline.size >= 3
   claim every corner in @outline { 0 <= corner.x <= @size.x and 0 <= corner.y <= @size.y }
@@ -19,16 +17,17 @@ pub type Piece {
   claim @grain.from.y == @grain.to.y and @grain.from.x < @grain.to.x
 
 // A piece as the tailor drew it, anywhere on the page and at any angle.
-pub data Drawing {
-  outline: List<Point>,
-  grain: Edge,
-  points: Map<Text, Point> = Map(),
-  rounded_points: Set<Text> = Set(),
-}
+pub data Drawing { outline: List<Point>, grain: Edge, points: Map<Text, Point> = Map() }
 
 pub table BadDrawing | message: Str {
   no_direction       | "its grain line needs two different ends"
   not_simple         | "its outline has to enclose an area, without crossing or touching itself"
+}
+
+// Squaring up a slanted drawing rounds its corners and points.
+pub fn Drawing.is_slanted(self) -> Bool {
+  direction = @grain.direction()
+  direction.x != 0 and direction.y != 0
 }
 
 // Returns the drawing flipped over, as for the other half of a garment.
@@ -39,7 +38,6 @@ fn Drawing.moved(self, move: fn(Point) -> Point) -> Drawing {
     outline: @outline.map(move),
     grain: Edge { from: move(@grain.from), to: move(@grain.to) },
     points: Map.of_pairs(@points.map((name, point) => (name, move(point)))),
-    rounded_points: @rounded_points,
   }
 }
 
@@ -62,8 +60,7 @@ pub fn Piece.new(name: Str, drawing: Drawing) -> Piece {
 
   squared = drawing.moved(point => measured_from(drawing.grain, point))
   around = polygons.bounds(squared.outline)
-  Drawing { outline: corners, grain, points, rounded_points } =
-    squared.moved(point => point.minus(around.low))
+  Drawing { outline: corners, grain, points } = squared.moved(point => point.minus(around.low))
   if grain.from.y != grain.to.y or grain.from.x >= grain.to.x {
     panic("a grain line that's measured from itself runs along x")
   }
@@ -73,17 +70,7 @@ pub fn Piece.new(name: Str, drawing: Drawing) -> Piece {
   if outline.first() == outline.last() { _ = outline.pop() }
   if not polygons.is_simple(outline) { fail BadDrawing.not_simple }
 
-  direction = drawing.grain.direction()
-  was_slanted = direction.x != 0 and direction.y != 0
-  Piece {
-    name,
-    outline,
-    size: around.high.minus(around.low),
-    grain,
-    points,
-    was_slanted,
-    rounded_points,
-  }
+  Piece { name, outline, size: around.high.minus(around.low), grain, points }
 }
 
 // A half turn is the only one that keeps the grain line along the cloth.
