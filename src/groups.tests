@@ -5,7 +5,7 @@ import ./small_worlds { small_job }
 
 test "pieces that go anywhere in their windows, in any order, all match" (seed: u32) {
   job = small_job(seed)
-  all_matched = matching.match_seams(job) catch _ { return }
+  all_matched = matching.match_all(job) catch _ { return }
   var rng = random.new(seed)
   var placements = List.filled(job.pieces.size, Placement { corner: Point(0, 0), facing: :forward })
   for matched in all_matched {

@@ -1,5 +1,5 @@
 import random
-import ./matching { match_seams }
+import ./matching { match_all }
 
 const sample = """
   units cm  # a comment
@@ -275,7 +275,7 @@ test "exact matches are kept at any grain, or refused if it's slanted with no to
     if tolerance != "0.0001" and grain.x != 0 and grain.y != 0 {
       expect parse(job) fails Mistake { line: some(21), .. }
     } else {
-      expect match_seams(parse(job)) succeeds
+      expect match_all(parse(job)) succeeds
     }
   }
 }
@@ -355,7 +355,7 @@ test "matches that are exact as they're written are never called contradictory" 
     return
   }
 
-  expect match_seams(job) succeeds
+  expect match_all(job) succeeds
 }
 
 // Each capital stands for a number, and the first line is left for a match.

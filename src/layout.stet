@@ -65,7 +65,7 @@ pub type Layout {
   claim every place in @job.places { @placements[place.point.piece].facing == :forward }
 
 // Bare cloth at the cut end breaks no rule, so it's `search.plan` that claims this, and not Layout.
-pub spec fn begins_at_cut_end(layout: Layout) -> Bool {
+pub spec fn begins_at_cut_end_or_flaw(layout: Layout) -> Bool {
   any i, piece in layout.job.pieces {
     any corner in piece.outline {
       may_begin_at(layout.job, piece.landing(corner, layout.placements[i]).x)
@@ -84,7 +84,7 @@ pub spec fn may_leave_bare(job: Job, length: Int) -> Bool {
     or (0 < length < job.cloth.repeat.x and any place in job.places { place.along is not none })
 }
 
-// This doesn't call `mismatch`, so that a slip there can't hide from the claim.
+// This doesn't call `seam_miss`, so that a slip there can't hide from the claim.
 spec fn is_matched(job: Job, placements: [Placement], seam: Seam) -> Bool {
   first = job.pieces[seam.first.piece].landing(seam.first.at, placements[seam.first.piece])
   second = job.pieces[seam.second.piece].landing(seam.second.at, placements[seam.second.piece])
@@ -98,7 +98,7 @@ spec fn is_matched(job: Job, placements: [Placement], seam: Seam) -> Bool {
   }
 }
 
-// Nor does this call `misplacement` or `Job.target`.
+// Nor does this call `place_miss` or `Job.target`.
 spec fn is_in_place(job: Job, placements: [Placement], place: Place) -> Bool {
   check = job.cloth.check else return false
   at = job.pieces[place.point.piece].landing(place.point.at, placements[place.point.piece])
@@ -154,13 +154,13 @@ pub fn Layout.checked(job: Job, placements: [Placement]) -> Layout {
       fail Fault.opposed
     }
 
-    off_by = mismatch(job, placements, seam)
+    off_by = seam_miss(job, placements, seam)
     if not off_by.is_within(job.tolerance_for(seam.tolerance)) { fail Fault.mismatched }
   }
 
   for place in job.places {
     if placements[place.point.piece].facing != :forward { fail Fault.placed_backward }
-    off_by = misplacement(job, placements, place)
+    off_by = place_miss(job, placements, place)
     if not off_by.is_within(job.tolerance_for(place.tolerance)) { fail Fault.misplaced }
   }
 
@@ -239,15 +239,16 @@ pub fn Miss.is_within(self, tolerance: Size) -> Bool {
   not (@along is some(x) and x > tolerance) and not (@across is some(y) and y > tolerance)
 }
 
-pub fn miss(job: Job, placements: [Placement], wanted: Match) -> Miss {
+// Returns how far off a seam or a place is.
+pub fn match_miss(job: Job, placements: [Placement], wanted: Match) -> Miss {
   match wanted {
-    :seam(seam) => mismatch(job, placements, seam)
-    :place(place) => misplacement(job, placements, place)
+    :seam(seam) => seam_miss(job, placements, seam)
+    :place(place) => place_miss(job, placements, place)
   }
 }
 
 // Returns how far the check is off between a seam's two points.
-pub fn mismatch(job: Job, placements: [Placement], seam: Seam) -> Miss {
+pub fn seam_miss(job: Job, placements: [Placement], seam: Seam) -> Miss {
   spec first = job.pieces[seam.first.piece].landing(seam.first.at, placements[seam.first.piece])
   spec second = job.pieces[seam.second.piece].landing(seam.second.at, placements[seam.second.piece])
   claim (result.along is none) == (seam.only_way is some(:across))
@@ -263,7 +264,7 @@ pub fn mismatch(job: Job, placements: [Placement], seam: Seam) -> Miss {
 }
 
 // Returns how far a placed point is from the nearest spot that was asked for.
-pub fn misplacement(job: Job, placements: [Placement], place: Place) -> Miss {
+pub fn place_miss(job: Job, placements: [Placement], place: Place) -> Miss {
   spec point = job.pieces[place.point.piece].landing(place.point.at, placements[place.point.piece])
   claim (result.along is none) == (place.along is none)
   claim (result.across is none) == (place.across is none)

@@ -88,9 +88,9 @@ test "sewn pieces may only turn together, even if their points would match eithe
 
 test "a paired point turns with its piece" {
   seam = seam_of((0, 0, 0), (1, 3, 2))
-  expect mismatch(two_panels(), [at(0, 0), at(47, 38, :turned)], seam)
+  expect seam_miss(two_panels(), [at(0, 0), at(47, 38, :turned)], seam)
     == Miss { along: 4, across: 2 }
-  expect mismatch(two_panels(), [at(0, 0), at(43, 36, :turned)], seam)
+  expect seam_miss(two_panels(), [at(0, 0), at(43, 36, :turned)], seam)
     == Miss { along: 0, across: 0 }
 }
 

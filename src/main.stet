@@ -5,7 +5,7 @@ import system
 import ./diagram
 import ./job { Job }
 import ./job_file
-import ./layout { Layout, begins_at_cut_end }
+import ./layout { Layout, begins_at_cut_end_or_flaw }
 import ./report { layout_report, obstacle_report }
 import ./search
 
@@ -128,7 +128,9 @@ fn read_job(options: Options) -> Job {
 }
 
 fn plan_or_explain(job: Job, options: Options) -> Layout {
-  claim if succeeds { identical(result.job, job) and begins_at_cut_end(result) }
+  claim if succeeds {
+    identical(result.job, job) and begins_at_cut_end_or_flaw(result)
+  }
 
   search.plan(job, options.tries.map(count => Size(count)), options.seed) catch impossible {
     for obstacle in impossible.obstacles { io.print_error(obstacle_report(job, obstacle)) }

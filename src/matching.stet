@@ -15,7 +15,7 @@ pub type Obstacle =
 
 pub data Impossible { obstacles: List<Obstacle> }
 
-pub fn match_seams(job: Job, patience: Int = default_patience) -> List<Matched> {
+pub fn match_all(job: Job, patience: Int = default_patience) -> List<Matched> {
   var matched = List<Matched>(), obstacles = List<Obstacle>()
   for index, piece in job.pieces {
     if piece.size.y > job.cloth.width { obstacles.push(:too_wide(index)) }

@@ -5,7 +5,7 @@ import ./samples { job_of, napped_cloth, place_of, plain_cloth, rectangle, seam_
 import ./small_worlds { can_match, small_job, with_only }
 
 fn obstacles_of(job: Job, patience: Int = default_patience) -> List<Obstacle> {
-  _ = match_seams(job, patience) catch e { return e.obstacles }
+  _ = match_all(job, patience) catch e { return e.obstacles }
   []
 }
 
@@ -116,7 +116,7 @@ test "the named seams and places can't be matched, each is needed, and the rest 
   wide_job = widened(job)
   var rest = job.match_indexes()
   for obstacle in obstacles_of(job) {
-    (judged, seams) = match obstacle {
+    (judged, blamed) = match obstacle {
       :contradiction(named) => (wide_job, named)
       :narrow_cloth(named) => {
         expect can_match(wide_job, named)
@@ -125,12 +125,12 @@ test "the named seams and places can't be matched, each is needed, and the rest 
       else => panic("a small job fits its cloth, and is always decided")
     }
 
-    expect not can_match(judged, seams)
-    for seam in seams {
-      expect can_match(judged, seams.filter(other => other != seam))
+    expect not can_match(judged, blamed)
+    for index in blamed {
+      expect can_match(judged, blamed.filter(other => other != index))
     }
 
-    rest.retain(seam => not seams.has(seam))
+    rest.retain(index => not blamed.has(index))
   }
 
   expect can_match(job, rest)
@@ -154,13 +154,13 @@ test "however soon the search gives up, it blames no innocent seam or place" (se
     obstacles = obstacles_of(job, patience)
     if obstacles.is_empty() { expect can_match(job, job.match_indexes()) }
     for obstacle in obstacles {
-      if obstacle is :contradiction(seams) { expect is_minimal_conflict(widened(job), seams) }
-      if obstacle is :narrow_cloth(seams) { expect is_minimal_conflict(job, seams) }
+      if obstacle is :contradiction(named) { expect is_minimal_conflict(widened(job), named) }
+      if obstacle is :narrow_cloth(named) { expect is_minimal_conflict(job, named) }
     }
   }
 }
 
-test "seams that the search gives up on aren't matched when they're given alone" (seed: u32) {
+test "matches that the search gives up on aren't made when they're given alone" (seed: u32) {
   var rng = random.new(seed)
   for job in [small_job(seed), job_with_answer(edit rng)] {
     for patience in [0, 10, 30, 100, 300, 1000] {
@@ -201,7 +201,7 @@ fn job_with_answer(edit rng: random.Rng) -> Job {
 
 test "many loops of seams are matched if they were made to have an answer" (seed: u32) {
   var rng = random.new(seed)
-  for _ in 0..50 { expect match_seams(job_with_answer(edit rng)).size == 1 }
+  for _ in 0..50 { expect match_all(job_with_answer(edit rng)).size == 1 }
 }
 
 // On this cloth, each of a small job's pieces can reach every part of the check.
@@ -209,7 +209,7 @@ fn widened(job: Job) -> Job {
   Job { ..job, cloth: Cloth { ..job.cloth, width: 5 + job.cloth.repeat.y } }
 }
 
-fn is_minimal_conflict(job: Job, seams: [Size]) -> Bool {
-  not can_match(job, seams)
-    and seams.all(seam => can_match(job, seams.filter(other => other != seam)))
+fn is_minimal_conflict(job: Job, matches: [Size]) -> Bool {
+  not can_match(job, matches)
+    and matches.all(index => can_match(job, matches.filter(other => other != index)))
 }

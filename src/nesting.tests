@@ -5,7 +5,7 @@ import ./samples { job_of, plain_cloth, rectangle, seam_of }
 fn three_panels() -> Nester {
   pieces = [rectangle(20, 30), rectangle(50, 60), rectangle(25, 30)]
   job = job_of(pieces, [seam_of((1, 0, 0), (2, 7, 1))], plain_cloth)
-  Nester(job, matching.match_seams(job))
+  Nester(job, matching.match_all(job))
 }
 
 test "the largest piece goes first, and its partner waits for the check" {

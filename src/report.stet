@@ -2,7 +2,7 @@
 import printf
 import unicode
 import ./job { Job, Match }
-import ./layout { Layout, miss }
+import ./layout { Layout, match_miss }
 import ./lengths { length_text, ticks_per_unit }
 import ./matching { Obstacle }
 
@@ -55,7 +55,7 @@ fn match_table(layout: Layout, heading: Str, matches: [Size]) -> Text {
   var rows: List<List<Text>> = [["Mark", heading, "Off along", "Off across"]]
   for index in matches {
     wanted = layout.job.match_at(index)
-    off_by = miss(layout.job, layout.placements, wanted)
+    off_by = match_miss(layout.job, layout.placements, wanted)
     rows.push(["{index + 1}", wanted.name(), miss_text(off_by.along), miss_text(off_by.across)])
   }
 

@@ -1,7 +1,7 @@
 // Searches for a short layout, and decides which of the job's flaws each search keeps off.
 import ./annealing { Effort, shortest_nest }
 import ./job { Flaw, Job }
-import ./layout { Layout, begins_at_cut_end, is_on_flaw, may_begin_at }
+import ./layout { Layout, begins_at_cut_end_or_flaw, is_on_flaw, may_begin_at }
 import ./matching { Matched }
 import ./nesting { Nester }
 import ./pieces { Placement }
@@ -13,9 +13,11 @@ const max_flaws_in_turn = 5
 
 // Fails with `matching.Impossible` if there's no layout.
 pub fn plan(job: Job, tries: Size?, seed: Int) -> Layout {
-  claim if succeeds { identical(result.job, job) and begins_at_cut_end(result) }
+  claim if succeeds {
+    identical(result.job, job) and begins_at_cut_end_or_flaw(result)
+  }
 
-  placements = clear_of_flaws(job, matching.match_seams(job), Effort(job, tries), seed)
+  placements = clear_of_flaws(job, matching.match_all(job), Effort(job, tries), seed)
   layout = Layout.checked(job, placements) catch fault { panic("the search broke a rule: {fault}") }
 
   // Each piece has a corner at the near side of the rectangle around it, whichever way it faces.

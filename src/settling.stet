@@ -3,7 +3,7 @@
 // bare at the start.
 import ./geometry { Axis, Point }
 import ./job { Job, PiecePoint, Place, Seam }
-import ./layout { landing, may_begin_at, miss }
+import ./layout { landing, may_begin_at, match_miss }
 import ./pieces { Placement }
 import ./slides { Slide, Slider, shift }
 
@@ -78,13 +78,13 @@ fn nudge_to_match(
   job = slider.job
   apart = landing(job, before, target).minus(landing(job, before, point)).on(axis)
   distance = try mending_slides(apart, job.cloth.repeat.on(axis)).first()
-  errors = mismatches(job, before, axis)
-  moving = slider.tied_to(point.piece, index => errors[index] == 0)
+  misses = match_misses(job, before, axis)
+  moving = slider.tied_to(point.piece, index => misses[index] == 0)
   if moving.has(target.piece) { return none }
 
   var after = copy before
   for piece in moving { shift(edit after[piece], axis, distance) }
-  if total(mismatches(job, after, axis)) > total(errors) { return none }
+  if total(match_misses(job, after, axis)) > total(misses) { return none }
   slider.attempt(before, Slide { piece: point.piece, axis, distance }, piece => moving.has(piece))
 }
 
@@ -124,11 +124,11 @@ fn mending_slides(apart: Int, repeat: Int) -> List<Int> {
   if 2 * ahead < repeat { [ahead, ahead - repeat] } else { [ahead - repeat, ahead] }
 }
 
-fn mismatches(job: Job, placements: [Placement], axis: Axis) -> List<Int?> {
-  job.match_indexes().map(index => miss(job, placements, job.match_at(index)).on(axis))
+fn match_misses(job: Job, placements: [Placement], axis: Axis) -> List<Int?> {
+  job.match_indexes().map(index => match_miss(job, placements, job.match_at(index)).on(axis))
 }
 
-fn total(errors: [Int?]) -> Int { errors.filter_map(error => error).sum() }
+fn total(misses: [Int?]) -> Int { misses.filter_map(miss => miss).sum() }
 
 // A slide may take the first piece along. Moving all the pieces back together changes no seam,
 // but a place along the cloth only lets them move by whole repeats. They stop when one of them

@@ -169,7 +169,7 @@ fn expect_no_free_slide(laid: Layout) {
 }
 
 fn errors_on(axis: Axis, job: Job, placements: [Placement]) -> List<Int?> {
-  job.match_indexes().map(index => miss(job, placements, job.match_at(index)).on(axis))
+  job.match_indexes().map(index => match_miss(job, placements, job.match_at(index)).on(axis))
 }
 
 // Slides each set of the pieces by each distance that's less than a repeat.

@@ -2,7 +2,7 @@
 import ./clusters { matches_by_piece }
 import ./geometry { Axis, Point }
 import ./job { Job }
-import ./layout { is_on_flaw, length_on_cloth, miss }
+import ./layout { is_on_flaw, length_on_cloth, match_miss }
 import ./pieces { Placement }
 import ./polygons
 
@@ -74,9 +74,9 @@ pub fn Slider.attempt(
 // A match that was exact has to stay so, and any other has to stay within its tolerance.
 fn is_spoiled(job: Job, index: Size, before: [Placement], after: [Placement], axis: Axis) -> Bool {
   wanted = job.match_at(index)
-  error = miss(job, after, wanted).on(axis) else return false
-  error > job.tolerance_for(wanted.own_tolerance())
-    or (error > 0 and miss(job, before, wanted).on(axis) == 0)
+  miss = match_miss(job, after, wanted).on(axis) else return false
+  miss > job.tolerance_for(wanted.own_tolerance())
+    or (miss > 0 and match_miss(job, before, wanted).on(axis) == 0)
 }
 
 // Returns the pieces that haven't moved, and are too close to one that has.

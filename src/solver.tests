@@ -4,12 +4,12 @@ import ./small_worlds { can_match, small_job }
 
 fn all_clusters(job: Job) -> List<Cluster> { clusters(job, job.match_indexes()) }
 
-test "seams are matched just if trying every position matches them" (seed: u32) {
+test "seams and places are matched just if trying every position matches them" (seed: u32) {
   job = small_job(seed)
   for cluster in all_clusters(job) {
     match solve(job, cluster, Rules { fits_width: true }) {
       :solved(_) => expect can_match(job, cluster.matches)
-      :impossible(seams) => expect not can_match(job, seams)
+      :impossible(blamed) => expect not can_match(job, blamed)
       :gave_up => panic("a small job is always decided")
     }
   }
