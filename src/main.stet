@@ -33,7 +33,8 @@ fn Failure.new(trouble: Trouble, message: Str) -> Failure { Failure { trouble, m
 claim never uses files except [files.read, io.save]
 claim never uses io.save except [run]
 
-// Nothing is saved under a name that could be a job's, or any other file's but a diagram's.
+// Nothing is saved under a name that could be a job's, or any other file's but a diagram's. This
+// doesn't call `is_svg_name`, so that a slip there can't hide from the claim.
 claim before io.save(path, _, _) { path.display().lower_ascii().ends_with(".svg") }
 
 fn main() -> u8 {
@@ -57,8 +58,6 @@ fn run(options: Options) {
       and image == diagram.draw(laid).bytes
       and path == options.diagram.path()
   }
-
-  claim before io.save(path, _, _) { is_svg_name(path.display()) }
 
   // What's printed is the report on that same layout, once its diagram is safe.
   claim before io.write_stdout(text) {
