@@ -1,6 +1,5 @@
 import ./job { Cloth, Job, Seam }
-import ./pieces { Placement }
-import ./samples { job_of, piece_of, rectangle, seam_of, with_flaws }
+import ./samples { at, job_of, piece_of, rectangle, seam_of, with_flaws }
 
 // The cloth is 100 cm wide, so a cm is 8 pixels, from a corner at 60,130. A triangle is at 0,0 and
 // a turned one at 30,50, both 40 cm by 30 cm. Each has a dart that pairs 5,3 with 11,5.
@@ -13,10 +12,7 @@ fn two_triangles() -> Text {
     Cloth { width: 100 * cm, repeat: Point(6 * cm, 2 * cm), has_nap: false },
   )
 
-  draw(Layout.checked(job, [
-    Placement { corner: Point(0, 0), facing: :forward },
-    Placement { corner: Point(30 * cm, 50 * cm), facing: :turned },
-  ]))
+  draw(Layout.checked(job, [at(0, 0), at(30 * cm, 50 * cm, :turned)]))
 }
 
 // Returns each element with this tag, as far as the next tag, with single spaces in it.
@@ -67,7 +63,7 @@ test "a name moves out from under a mark in the middle of its piece" {
     has_nap: true,
   })
 
-  image = draw(Layout.checked(job, [Placement { corner: Point(0, 0), facing: :forward }]))
+  image = draw(Layout.checked(job, [at(0, 0)]))
   expect places_of(image, "1")[0] == "220.00,250.00"
   expect (name_place(image, "piece").1 - 250.0).abs() > 8.0 + 15.0 / 2.0
 }
@@ -98,7 +94,7 @@ test "a point that's in two seams shows both their numbers" {
     Cloth { width: 100 * cm, repeat: Point(cm, cm), has_nap: true },
   )
 
-  placements = List.filled_by(3, i => Placement { corner: Point(0, i * 30 * cm), facing: :forward })
+  placements = List.filled_by(3, i => at(0, i * 30 * cm))
   image = draw(Layout.checked(job, placements))
   expect places_of(image, "1")[0] != places_of(image, "2")[0]
 }
@@ -115,7 +111,7 @@ test "the page is as wide as its longest line needs, in the heading or the key" 
 
   cloth = Cloth { width: 100 * cm, repeat: Point(number, number), has_nap: true }
   job = job_of([rectangle(9 * cm, 9 * cm)], seams, cloth, gap: number, tolerance: number)
-  image = draw(Layout.checked(job, [Placement { corner: Point(0, 0), facing: :forward }]))
+  image = draw(Layout.checked(job, [at(0, 0)]))
 
   page = elements(image, "svg")[0]
   var needed = 960.0
@@ -135,7 +131,7 @@ fn drawn_with_flaws(stretches: [(Int, Int)]) -> Text {
   cloth = Cloth { width: 100 * cm, repeat: Point(cm, cm), has_nap: true }
   sound = job_of([rectangle(20 * cm, 20 * cm)], [seam_of((0, 0, 0), (0, cm, cm))], cloth)
   job = with_flaws(sound, stretches.map(((from, to)) => (from * mm, to * mm)))
-  draw(Layout.checked(job, [Placement { corner: Point(90 * cm, 0), facing: :forward }]))
+  draw(Layout.checked(job, [at(90 * cm, 0)]))
 }
 
 test "flaws are hatched from selvage to selvage, and end the key in file order" {

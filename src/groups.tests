@@ -1,13 +1,14 @@
 import random
 import ./layout { Layout }
 import ./pieces { Placement }
+import ./samples { at }
 import ./small_worlds { small_job }
 
 test "pieces that go anywhere in their windows, in any order, all match" (seed: u32) {
   job = small_job(seed)
   all_matched = matching.match_all(job) catch _ { return }
   var rng = random.new(seed)
-  var placements = List.filled(job.pieces.size, Placement { corner: Point(0, 0), facing: :forward })
+  var placements = List.filled(job.pieces.size, at(0, 0))
   for matched in all_matched {
     is_placed = job.places.any(place => matched.cluster.members.has(place.point.piece))
     is_turned = not job.cloth.has_nap and not is_placed and rng.chance(0.5)

@@ -1,10 +1,6 @@
 import ./pieces { Facing }
 import ./samples {
-  job_of, piece_of, place_of, plain_cloth, rectangle, seam_of, with_flaws, with_places,
-}
-
-fn at(x: Int, y: Int, facing: Facing = :forward) -> Placement {
-  Placement { corner: Point(x, y), facing }
+  at, job_of, piece_of, place_of, plain_cloth, rectangle, seam_of, with_flaws, with_places,
 }
 
 fn two_panels() -> Job {

@@ -1,3 +1,5 @@
+import ./samples { at }
+
 fn flag(grain_to: Point) -> Drawing {
   Drawing {
     outline: [Point(0, 0), Point(30, 40), Point(-8, 6)],
@@ -23,8 +25,7 @@ test "a mirrored piece keeps its grain's direction" {
 }
 
 test "a turned piece fills the same rectangle" {
-  expect Piece("flag", flag(Point(3, 4)))
-      .outline_at(Placement { corner: Point(100, 7), facing: :turned })
+  expect Piece("flag", flag(Point(3, 4))).outline_at(at(100, 7, :turned))
     == [Point(150, 17), Point(100, 17), Point(150, 7)]
 }
 

@@ -1,11 +1,9 @@
 import ./geometry { Point }
 import ./job { Cloth, Seam }
-import ./pieces { Placement }
-import ./samples { job_of, piece_of, rectangle, seam_of }
+import ./samples { at, job_of, piece_of, rectangle, seam_of }
 
 test "the length is rounded up, never down" {
-  placement = Placement { corner: Point(0, 0), facing: :forward }
-  layout = Layout.checked(job_of([rectangle(120_001, 50)]), [placement])
+  layout = Layout.checked(job_of([rectangle(120_001, 50)]), [at(0, 0)])
   expect length_line(layout) == "Length used: 12.01 cm of cloth 0.01 cm wide"
 }
 
@@ -23,9 +21,9 @@ test "each figure in the report is under its own heading" {
   )
 
   layout = Layout.checked(Job { ..job, unit: :inch }, [
-    Placement { corner: Point(0, 0), facing: :forward },
-    Placement { corner: Point(51_000, 118_000), facing: :forward },
-    Placement { corner: Point(147_000, 261_000), facing: :turned },
+    at(0, 0),
+    at(51_000, 118_000),
+    at(147_000, 261_000, :turned),
   ])
   expect layout_report(layout) == """
     Length used: 34.7 inch of cloth 50 inch wide

@@ -3,7 +3,7 @@ import math { tau }
 import random
 import ./geometry { Edge, Point }
 import ./job { Cloth, Flaw, Job, PiecePoint, Place, Seam }
-import ./pieces { Drawing, Piece }
+import ./pieces { Drawing, Facing, Piece, Placement }
 
 pub fn piece_of(corners: [(Int, Int)], name: Str = "piece") -> Piece {
   grain = Edge { from: Point(0, 0), to: Point(1, 0) }
@@ -25,6 +25,10 @@ pub fn random_star(edit rng: random.Rng, radius: Int) -> Piece {
       (reach * angle.sin()).to_int_clamped(-radius, radius),
     )
   }))
+}
+
+pub fn at(x: Int, y: Int, facing: Facing = :forward) -> Placement {
+  Placement { corner: Point(x, y), facing }
 }
 
 // Each point is a piece's index, and an x and a y on that piece.

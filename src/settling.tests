@@ -1,19 +1,15 @@
 import random
 import ./job { Cloth, Seam }
 import ./layout { Layout }
-import ./samples { job_of, place_of, rectangle, seam_of, with_flaws, with_places }
+import ./samples { at, job_of, place_of, rectangle, seam_of, with_flaws, with_places }
 import ./search
 import ./small_worlds { small_job, with_random_flaws }
-
-fn forward_at(corners: [(Int, Int)]) -> List<Placement> {
-  corners.map(((x, y)) => Placement { corner: Point(x, y), facing: :forward })
-}
 
 // Each piece is sewn to the next at its corner.
 fn mended_chain(lengths: [Int], corners: [(Int, Int)]) -> List<(Int, Int)> {
   seams = List.filled_by(lengths.size - 1, i => seam_of((i, 0, 0), (i + 1, 0, 0)))
   job = job_of(lengths.map(length => rectangle(length, 15)), seams, tolerance: 1)
-  var placements = forward_at(corners)
+  var placements = corners.map(((x, y)) => at(x, y))
   mend(Slider(job), edit placements, before_moving_back)
   placements.map(placement => (placement.corner.x, placement.corner.y))
 }
@@ -32,10 +28,10 @@ test "a seam's piece is pushed the long way if it has to be, but never with its 
     [seam_of((0, 0, 0), (1, 0, 0))],
     tolerance: 1,
   )
-  (before, after) = each(((9, 24), (0, 24)), ((19, 0), (19, 0)))
-  var placements = forward_at([(0, 0), before])
+  (before, after) = each((at(9, 24), at(0, 24)), (at(19, 0), at(19, 0)))
+  var placements: List<Placement> = [at(0, 0), before]
   mend(Slider(job), edit placements, after_moving_back)
-  expect placements == forward_at([(0, 0), after])
+  expect placements == [at(0, 0), after]
 }
 
 test "a piece isn't slid into its neighbor" {
@@ -50,9 +46,9 @@ test "a seam's free way is neither settled nor in the way of another seam's" {
     Seam { ..seam_of((0, 0, 0), (2, 0, 0)), only_way: :along, tolerance: 3 },
   ]
   job = job_of([50, 20, 20].map(length => rectangle(length, 15)), seams, tolerance: 1)
-  var placements = forward_at([(0, 0), (9, 23), (17, 49)])
+  var placements: List<Placement> = [at(0, 0), at(9, 23), at(17, 49)]
   mend(Slider(job), edit placements, before_moving_back)
-  expect placements == forward_at([(0, 0), (10, 24), (20, 49)])
+  expect placements == [at(0, 0), at(10, 24), at(20, 49)]
 }
 
 test "a seam is settled by the piece that isn't exactly in its place" {
@@ -61,36 +57,36 @@ test "a seam is settled by the piece that isn't exactly in its place" {
     [seam_of((0, 0, 0), (1, 0, 0))],
     tolerance: 1,
   )
-  var placements = forward_at([(10, 0), (9, 24), (0, 48)])
+  var placements: List<Placement> = [at(10, 0), at(9, 24), at(0, 48)]
   mend(
     Slider(with_places(sewn, [place_of((1, 0, 0), along: 9)])),
     edit placements,
     before_moving_back,
   )
-  expect placements == forward_at([(9, 0), (9, 24), (0, 48)])
+  expect placements == [at(9, 0), at(9, 24), at(0, 48)]
 }
 
 test "a place is made exact by pushing a neighbor, unless that costs cloth" {
   (longest, push) = each((50, 1), (42, 0))
   job = job_of([20, 20, longest].map(length => rectangle(length, 15)), tolerance: 1)
-  var placements = forward_at([(2, 0), (22, 0), (0, 50)])
+  var placements: List<Placement> = [at(2, 0), at(22, 0), at(0, 50)]
   mend(
     Slider(with_places(job, [place_of((0, 0, 0), along: 3)])),
     edit placements,
     before_moving_back,
   )
-  expect placements == forward_at([(2 + push, 0), (22 + push, 0), (0, 50)])
+  expect placements == [at(2 + push, 0), at(22 + push, 0), at(0, 50)]
 }
 
 test "a place whose nearest spot is over the selvage goes to the next, with what's sewn to it" {
   job = job_of(List.filled(2, rectangle(20, 15)), [seam_of((0, 0, 0), (1, 0, 0))], tolerance: 1)
-  var placements = forward_at([(0, 0), (0, 48)])
+  var placements: List<Placement> = [at(0, 0), at(0, 48)]
   mend(
     Slider(with_places(job, [place_of((0, 0, 0), across: -1)])),
     edit placements,
     before_moving_back,
   )
-  expect placements == forward_at([(0, 7), (0, 55)])
+  expect placements == [at(0, 7), at(0, 55)]
 }
 
 test "neither a seam nor a place is made exact by sliding a piece onto a flaw" {
@@ -100,28 +96,28 @@ test "neither a seam nor a place is made exact by sliding a piece onto a flaw" {
   job = each(Job { ..loose, seams: [seam_of((2, 0, 0), (0, 0, 0))] }, with_places(loose, [
     place_of((0, 0, 0), along: 0),
   ]))
-  var placements = forward_at([(9, 0), (9, 24), (40, 0)])
+  var placements: List<Placement> = [at(9, 0), at(9, 24), at(40, 0)]
   mend(Slider(job), edit placements, before_moving_back)
-  expect placements == forward_at([(9 + slip, 0), (9, 24), (40, 0)])
+  expect placements == [at(9 + slip, 0), at(9, 24), at(40, 0)]
 }
 
 test "only a place along stops pieces short of the cut end as they move back" {
   (place, bare) = each((place_of((0, 0, 0), along: 3), 3), (place_of((0, 0, 0), across: 0), 0))
   job = with_places(job_of([rectangle(20, 20)]), [place])
-  expect moved_back(job, forward_at([(23, 0)]))[0].corner.x == bare
+  expect moved_back(job, [at(23, 0)])[0].corner.x == bare
 }
 
 test "pieces move back together, until one of them comes to a flaw" {
   job = with_flaws(job_of(List.filled(2, rectangle(20, 20))), [(200, 210), (50, 60), (0, 3)])
   (before, after) = each(([7, 69], [3, 65]), ([12, 62], [10, 60]), ([3, 69], [3, 69]))
-  placements = before.map(x => Placement { corner: Point(x, 0), facing: :forward })
+  placements = before.map(x => at(x, 0))
   expect moved_back(job, placements).map(placement => placement.corner.x) == after
 }
 
 test "a seam is made exact in the room that moving back leaves before a flaw" {
   pieces = List.filled(2, rectangle(20, 20))
   job = with_flaws(job_of(pieces, [seam_of((0, 0, 0), (1, 2, 0))], tolerance: 2), [(22, 40)])
-  placements = [1, 41].map(x => Placement { corner: Point(x, 0), facing: :forward })
+  placements = [1, 41].map(x => at(x, 0))
   expect settled(job, placements).map(placement => placement.corner.x) == [2, 40]
 }
 
