@@ -1,12 +1,36 @@
-// These tests run the real main on a simulated machine.
+// The command as a whole, and helpers for any test that runs it on a simulated machine.
 import server/scenarios { CommandResult, check_all_or_nothing, read_file, run_command, write_file }
+import ./seams { gored_skirt }
 
-const skirt: Str = embed "../examples/skirt.txt"
+pub const skirt: Str = embed "../examples/skirt.txt"
 const jacket: Str = embed "../examples/jacket.txt"
 const placed_jacket: Str = embed "../examples/placed-jacket.txt"
 
-fn with_job(job: Str, scene: fn()) {
+pub fn with_job(job: Str, scene: fn()) {
   scenarios.run(main, autostart: false, files: [("job", job)], scene)
+}
+
+pub fn expect_report(job: Str, report: Str) {
+  with_job(job, () => {
+    expect run_command("job out.svg") == CommandResult { stdout: report }
+  })
+}
+
+pub fn expect_no_layout(job: Str, explanation: Str) {
+  with_job(job, () => {
+    expect run_command("job out.svg")
+      == CommandResult { exit_code: 1, stderr: "{explanation}\n\ncutplan: no diagram was saved\n" }
+    expect read_file("out.svg") is none
+  })
+}
+
+// The message begins with the number of the line that has the mistake.
+pub fn expect_mistake(job: Str, message: Str) {
+  with_job(job, () => {
+    expect run_command("job out.svg")
+      == CommandResult { exit_code: 2, stderr: "cutplan: job:{message}\n" }
+    expect read_file("out.svg") is none
+  })
 }
 
 test "a layout is reported with its length and waste" with scenarios {
@@ -25,114 +49,6 @@ test "a layout is reported with its length and waste" with scenarios {
         1     left-side   0          0
         2     right-side  0          0
         3     patch       0          0
-
-        """,
-    }
-  })
-}
-
-test "contradictory seams are named" with scenarios {
-  nap = each("nap no", "nap yes")
-  with_job(skirt.replace("repeat 5 4", "repeat 5 5").replace("nap no", nap), () => {
-    expect run_command("job out.svg") == CommandResult {
-      exit_code: 1,
-      stderr: """
-        These matches are contradictory, with a tolerance of 0.2 cm:
-          line 22: seam left-side (front.left with back.right)
-          line 23: seam right-side (front.right with back.left)
-
-        cutplan: no diagram was saved
-
-        """,
-    }
-  })
-}
-
-test "cloth that's too narrow is explained" with scenarios {
-  (width, complaint) = each(
-    ("49", "Piece front is 50 cm across its grain, but the cloth is 49 cm wide.\n"),
-    ("51", "These matches need cloth wider than 51 cm:\n  line 22: seam left-side"),
-  )
-  with_job(
-    skirt.replace("140", width).replace("repeat 5 4", "repeat 5 32").replace("nap no", "nap yes"),
-    () => {
-      outcome = run_command("job out.svg")
-      expect outcome.exit_code == 1 and outcome.stderr.starts_with(complaint)
-    },
-  )
-}
-
-// Each gore is 11 cm from seam to seam, on a 4 cm check without nap.
-fn gored_skirt(count: Size, tolerance: Str) -> Text {
-  var job = """
-    units cm
-    width 140
-    repeat 5 4
-    nap no
-    gap 0.5
-    tolerance {tolerance}
-    piece g1
-    outline 3,0 12,0 15,60 0,60
-    grain 6,10 6,50
-    point l 2,20
-    point r 13,20
-
-    """
-  for gore in 2..=count { job.add("piece g{gore} copies g1\n") }
-  for gore in 1..=count { job.add("seam s{gore} g{gore}.r g{gore % count + 1}.l\n") }
-  job
-}
-
-fn expect_every_gore_seam_blamed(count: Size, tolerance: Str) {
-  seams = List.filled_by(count, i => {
-    "  line {11 + count + i}: seam s{i + 1} (g{i + 1}.r with g{(i + 1) % count + 1}.l)\n"
-  })
-
-  with_job(gored_skirt(count, tolerance), () => {
-    expect run_command("job plan.svg") == CommandResult {
-      exit_code: 1,
-      stderr: "These matches are contradictory, with a tolerance of {tolerance} cm:\n"
-        + "{seams.join("")}\ncutplan: no diagram was saved\n",
-    }
-
-    expect read_file("plan.svg") is none
-  })
-}
-
-test "a gore isn't laid upside down to force a match" with scenarios {
-  expect_every_gore_seam_blamed(6, "0.1")
-}
-
-test "a long ring without nap is called contradictory, and isn't given up on" with scenarios {
-  expect_every_gore_seam_blamed(21, "0.01")
-}
-
-test "a sewn piece isn't laid upside down to fit narrow cloth" with scenarios {
-  job = """
-    units cm
-    width 21
-    repeat 10 16
-    nap no
-    gap 0.5
-    tolerance 0.1
-    piece a
-    outline 0,0 20,0 20,20 0,20
-    grain 10,2 10,18
-    point p 3,10
-    piece b
-    outline 0,0 20,0 20,20 0,20
-    grain 10,2 10,18
-    point p 17,10
-    seam side a.p b.p
-    """
-  with_job(job, () => {
-    expect run_command("job plan.svg") == CommandResult {
-      exit_code: 1,
-      stderr: """
-        These matches need cloth wider than 21 cm:
-          line 15: seam side (a.p with b.p)
-
-        cutplan: no diagram was saved
 
         """,
     }
@@ -391,46 +307,6 @@ test "the smallest and largest numbers get a diagram" with scenarios {
   with_job(job, () => {
     expect run_command("job out.svg --tries 4").exit_code == 0
     expect read_file("out.svg") is some(image) and image.count("<polygon") == 2
-  })
-}
-
-test "a seam may match one way only, or within its own tolerance" with scenarios {
-  job = """
-    units cm
-    width 40
-    repeat 5 4
-    nap yes
-    gap 1
-    tolerance 0.1
-    piece sleeve
-    outline 0,0 40,0 40,60 0,60
-    grain 5,2 5,8
-    point a 1,20
-    point b 39,20
-    point c 4,40
-    point d 36,42
-    point e 6,55
-    point f 33.7,55.2
-    seam upper sleeve.a sleeve.b along
-    seam elbow sleeve.c sleeve.d across
-    seam cuff sleeve.e sleeve.f tolerance 0.3
-    """
-  with_job(job, () => {
-    expect run_command("job plan.svg") == CommandResult {
-      stdout: """
-        Length used: 60 cm of cloth 40 cm wide
-        Waste: 0.0% (0.0 sq cm)
-
-        Piece   Along  Across  Facing
-        sleeve  0      0       forward
-
-        Mark  Seam   Off along  Off across
-        1     upper  0          -
-        2     elbow  -          0
-        3     cuff   0.2        0.3
-
-        """,
-    }
   })
 }
 

@@ -1,4 +1,4 @@
-// Builds small jobs for the tests, with their lengths in ticks.
+// Builds small jobs for the tests, with their lengths in ticks, or as the text of a job file.
 import math { tau }
 import random
 import ./geometry { Edge, Point }
@@ -70,4 +70,21 @@ pub fn job_of(
   tolerance: Size = 0,
 ) -> Job {
   Job { unit: :cm, cloth, gap, tolerance, pieces, seams }
+}
+
+// Returns a job file's first six lines. A test only gives the settings that are special to it.
+pub fn settings(
+  units: Str = "cm",
+  width: Str = "140",
+  repeat: Str = "5 4",
+  nap: Str = "yes",
+  gap: Str = "0.5",
+  tolerance: Str = "0.1",
+) -> Text {
+  "units {units}\nwidth {width}\nrepeat {repeat}\nnap {nap}\ngap {gap}\ntolerance {tolerance}\n"
+}
+
+// Returns the three lines of a rectangular piece, whose grain runs down the page.
+pub fn panel(name: Str, width: Int, length: Int) -> Text {
+  "piece {name}\noutline 0,0 {width},0 {width},{length} 0,{length}\ngrain 5,1 5,9"
 }
