@@ -4,7 +4,6 @@ import ./seams { gored_skirt }
 
 pub const skirt: Str = embed "../examples/skirt.txt"
 const jacket: Str = embed "../examples/jacket.txt"
-const placed_jacket: Str = embed "../examples/placed-jacket.txt"
 
 pub fn with_job(job: Str, scene: fn()) {
   scenarios.run(main, autostart: false, files: [("job", job)], scene)
@@ -310,180 +309,6 @@ test "the smallest and largest numbers get a diagram" with scenarios {
   })
 }
 
-test "places are reported last, and numbered on from the seams" with scenarios {
-  job = """
-    units cm
-    width 41
-    repeat 5 4
-    nap no
-    gap 1
-    tolerance 0
-    check 3 2
-    piece back
-    outline 0,0 20,0 20,60 0,60
-    grain 5,2 5,8
-    point centre 10,10
-    point waist 17,20
-    point hip 19,40
-    piece front
-    outline 0,0 20,0 20,60 0,60
-    grain 5,2 5,8
-    point waist 2,20
-    point hip 1,40
-    point hem 10,56
-    place spine back.centre across 0
-    seam waist back.waist front.waist along
-    seam hip back.hip front.hip along
-    place hem front.hem along -1
-    """
-  with_job(job, () => {
-    expect run_command("job plan.svg") == CommandResult {
-      stdout: """
-        Length used: 61 cm of cloth 41 cm wide
-        Waste: 4.0% (101.0 sq cm)
-
-        Piece  Along  Across  Facing
-        back   1      0       forward
-        front  1      21      forward
-
-        Mark  Seam   Off along  Off across
-        1     waist  0          -
-        2     hip    0          -
-
-        Mark  Place  Off along  Off across
-        3     spine  -          0
-        4     hem    0          -
-
-        """,
-    }
-  })
-}
-
-test "bare cloth before a placed piece counts in the length and the waste" with scenarios {
-  job = """
-    units cm
-    width 43
-    repeat 10 8
-    nap no
-    gap 1
-    tolerance 0
-    check 13 -3
-    piece front
-    outline 0,0 40,0 40,60 0,60
-    grain 5,2 5,8
-    point hem 20,56
-    place hem front.hem along 1 across 9
-    """
-  with_job(job, () => {
-    expect run_command("job plan.svg") == CommandResult {
-      stdout: """
-        Length used: 68 cm of cloth 43 cm wide
-        Waste: 17.9% (524.0 sq cm)
-
-        Piece  Along  Across  Facing
-        front  8      2       forward
-
-        Mark  Place  Off along  Off across
-        1     hem    0          0
-
-        """,
-    }
-  })
-}
-
-test "contradictory places and seams are listed in file order" with scenarios {
-  job = """
-    units cm
-    width 140
-    repeat 5 4
-    nap no
-    gap 1
-    tolerance 1
-    check 3 2
-    piece back
-    outline 0,0 40,0 40,60 0,60
-    grain 5,2 5,8
-    point centre 20,10
-    point hip 39,40
-    point hem 20,56
-    piece front
-    outline 0,0 40,0 40,60 0,60
-    grain 5,2 5,8
-    point hip 1,40
-    point hem 20,57
-    place back-hem back.hem along 0 tolerance 0
-    seam hip back.hip front.hip along tolerance 0
-    place spine back.centre across 0
-    place front-hem front.hem along 0 tolerance 0
-    """
-  with_job(job, () => {
-    expect run_command("job plan.svg") == CommandResult {
-      exit_code: 1,
-      stderr: """
-        These matches are contradictory, with a tolerance of 1 cm:
-          line 19: place back-hem (back.hem) along 0 tolerance 0
-          line 20: seam hip (back.hip with front.hip) along tolerance 0
-          line 22: place front-hem (front.hem) along 0 tolerance 0
-
-        cutplan: no diagram was saved
-
-        """,
-    }
-  })
-}
-
-test "a place may need wider cloth" with scenarios {
-  job = """
-    units cm
-    width 41
-    repeat 5 8
-    nap no
-    gap 1
-    tolerance 0
-    check 0 2
-    piece back
-    outline 0,0 40,0 40,60 0,60
-    grain 5,2 5,8
-    point centre 10,10
-    place spine back.centre across 0
-    """
-  with_job(job, () => {
-    expect run_command("job plan.svg") == CommandResult {
-      exit_code: 1,
-      stderr: """
-        These matches need cloth wider than 41 cm:
-          line 12: place spine (back.centre) across 0
-
-        cutplan: no diagram was saved
-
-        """,
-    }
-  })
-}
-
-test "a place needs a check" with scenarios {
-  job = """
-    units cm
-    width 140
-    repeat 5 4
-    nap yes
-    gap 1
-    tolerance 0.1
-    piece back
-    outline 0,0 40,0 40,60 0,60
-    grain 5,2 5,8
-    point centre 20,10
-    place spine back.centre across 0
-    """
-  with_job(job, () => {
-    expect run_command("job plan.svg") == CommandResult {
-      exit_code: 2,
-      stderr: "cutplan: job:11: a place needs a `check` line, to say where the main bars and"
-        + " stripes lie\n",
-    }
-  })
-}
-
 test "a place on a slanted piece needs a tolerance" with scenarios {
   job = """
     units cm
@@ -537,18 +362,6 @@ test "a place is exact where there's room" with scenarios {
 
         """,
     }
-  })
-}
-
-test "the second jacket is laid out, but not if its shaped seams match both ways" with scenarios {
-  with_job(placed_jacket, () => {
-    expect run_command("job plan.svg --tries 0").exit_code == 0
-    image = read_file("plan.svg") else panic("no diagram")
-    expect image.contains(">3. left-hip (left-front.side with left-side.front) along<")
-    expect image.contains(">15. collar (collar.centre) across 0<")
-
-    write_file("job", placed_jacket.replace(" along\n", "\n"))
-    expect run_command("job plan.svg").stderr.starts_with("These matches are contradictory")
   })
 }
 

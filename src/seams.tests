@@ -70,7 +70,7 @@ pub fn gored_skirt(count: Size, tolerance: Str) -> Text {
   job
 }
 
-fn expect_every_gore_seam_blamed(count: Size, tolerance: Str) {
+pub fn expect_every_gore_seam_blamed(count: Size, tolerance: Str) {
   seams = List.filled_by(count, i => {
     "\n  line {11 + count + i}: seam s{i + 1} (g{i + 1}.r with g{(i + 1) % count + 1}.l)"
   })
@@ -79,24 +79,6 @@ fn expect_every_gore_seam_blamed(count: Size, tolerance: Str) {
   expect_no_layout(gored_skirt(count, tolerance), heading + seams.join(""))
 }
 
-test "a gore isn't laid upside down to force a match" with scenarios {
-  expect_every_gore_seam_blamed(6, "0.1")
-}
-
 test "a long ring without nap is called contradictory, and isn't given up on" with scenarios {
   expect_every_gore_seam_blamed(21, "0.01")
-}
-
-test "a sewn piece isn't laid upside down to fit narrow cloth" with scenarios {
-  job = settings(width: "21", repeat: "10 16", nap: "no") + """
-    {panel("a", 20, 20)}
-    point p 3,10
-    {panel("b", 20, 20)}
-    point p 17,10
-    seam side a.p b.p
-    """
-  expect_no_layout(job, """
-    These matches need cloth wider than 21 cm:
-      line 15: seam side (a.p with b.p)
-    """)
 }

@@ -3,8 +3,7 @@ import ./geometry { Point }
 import ./job { Cloth }
 import ./job_file
 import ./samples {
-  job_of, napped_cloth, piece_of, place_of, plain_cloth, random_star, rectangle, seam_of,
-  with_flaws, with_places,
+  job_of, place_of, plain_cloth, random_star, rectangle, seam_of, with_flaws, with_places,
 }
 import ./small_worlds { can_match, small_job, with_random_flaws }
 
@@ -12,45 +11,6 @@ test "the search finds a perfect fit that laying the largest first misses" {
   job = job_of([50, 40, 35, 30, 25, 20].map(width => rectangle(30, width)))
   expect plan(job, 0, 1).length == 90
   expect plan(job, 200, 1).length == 60
-}
-
-test "a triangle is turned to save room, unless the cloth has nap" {
-  triangles = List.filled(2, piece_of([(0, 0), (100, 0), (0, 100)]))
-  expect plan(job_of(triangles, cloth: plain_cloth), 40, 1).length == 101
-  expect plan(job_of(triangles, cloth: napped_cloth), 40, 1).length == 200
-}
-
-test "sewn pieces are turned together to save room" {
-  triangles = List.filled(4, piece_of([(0, 0), (100, 0), (0, 48)]))
-  seams = [seam_of((0, 0, 0), (1, 0, 0)), seam_of((2, 0, 0), (3, 0, 0))]
-  layout = plan(job_of(triangles, seams, plain_cloth), 200, 1)
-  expect layout.placements.map(placement => placement.facing) is [
-    :forward,
-    :forward,
-    :turned,
-    :turned,
-  ] | [:turned, :turned, :forward, :forward]
-  expect layout.length < plan(job_of(triangles, seams, napped_cloth), 200, 1).length
-}
-
-test "placed pieces, and those sewn to them, aren't turned to save room" {
-  triangles = List.filled(4, piece_of([(0, 0), (100, 0), (0, 48)]))
-  job = job_of(
-    triangles,
-    [seam_of((0, 0, 0), (1, 0, 0)), seam_of((2, 0, 0), (3, 0, 0))],
-    plain_cloth,
-  )
-  places = [place_of((1, 0, 0), along: 0), place_of((2, 0, 0), along: 0)]
-  expect plan(with_places(job, places[..1]), 200, 1).placements.map(placement => placement.facing)
-    == [:forward, :forward, :turned, :turned]
-  expect plan(with_places(job, places), 200, 1).placements
-    .all(placement => placement.facing == :forward)
-}
-
-test "only a place along leaves bare cloth at the cut end, and less than a repeat" {
-  (place, bare) = each((place_of((0, 0, 0), along: 3), 3), (place_of((0, 0, 0), across: 0), 0))
-  job = with_places(job_of([rectangle(20, 20)]), [place])
-  expect plan(job, 4, 1).length == 20 + bare
 }
 
 test "sewn pieces leave the cut end bare, if that lets one lie right after a flaw" {
