@@ -333,38 +333,6 @@ test "a place on a slanted piece needs a tolerance" with scenarios {
   })
 }
 
-test "a place is exact where there's room" with scenarios {
-  job = """
-    units cm
-    width 44
-    repeat 5 8
-    nap no
-    gap 1
-    tolerance 0.5
-    check 3 6.5
-    piece back
-    outline 0,0 40,0 40,60 0,60
-    grain 5,2 5,8
-    point centre 20,10
-    place spine back.centre across 0
-    """
-  with_job(job, () => {
-    expect run_command("job plan.svg") == CommandResult {
-      stdout: """
-        Length used: 60 cm of cloth 44 cm wide
-        Waste: 9.1% (240.0 sq cm)
-
-        Piece  Along  Across  Facing
-        back   0      2.5     forward
-
-        Mark  Place  Off along  Off across
-        1     spine  -          0
-
-        """,
-    }
-  })
-}
-
 // The flaws begin on line 7. Each piece is as wide as the cloth.
 fn flawed_job(flaws: Str, lengths: [(Str, Int)]) -> Text {
   var job = "units cm\nwidth 10\nrepeat 5 4\nnap yes\ngap 0.5\ntolerance 0.1\n{flaws}\n"
@@ -486,106 +454,6 @@ test "trailing zeros and an unused point's rounding refuse nothing" with scenari
 
         Mark  Seam   Off along  Off across
         1     under  0          0
-
-        """,
-    }
-  })
-}
-
-const three_panels = """
-  units cm
-  width 85.5
-  repeat 5 4
-  nap yes
-  gap 0.5
-  tolerance 0.5
-  check 0 0
-  piece front
-    outline 0,0 30,0 30,60 0,60
-    grain 5,1 5,9
-    point side 1,30
-  piece back
-    outline 0,0 29,0 29,60 0,60
-    grain 5,1 5,9
-    point side 27,30
-  piece sleeve
-    outline 0,0 25,0 25,60 0,60
-    grain 5,1 5,9
-  seam side front.side back.side across
-  place stripe front.side across 1 tolerance 0
-  """
-
-test "a seam is made exact by sliding a neighbor too, if the cloth is wide enough" with scenarios {
-  (width, waste, back, sleeve, off) = each(
-    ("85.5", "1.8% (90.0 sq cm)", "31  ", "60.5", "0"),
-    ("85", "1.2% (60.0 sq cm)", "30.5", "60  ", "0.5"),
-  )
-  with_job(three_panels.replace("85.5", width), () => {
-    expect run_command("job out.svg") == CommandResult {
-      stdout: """
-        Length used: 60 cm of cloth {width} cm wide
-        Waste: {waste}
-
-        Piece   Along  Across  Facing
-        front   0      0       forward
-        back    0      {back}    forward
-        sleeve  0      {sleeve}    forward
-
-        Mark  Seam  Off along  Off across
-        1     side  -          {off}
-
-        Mark  Place   Off along  Off across
-        2     stripe  -          0
-
-        """,
-    }
-  })
-}
-
-test "a seam is made exact by sliding its piece and the next one up to a flaw" with scenarios {
-  job = """
-    units cm
-    width 10
-    repeat 5 4
-    nap yes
-    gap 0.5
-    tolerance 0.5
-    check 0 0
-    flaw 80.5 90
-    piece front
-      outline 0,0 10,0 10,30 0,30
-      grain 5,1 5,9
-      point side 5,29
-    piece back
-      outline 0,0 10,0 10,27 0,27
-      grain 5,1 5,9
-      point side 5,3
-    piece sleeve
-      outline 0,0 10,0 10,22 0,22
-      grain 5,1 5,9
-    piece belt
-      outline 0,0 10,0 10,100 0,100
-      grain 5,1 5,9
-    seam side front.side back.side along
-    place bar front.side along 4 tolerance 0
-    """
-  with_job(job, () => {
-    expect run_command("job out.svg") == CommandResult {
-      stdout: """
-        Length used: 190 cm of cloth 10 cm wide
-        Waste: 5.8% (110.0 sq cm)
-
-        Piece   Along  Across  Facing
-        front   0      0       forward
-        back    31     0       forward
-        sleeve  58.5   0       forward
-        belt    90     0       forward
-
-        Mark  Seam  Off along  Off across
-        1     side  0          -
-
-        Mark  Place  Off along  Off across
-        2     bar    0          -
 
         """,
     }

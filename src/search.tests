@@ -1,7 +1,6 @@
 import random { Rng }
 import ./geometry { Point }
 import ./job { Cloth }
-import ./job_file
 import ./samples {
   job_of, place_of, plain_cloth, random_star, rectangle, seam_of, with_flaws, with_places,
 }
@@ -102,32 +101,6 @@ test "the same seed gives the same layout" {
   var rng = random.new(7)
   job = job_of(List.filled_by(6, _ => random_star(edit rng, 50)), cloth: plain_cloth)
   expect plan(job, 40, 3).placements == plan(job, 40, 3).placements
-}
-
-test "no cloth is left bare at the cut end when the first piece slides to match" {
-  job = job_file.parse("""
-    units cm
-    width 100
-    repeat 2 4
-    nap yes
-    gap 0.5
-    tolerance 0.5
-    piece front
-      outline 0,0 39,0 49,90 0,90
-      grain 0,0 1,0
-      point notch 1.2,0
-    piece side
-      outline 0,0 24,0 12,90 0,90
-      grain 0,0 1,0
-      point notch 3,0
-    piece back
-      outline 0,0 38,0 19,90 0,90
-      grain 0,0 1,0
-    seam hip front.notch side.notch
-    """)
-  layout = plan(job, 0, 1)
-  expect layout.placements[0].corner.x == 0 and layout.length == 1_102_000
-  expect plan(with_flaws(job, [(1_102_000, 1_200_000)]), 0, 1).placements == layout.placements
 }
 
 test "a small job is laid out just if its seams and places can be matched" (seed: u32) {

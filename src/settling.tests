@@ -1,7 +1,12 @@
 import random
+import server/scenarios
 import ./job { Cloth, Seam }
+import ./job_file
 import ./layout { Layout }
-import ./samples { at, job_of, place_of, rectangle, seam_of, with_flaws, with_places }
+import ./main { expect_report }
+import ./samples {
+  at, job_of, panel, place_of, rectangle, seam_of, settings, with_flaws, with_places,
+}
 import ./search
 import ./small_worlds { small_job, with_random_flaws }
 
@@ -119,6 +124,114 @@ test "a seam is made exact in the room that moving back leaves before a flaw" {
   job = with_flaws(job_of(pieces, [seam_of((0, 0, 0), (1, 2, 0))], tolerance: 2), [(22, 40)])
   placements = [1, 41].map(x => at(x, 0))
   expect settled(job, placements).map(placement => placement.corner.x) == [2, 40]
+}
+
+test "no cloth is left bare at the cut end when the first piece slides to match" {
+  job = job_file.parse(
+    settings(width: "100", repeat: "2 4", tolerance: "0.5") + """
+      piece front
+        outline 0,0 39,0 49,90 0,90
+        grain 0,0 1,0
+        point notch 1.2,0
+      piece side
+        outline 0,0 24,0 12,90 0,90
+        grain 0,0 1,0
+        point notch 3,0
+      piece back
+        outline 0,0 38,0 19,90 0,90
+        grain 0,0 1,0
+      seam hip front.notch side.notch
+      """
+  )
+  layout = search.plan(job, 0, 1)
+  expect layout.placements[0].corner.x == 0 and layout.length == 1_102_000
+  expect search.plan(with_flaws(job, [(1_102_000, 1_200_000)]), 0, 1).placements
+    == layout.placements
+}
+
+test "a place is exact where there's room" with scenarios {
+  job = settings(width: "44", repeat: "5 8", nap: "no", gap: "1", tolerance: "0.5") + """
+    check 3 6.5
+    {panel("back", 40, 60)}
+    point centre 20,10
+    place spine back.centre across 0
+    """
+  expect_report(job, """
+    Length used: 60 cm of cloth 44 cm wide
+    Waste: 9.1% (240.0 sq cm)
+
+    Piece  Along  Across  Facing
+    back   0      2.5     forward
+
+    Mark  Place  Off along  Off across
+    1     spine  -          0
+
+    """)
+}
+
+test "a seam is made exact by sliding a neighbor too, if the cloth is wide enough" with scenarios {
+  (width, waste, back, sleeve, off) = each(
+    ("85.5", "1.8% (90.0 sq cm)", "31  ", "60.5", "0"),
+    ("85", "1.2% (60.0 sq cm)", "30.5", "60  ", "0.5"),
+  )
+  job = settings(width: width, tolerance: "0.5") + """
+    check 0 0
+    {panel("front", 30, 60)}
+    point side 1,30
+    {panel("back", 29, 60)}
+    point side 27,30
+    {panel("sleeve", 25, 60)}
+    seam side front.side back.side across
+    place stripe front.side across 1 tolerance 0
+    """
+  expect_report(job, """
+    Length used: 60 cm of cloth {width} cm wide
+    Waste: {waste}
+
+    Piece   Along  Across  Facing
+    front   0      0       forward
+    back    0      {back}    forward
+    sleeve  0      {sleeve}    forward
+
+    Mark  Seam  Off along  Off across
+    1     side  -          {off}
+
+    Mark  Place   Off along  Off across
+    2     stripe  -          0
+
+    """)
+}
+
+test "a seam is made exact by sliding its piece and the next one up to a flaw" with scenarios {
+  job = settings(width: "10", tolerance: "0.5") + """
+    check 0 0
+    flaw 80.5 90
+    {panel("front", 10, 30)}
+    point side 5,29
+    {panel("back", 10, 27)}
+    point side 5,3
+    {panel("sleeve", 10, 22)}
+    {panel("belt", 10, 100)}
+    seam side front.side back.side along
+    place bar front.side along 4 tolerance 0
+    """
+  expect_report(job, """
+    Length used: 190 cm of cloth 10 cm wide
+    Waste: 5.8% (110.0 sq cm)
+
+    Piece   Along  Across  Facing
+    front   0      0       forward
+    back    31     0       forward
+    sleeve  58.5   0       forward
+    belt    90     0       forward
+
+    Mark  Seam  Off along  Off across
+    1     side  0          -
+
+    Mark  Place  Off along  Off across
+    2     bar    0          -
+
+    """)
 }
 
 test "no match is left off if sliding some of the pieces would make it exact for free" (seed: u32) {
