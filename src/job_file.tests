@@ -1,7 +1,7 @@
 import random
 import ./matching { match_all }
 
-const sample = """
+pub const sample = """
   units cm  # a comment
   width 150
   repeat 6 4.5
@@ -71,7 +71,7 @@ test "any two line endings count as two, except for CRLF" {
 }
 
 // Returns the mistake in the sample once `right` has been replaced by `wrong`.
-fn mistake_with(right: Str, wrong: Str) -> Text {
+pub fn mistake_with(right: Str, wrong: Str) -> Text {
   _ = parse(sample.replace(right, wrong)) catch e {
     return if e.line is some(line) { "{line}: {e.message}" } else { e.message }
   }
@@ -99,32 +99,6 @@ test "a check is optional, and may be negative or exceed a repeat" {
   expect mistake_with("nap yes", "check 1 1\ncheck 1 1") == "5: `check` is given twice"
   expect mistake_with("nap yes", "nap yes\ncheck {each("", "1", "1 2 3")}")
     == "5: expected `check ALONG ACROSS`"
-}
-
-test "flaws may be anywhere in the job, and are kept in its order" {
-  expect parse(sample).flaws.is_empty()
-  job = parse(
-    "flaw 84 86.5\n{sample.replace("outline 0,50", "flaw 0 3\noutline 0,50")}\nflaw 2 10000"
-  )
-  expect job.flaws.map(flaw => (flaw.from, flaw.to))
-    == [(840_000, 865_000), (0, 30_000), (20_000, 100_000_000)]
-  expect job.pieces == parse(sample).pieces
-}
-
-fn mistake_in_flaw(words: Str) -> Text { mistake_with("nap yes", "nap yes\nflaw {words}") }
-
-test "a mistake in a flaw is named" {
-  expect mistake_in_flaw(each("", "40", "1 2 3", "1,2")) == "5: expected `flaw FROM TO`"
-  expect mistake_in_flaw("-0.0001 3") == "5: the start of a flaw can't be negative"
-  expect mistake_in_flaw(each("15 15", "15 14", "0 -1"))
-    == "5: a flaw has to end further along than it starts"
-  expect mistake_in_flaw("1 end") == "5: `end` isn't a number from -10000 to 10000"
-  expect mistake_in_flaw("1 10001") == "5: `10001` isn't a number from -10000 to 10000"
-}
-
-test "a flaw is judged by its numbers as they're rounded" {
-  expect parse("flaw -0.00004 0.00006\n{sample}").flaws == [Flaw { from: 0, to: 1 }]
-  expect mistake_in_flaw("1 1.00004") == "5: a flaw has to end further along than it starts"
 }
 
 type Places = Int where 1 <= it <= 9

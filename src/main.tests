@@ -333,71 +333,6 @@ test "a place on a slanted piece needs a tolerance" with scenarios {
   })
 }
 
-// The flaws begin on line 7. Each piece is as wide as the cloth.
-fn flawed_job(flaws: Str, lengths: [(Str, Int)]) -> Text {
-  var job = "units cm\nwidth 10\nrepeat 5 4\nnap yes\ngap 0.5\ntolerance 0.1\n{flaws}\n"
-  for (name, length) in lengths {
-    job.add("piece {name}\n  outline 0,0 10,0 10,{length} 0,{length}\n  grain 5,1 5,9\n")
-  }
-
-  job
-}
-
-fn expect_layout(job: Str, length: Str, waste: Str, rows: [Str]) {
-  with_job(job, () => {
-    expect run_command("job out.svg") == CommandResult {
-      stdout: "Length used: {length} cm of cloth 10 cm wide\nWaste: {waste}\n\n"
-        + "Piece  Along  Across  Facing\n{rows.join("\n")}\n",
-    }
-  })
-}
-
-test "flawed and bare cloth before the last piece count in the length and the waste"
-    with scenarios {
-  (flaw, length, waste, row) = each(
-    ("flaw 0 3", "23", "13.0% (30.0 sq cm)", "panel  3      0       forward"),
-    ("flaw 19.5 21.5", "41.5", "51.8% (215.0 sq cm)", "panel  21.5   0       forward"),
-    ("flaw 20 25", "20", "0.0% (0.0 sq cm)", "panel  0      0       forward"),
-  )
-  expect_layout(flawed_job(flaw, [("panel", 20)]), length, waste, [row])
-}
-
-test "the good cloth before a flaw is used" with scenarios {
-  job = flawed_job("flaw 10 15", [("panel", 20), ("cuff", 10)])
-  rows: [Str] = ["panel  15     0       forward", "cuff   0      0       forward"]
-  expect_layout(job, "35", "14.3% (50.0 sq cm)", rows)
-}
-
-test "flaws beyond the last piece and the other flaws cost no cloth" with scenarios {
-  job = flawed_job("flaw 10 15\nflaw 36 38\nflaw 40 10000", [("panel", 20), ("cuff", 10)])
-  rows: [Str] = ["panel  15     0       forward", "cuff   0      0       forward"]
-  expect_layout(job, "35", "14.3% (50.0 sq cm)", rows)
-}
-
-test "flaws may overlap, and come in any order" with scenarios {
-  job = flawed_job("flaw 28 30\nflaw 4 8", [("panel", 20), ("cuff", 12)]) + "flaw 2 5\n"
-  rows: [Str] = ["panel  8      0       forward", "cuff   30     0       forward"]
-  expect_layout(job, "42", "23.8% (100.0 sq cm)", rows)
-}
-
-test "a mistake in a flaw is refused, with its line" with scenarios {
-  (flaws, message) = each(
-    ("flaw 0 3\nflaw 15 15", "a flaw has to end further along than it starts"),
-    ("flaw 30 31\nflaw -1 3", "the start of a flaw can't be negative"),
-    ("flaw 0 3\nflaw 40", "expected `flaw FROM TO`"),
-  )
-  with_job(flawed_job(flaws, [("panel", 20)]), () => {
-    expect run_command("job out.svg")
-      == CommandResult { exit_code: 2, stderr: "cutplan: job:8: {message}\n" }
-    expect read_file("out.svg") is none
-  })
-}
-
-test "a flaw isn't lost in the comment above it" with scenarios {
-  job = flawed_job("# ragged end\rflaw 0 3\n# crease\u{2028}flaw 20 22", [("panel", 20)])
-  expect_layout(job, "42", "52.4% (220.0 sq cm)", ["panel  22     0       forward"])
-}
-
 // `rest` begins on line 12.
 fn inch_sleeve(half: Str, rest: Str) -> Text {
   """
