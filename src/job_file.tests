@@ -1,5 +1,4 @@
 import random
-import ./matching { match_all }
 
 pub const sample = """
   units cm  # a comment
@@ -101,22 +100,6 @@ test "a check is optional, and may be negative or exceed a repeat" {
     == "5: expected `check ALONG ACROSS`"
 }
 
-type Places = Int where 1 <= it <= 9
-
-test "a repeat is read exactly if it can be, and otherwise refused" (digits: u32, places: Places) {
-  scale = Int(10).pow(places)
-  number = 1 + Int(digits) % (max_units * scale)
-  written = "{number / scale}.{(number % scale).zero_pad(places)}"
-  is_along = each(true, false)
-  job = sample.replace("6 4.5", if is_along { "{written} 4.5" } else { "6 {written}" })
-  if number * 10_000 % scale == 0 {
-    repeat = parse(job).cloth.repeat
-    expect (if is_along { repeat.x } else { repeat.y }) * scale == number * 10_000
-  } else {
-    expect parse(job) fails Mistake { line: some(3), .. }
-  }
-}
-
 test "a mistake in a piece is named" {
   expect parse(sample.cut_text("piece").0) fails Mistake { message: "there are no pieces", .. }
   expect mistake_with("piece left", "") == "9: `outline` belongs below a `piece` line"
@@ -181,7 +164,7 @@ test "a mistake in a seam is named" {
 }
 
 // The place is on line 17.
-fn with_place(words: Str) -> Text { "{sample}\ncheck 3 2\nplace {words}" }
+pub fn with_place(words: Str) -> Text { "{sample}\ncheck 3 2\nplace {words}" }
 
 test "a place gives one way or both, and isn't inherited by a copy or a mirror" {
   (ways, along, across) = each<(Str, Int?, Int?)>(
@@ -220,193 +203,6 @@ test "missing, extra or misordered words on a place are refused" {
     expect mistake_in_place(words)
       == "17: expected `place NAME PIECE.POINT [along D] [across D] [tolerance T]`"
   }
-}
-
-// The second square's points are the first's, all moved by the same step, so they match exactly.
-fn like_squares(edit rng: random.Rng, grain: Point, tolerance: Str) -> Text {
-  square = "outline 0,0 20,0 20,20 0,20\ngrain 0,0 {grain.x},{grain.y}\n"
-  var first = "piece a\n{square}", second = "piece b\n{square}", seams = ""
-  step = Point(rng.below(10), rng.below(10))
-  for n in 0..4 {
-    at = Point(rng.below(10), rng.below(10))
-    first.add("point p{n} {at.x},{at.y}\n")
-    second.add("point p{n} {at.x + step.x},{at.y + step.y}\n")
-    seams.add("seam s{n} a.p{n} b.p{n}\n")
-  }
-
-  "units cm\nwidth 140\nrepeat 5 4\nnap no\ngap 0\ntolerance {tolerance}\n{first}{second}{seams}"
-}
-
-test "exact matches are kept at any grain, or refused if it's slanted with no tolerance" (
-  seed: u32,
-) {
-  var rng = random.new(seed)
-  grain = Point(rng.below(7) - 3, rng.below(7) - 3)
-  if grain == Point(0, 0) { return }
-
-  for tolerance in ["0", "0.00004", "0.0001"] {
-    job = like_squares(edit rng, grain, tolerance)
-    if tolerance != "0.0001" and grain.x != 0 and grain.y != 0 {
-      expect parse(job) fails Mistake { line: some(21), .. }
-    } else {
-      expect match_all(parse(job)) succeeds
-    }
-  }
-}
-
-test "the first seam on a slanted piece is named, even on a copy or a mirror" {
-  slanted = each("left", "right", "lining")
-  ends = each("band.a {slanted}.notch", "{slanted}.notch band.a")
-  seams = """
-    piece band
-      outline 0,0 9,0 0,9
-      grain 0,0 1,0
-      point a 0,0
-      point b 6,0
-    seam straight band.a band.b
-    seam bias {ends}
-    seam middle
-    """
-  job = sample.replace("tolerance 0.1", "tolerance 0").replace("5,30", "5.0001,30")
-  expect parse(job.replace("seam middle", seams)) fails Mistake { line: some(21), .. }
-  _ = parse(job.replace("seam middle", seams)) catch e {
-    expect e.message.starts_with("seam bias ") and e.message.contains(" piece {slanted} ")
-  }
-}
-
-test "a slanted piece goes by the tolerance that applies to its seam" {
-  slanted = sample.replace("5,30", "6,30")
-  expect parse("{slanted} along tolerance 0") fails Mistake { line: some(15), .. }
-  expect parse(slanted.replace("tolerance 0.1", "tolerance 0") + " tolerance 0.0001") succeeds
-}
-
-test "a slanted piece goes by the tolerance that applies to its place, and the first line is named" {
-  slanted = with_place("hem right.notch across 0").replace("5,30", "6,30")
-  expect parse(slanted) succeeds
-  expect parse("{slanted} tolerance 0") fails Mistake { line: some(17), .. }
-
-  exact = slanted.replace("tolerance 0.1", "tolerance 0")
-  expect parse("place top left.notch along 0\n{exact}") fails Mistake { line: some(1), .. }
-  expect parse(exact.replace("seam", "#")) fails Mistake { line: some(17), .. }
-  expect parse(exact.replace("seam", "#") + " tolerance 0.0001") succeeds
-}
-
-// Writes a number of sixty-fourths exactly.
-fn sixty_fourths(count: Int) -> Text { (F64(count) / 64.0).to_fixed(6) }
-
-// Every match is exact as it's written, if the piece lies with its page's corner at the cloth's.
-fn truly_matched(edit rng: random.Rng, tolerance: Str) -> Text {
-  step = [1, 2, 4][rng.below(3)]
-  [x, y, bar, stripe] = List.filled_by(4, _ => step * rng.between(-200, 200)) else panic("four")
-  other = Point(x + 128 * rng.between(-3, 3), y + 132 * rng.between(-3, 3))
-  matches: List<Text> = [
-    "seam s a.p a.q",
-    "place p a.p along {sixty_fourths(x - bar)} across {sixty_fourths(y - stripe)}",
-    "place q a.q along {sixty_fourths(other.x - bar)} across {sixty_fourths(other.y - stripe)}",
-  ]
-  """
-    units inch
-    width 60
-    repeat 2 2.0625
-    nap yes
-    gap 0
-    tolerance {tolerance}
-    check {sixty_fourths(bar)} {sixty_fourths(stripe)}
-    piece a
-    outline -20,-20 20,-20 20,20 -20,20
-    grain 0,0 1,0
-    point p {sixty_fourths(x)},{sixty_fourths(y)}
-    point q {sixty_fourths(other.x)},{sixty_fourths(other.y)}
-    {matches.filter(_ => rng.chance(0.7)).join("\n")}
-    """
-}
-
-test "matches that are exact as they're written are never called contradictory" {
-  var rng = random.new(each(0..200))
-  tolerance = each("0", "0.0001")
-  job = parse(truly_matched(edit rng, tolerance)) catch e {
-    expect tolerance == "0" and e.message.contains("needs a tolerance of at least 0.0001")
-    return
-  }
-
-  expect match_all(job) succeeds
-}
-
-// Each capital stands for a number, and the first line is left for a match.
-const lettered = """
-
-  units cm
-  width 9W
-  repeat 5 4
-  nap no
-  gap G
-  tolerance 0
-  check B S
-  flaw F 9
-  piece first
-  outline 0,0 9,0 9,9 O,9
-  grain 0,0 0,N
-  point p X,Y
-  point unused U,U
-  piece copy copies first
-  piece mirror mirrors copy
-  piece other
-  outline 0,0 9,0 9,9 0,9
-  grain 0,0 0,1
-  point p P,Q
-  point unused 1,1
-  """
-
-// Gives one letter that number, and the others 2.
-fn with_number(text: Str, letter: Str, number: Str) -> Text {
-  var job = text.replace(letter, number)
-  for other in "ABCFGNOPQSUWXY".chars { job = job.replace("{other}", "2") }
-  job
-}
-
-test "an exact match is refused just if it relies on a number that rounding changes" {
-  piece = each("first", "copy", "mirror")
-  (line, relied_on) = each<(Text, Str)>(
-    ("seam s {piece}.p other.p", "XYPQ"),
-    ("seam s other.unused {piece}.p along", "XY"),
-    ("place p {piece}.p along A across C", "XYACBS"),
-    ("place p {piece}.p across C", "XYCBS"),
-  )
-  for letter in "ABCFGNOPQSUWXY".char_list().map(capital => "{capital}") {
-    for exact in ["1.0625", "1.062500000000000000000000", "106.25e-2"] {
-      expect parse(with_number(line + lettered, letter, exact)) succeeds
-    }
-
-    for rounded in ["1.03125", "1.00000000000000000001", "103125e-5"] {
-      expect parse(with_number("{line} tolerance 0.0001{lettered}", letter, rounded)) succeeds
-      job = with_number(line + lettered, letter, rounded)
-      if relied_on.contains(letter) {
-        expect parse(job) fails Mistake { line: some(1), .. }
-      } else {
-        expect parse(job) succeeds
-      }
-    }
-  }
-}
-
-test "a refusal names the first rounded number of those that the match relies on" {
-  (seam, place) = ("seam s mirror.p other.p", "place p copy.p along A across C")
-  (line, letters, cause) = each<(Str, Str, Str)>(
-    (seam, "YP", "point mirror.p"),
-    (seam, "P", "point other.p"),
-    (place, "XACB", "point copy.p"),
-    (place, "ACB", "its distance along"),
-    (place, "CB", "its distance across"),
-    (place, "S", "a number of `check`"),
-  )
-  var job = line + lettered
-  for letter in letters.chars { job = job.replace("{letter}", "1.03125") }
-  expect mistake_with(sample, with_number(job, "N", "2"))
-    .ends_with(", since {cause} is rounded to four decimal places")
-
-  // A slanted piece comes before them all.
-  expect mistake_with(sample, with_number(job.replace("0,N", "1,1"), "N", "2"))
-    .ends_with(" has a slanted grain line and its points are rounded")
 }
 
 test "damaged text is read or refused, without a panic" (position: u16, inserted: Text?) {

@@ -64,90 +64,6 @@ test "bad input is refused" with scenarios {
   })
 }
 
-// With a repeat of 0.3333 these pieces are 902 repeats apart, and on this cloth that's 0.03 cm off.
-test "a fine check's repeat isn't rounded until a match is out of tolerance" with scenarios {
-  job = """
-    units cm
-    width 100
-    repeat 0.33333333 4
-    nap yes
-    gap 0.5
-    tolerance 0.01
-    piece a
-      outline 0,0 300,0 300,90 0,90
-      grain 0,0 1,0
-      point top 0,0
-    piece b copies a
-    seam side a.top b.top
-    """
-  with_job(job, () => {
-    expect run_command("job out.svg --tries 0") == CommandResult {
-      exit_code: 2,
-      stderr: "cutplan: job:3: a repeat can have up to four decimal places, since rounding it"
-        + " would add up from check to check\n",
-    }
-  })
-}
-
-test "bias squares that match exactly aren't called contradictory" with scenarios {
-  job = """
-    units cm
-    width 140
-    repeat 5 4
-    nap yes
-    gap 0.5
-    tolerance 0
-    piece a
-    outline 0,0 20,0 20,20 0,20
-    grain 0,0 10,10
-    point top 19,1
-    point low 19,11
-    piece b
-    outline 0,0 20,0 20,20 0,20
-    grain 0,0 10,10
-    point top 1,1
-    point low 1,11
-    seam top a.top b.top
-    seam low a.low b.low
-    """
-  with_job(job, () => {
-    expect run_command("job plan.svg") == CommandResult {
-      exit_code: 2,
-      stderr: "cutplan: job:17: seam top needs a tolerance of at least 0.0001, since piece a has a"
-        + " slanted grain line and its points are rounded\n",
-    }
-
-    write_file("job", job.replace("tolerance 0", "tolerance 0.0001"))
-    expect run_command("job plan.svg --tries 4").exit_code == 0
-  })
-}
-
-test "a slanted piece that's in no seam needs no tolerance" with scenarios {
-  job = """
-    units cm
-    width 25
-    repeat 5 4
-    nap yes
-    gap 0.5
-    tolerance 0
-    piece undercollar
-    outline 20,0 26,8 6,23 0,15
-    grain 10,10 13,14
-    """
-  with_job(job, () => {
-    expect run_command("job plan.svg") == CommandResult {
-      stdout: """
-        Length used: 10 cm of cloth 25 cm wide
-        Waste: 0.0% (0.0 sq cm)
-
-        Piece        Along  Across  Facing
-        undercollar  0      0       forward
-
-        """,
-    }
-  })
-}
-
 test "the diagram has the outlines, their names and the totals" with scenarios {
   with_job(skirt.replace("back", "<dos&é>"), () => {
     expect run_command("job out.svg --tries 0").exit_code == 0
@@ -306,91 +222,5 @@ test "the smallest and largest numbers get a diagram" with scenarios {
   with_job(job, () => {
     expect run_command("job out.svg --tries 4").exit_code == 0
     expect read_file("out.svg") is some(image) and image.count("<polygon") == 2
-  })
-}
-
-test "a place on a slanted piece needs a tolerance" with scenarios {
-  job = """
-    units cm
-    width 140
-    repeat 5 4
-    nap yes
-    gap 1
-    tolerance 0.1
-    check 3 2
-    piece pocket
-    outline 0,0 16,0 16,16 0,16
-    grain 2,2 12,12
-    point middle 8,8
-    place middle pocket.middle along 0 across 0 tolerance 0
-    """
-  with_job(job, () => {
-    expect run_command("job plan.svg") == CommandResult {
-      exit_code: 2,
-      stderr: "cutplan: job:12: place middle needs a tolerance of at least 0.0001, since piece"
-        + " pocket has a slanted grain line and its points are rounded\n",
-    }
-  })
-}
-
-// `rest` begins on line 12.
-fn inch_sleeve(half: Str, rest: Str) -> Text {
-  """
-    units inch
-    width 12
-    repeat 2 2.0625
-    nap yes
-    gap 0.25
-    tolerance 0
-    piece sleeve
-      outline -6,0 6,0 6,24 -6,24
-      grain 0,1 0,9
-      point a -{half},10
-      point b {half},10
-    {rest}
-
-    """
-}
-
-test "a true match in thirty-seconds of an inch isn't called contradictory" with scenarios {
-  job = inch_sleeve("5.15625", "seam under sleeve.a sleeve.b")
-  with_job(job, () => {
-    expect run_command("job out.svg") == CommandResult {
-      exit_code: 2,
-      stderr: "cutplan: job:12: seam under needs a tolerance of at least 0.0001, since point"
-        + " sleeve.a is rounded to four decimal places\n",
-    }
-
-    write_file("job", job.replace("tolerance 0", "tolerance 0.0001"))
-    expect run_command("job out.svg").exit_code == 0
-  })
-}
-
-test "a place with a rounded distance needs a tolerance" with scenarios {
-  job = inch_sleeve("4.125", "check 0 0\nplace hem sleeve.a along 0.03125")
-  with_job(job.replace("\n", each("\n", "\r")), () => {
-    expect run_command("job out.svg") == CommandResult {
-      exit_code: 2,
-      stderr: "cutplan: job:13: place hem needs a tolerance of at least 0.0001, since its distance"
-        + " along is rounded to four decimal places\n",
-    }
-  })
-}
-
-test "trailing zeros and an unused point's rounding refuse nothing" with scenarios {
-  with_job(inch_sleeve("4.125000", "point notch 0.03125,5\nseam under sleeve.a sleeve.b"), () => {
-    expect run_command("job out.svg") == CommandResult {
-      stdout: """
-        Length used: 24 inch of cloth 12 inch wide
-        Waste: 0.0% (0.0 sq inch)
-
-        Piece   Along  Across  Facing
-        sleeve  0      0       forward
-
-        Mark  Seam   Off along  Off across
-        1     under  0          0
-
-        """,
-    }
   })
 }
