@@ -1,5 +1,7 @@
+import server/scenarios { CommandResult, read_file, run_command }
 import ./job { Cloth, Job, Seam }
-import ./samples { at, job_of, piece_of, rectangle, seam_of, with_flaws }
+import ./main { skirt, with_job }
+import ./samples { at, job_of, panel, piece_of, rectangle, seam_of, settings, with_flaws }
 
 // The cloth is 100 cm wide, so a cm is 8 pixels, from a corner at 60,130. A triangle is at 0,0 and
 // a turned one at 30,50, both 40 cm by 30 cm. Each has a dart that pairs 5,3 with 11,5.
@@ -30,6 +32,17 @@ fn attribute(element: Str, name: Str) -> Text {
 fn places_of(image: Str, content: Str) -> List<Text> {
   texts = elements(image, "text").filter(text => text.ends_with(">{content}"))
   texts.map(text => "{attribute(text, "x")},{attribute(text, "y")}")
+}
+
+test "the diagram has the outlines, their names and the totals" with scenarios {
+  with_job(skirt.replace("back", "<dos&é>"), () => {
+    expect run_command("job out.svg --tries 0").exit_code == 0
+    image = read_file("out.svg") else panic("no diagram")
+    expect image.contains(`points="0,44 0,6 20,0 60,0 60,50 20,50"`)
+    expect image.contains(">&lt;dos&amp;é&gt;</text>") and image.count("<circle") == 6
+    expect image.contains("Length used: 60 cm of cloth 140 cm wide. Waste: 29.0%")
+    expect image.contains(">3. patch (front.pocket with pocket.corner)</text>")
+  })
 }
 
 test "a mark turns with its piece, and has its seam's number in the key" {
@@ -123,6 +136,33 @@ test "the page is as wide as its longest line needs, in the heading or the key" 
   }
 
   expect needed <= numbers(attribute(page, "width"))[0] <= needed + 1.0
+}
+
+test "a long line of the key doesn't run off the page" with scenarios {
+  sleeve = "left-one-piece-overcoat-sleeve"
+  job = settings(width: "40")
+    + panel(sleeve, 40, 40)
+    + "\npoint forearm-elbow-notch 2,30\npoint hindarm-upper-elbow-notch 38,30\n"
+    + "seam left-overcoat-sleeve-underarm-at-elbow"
+    + " {sleeve}.forearm-elbow-notch {sleeve}.hindarm-upper-elbow-notch\n"
+  with_job(job, () => {
+    expect run_command("job plan.svg") == CommandResult {
+      stdout: """
+        Length used: 40 cm of cloth 40 cm wide
+        Waste: 0.0% (0.0 sq cm)
+
+        Piece                           Along  Across  Facing
+        left-one-piece-overcoat-sleeve  0      0       forward
+
+        Mark  Seam                                    Off along  Off across
+        1     left-overcoat-sleeve-underarm-at-elbow  0          0
+
+        """,
+    }
+
+    image = read_file("plan.svg") else panic("no diagram")
+    expect image.lines()[0].contains(` width="1371.00"`)
+  })
 }
 
 // One piece lies from 90 to 110 cm, on cloth 100 cm wide. The flaws are in mm.
