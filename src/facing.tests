@@ -1,6 +1,6 @@
 // A piece may be turned to save room, but never against the nap, a seam or a place.
 import server/scenarios
-import ./main { expect_no_layout }
+import ./main { expect_no_layout, expect_report }
 import ./samples {
   job_of, napped_cloth, panel, piece_of, place_of, plain_cloth, seam_of, settings, with_places,
 }
@@ -38,6 +38,35 @@ test "placed pieces, and those sewn to them, aren't turned to save room" {
     == [:forward, :forward, :turned, :turned]
   expect plan(with_places(job, places), 200, 1).placements
     .all(placement => placement.facing == :forward)
+}
+
+test "the copy of a placed piece may be turned, unless the cloth has nap" with scenarios {
+  (nap, length, waste, facing_row) = each(
+    ("no", 300, "0.0% (0.0 sq mm)", "facing  100    0       turned"),
+    ("yes", 400, "25.0% (20000.0 sq mm)", "facing  200    0       forward"),
+  )
+  job = settings(units: "mm", width: "200", repeat: "500 50", nap: nap, gap: "0", tolerance: "0")
+    + """
+      check 0 0
+      piece yoke
+      outline 0,0 200,0 200,100 100,100 100,200 0,200
+      grain 50,10 50,90
+      point neck 100,0
+      piece facing copies yoke
+      place neck yoke.neck along 0
+      """
+  expect_report(job, """
+    Length used: {length} mm of cloth 200 mm wide
+    Waste: {waste}
+
+    Piece   Along  Across  Facing
+    yoke    0      0       forward
+    {facing_row}
+
+    Mark  Place  Off along  Off across
+    1     neck   0          -
+
+    """)
 }
 
 test "a gore isn't laid upside down to force a match" with scenarios {

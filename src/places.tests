@@ -41,6 +41,32 @@ test "places are reported last, and numbered on from the seams" with scenarios {
     """)
 }
 
+test "a placed piece's mirror lies where their seam matches" with scenarios {
+  job = settings(width: "42", gap: "1", tolerance: "0") + """
+    check 0 0
+    {panel("left", 20, 60)}
+    point centre 1,10
+    piece right mirrors left
+    seam front left.centre right.centre
+    place stripe left.centre across 3
+    """
+  expect_report(job, """
+    Length used: 60 cm of cloth 42 cm wide
+    Waste: 4.8% (120.0 sq cm)
+
+    Piece  Along  Across  Facing
+    left   0      0       forward
+    right  0      22      forward
+
+    Mark  Seam   Off along  Off across
+    1     front  0          0
+
+    Mark  Place   Off along  Off across
+    2     stripe  -          0
+
+    """)
+}
+
 test "only a place along leaves bare cloth at the cut end, and less than a repeat" {
   (place, bare) = each((place_of((0, 0, 0), along: 3), 3), (place_of((0, 0, 0), across: 0), 0))
   job = with_places(job_of([rectangle(20, 20)]), [place])

@@ -5,9 +5,9 @@ import server/scenarios { run_command }
 import ./geometry { Point }
 import ./job_file { Mistake, mistake_with, parse, sample, with_place }
 import ./lengths { max_units }
-import ./main { expect_mistake, expect_report, with_job }
+import ./main { expect_mistake, expect_no_layout, expect_report, with_job }
 import ./matching { match_all }
-import ./samples { settings }
+import ./samples { panel, settings }
 
 fn expect_refused_until_loosened(job: Str, message: Str) {
   expect_mistake(job, message)
@@ -166,6 +166,23 @@ test "a slanted piece goes by the tolerance that applies to its place, and the f
   expect parse(exact.replace("seam", "#") + " tolerance 0.0001") succeeds
 }
 
+// README.md gives this as a limit.
+test "a true match that's rounded twice can need a tolerance of 0.0002" with scenarios {
+  job = settings(repeat: "2 1.875", tolerance: "0.0001") + """
+    piece bias
+    outline -5,0 5,0 5,10 -5,10
+    grain 0,0 3,4
+    point a -0.16465,4.85965
+    point b 2.83535,2.60965
+    seam dart bias.a bias.b
+    """
+  expect_no_layout(job, """
+    These matches are contradictory, with a tolerance of 0.0001 cm:
+      line 12: seam dart (bias.a with bias.b)
+    """)
+  expect match_all(parse(job.replace("0.0001", "0.0002"))) succeeds
+}
+
 // `rest` begins on line 12.
 fn inch_sleeve(half: Str, rest: Str) -> Text {
   settings(units: "inch", width: "12", repeat: "2 2.0625", gap: "0.25", tolerance: "0") + """
@@ -190,6 +207,18 @@ test "a place with a rounded distance needs a tolerance" with scenarios {
   message = "13: place hem needs a tolerance of at least 0.0001, since its distance along is"
     + " rounded to four decimal places"
   expect_mistake(job.replace("\n", each("\n", "\r")), message)
+}
+
+test "a place needs a tolerance if either number of the check is rounded" with scenarios {
+  job = settings(width: "40", gap: "1", tolerance: "0") + """
+    check 0.03125 0
+    {panel("left", 20, 60)}
+    point centre 1,10
+    place stripe left.centre across 3
+    """
+  message = "12: place stripe needs a tolerance of at least 0.0001, since a number of `check` is"
+    + " rounded to four decimal places"
+  expect_mistake(job, message)
 }
 
 test "trailing zeros and an unused point's rounding refuse nothing" with scenarios {

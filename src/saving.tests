@@ -1,7 +1,7 @@
 // A diagram is saved whole or not at all, only for a layout, and only under a diagram's name.
 // test/run.sh tries links, on a real disk.
 import server/scenarios { CommandResult, check_all_or_nothing, read_file, run_command, write_file }
-import ./main { skirt, with_job }
+import ./main { expect_no_layout, skirt, with_job }
 import ./samples { panel, settings }
 import ./seams { gored_skirt }
 
@@ -11,6 +11,35 @@ test "a contradiction saves no diagram, and warns of an older one" with scenario
     write_file("out.svg", "older")
     expect run_command("job out.svg").stderr.contains("out.svg is an older file")
     expect read_file("out.svg") == "older"
+  })
+}
+
+test "a seam that contradicts itself leaves an older diagram as it was" with scenarios {
+  job = settings(width: "40", gap: "1") + """
+    {panel("left", 20, 60)}
+    point centre 1,10
+    point side 19,10
+    seam dart left.centre left.side
+    """
+  with_job(job, () => {
+    write_file("out.svg", "an earlier diagram\n")
+    outcome = run_command("job out.svg")
+    expect outcome.exit_code == 1 and outcome.stdout == "" and outcome.stderr.contains("older")
+    expect read_file("out.svg") == "an earlier diagram\n"
+  })
+}
+
+test "a piece that's wider than the cloth saves no diagram" with scenarios {
+  job = settings(width: "19.9", gap: "1") + panel("left", 20, 60)
+  expect_no_layout(job, "Piece left is 20 cm across its grain, but the cloth is 19.9 cm wide.")
+}
+
+test "a diagram that can't be saved gets a message, and no report" with scenarios {
+  with_job(settings(width: "40", gap: "1") + panel("left", 20, 60), () => {
+    outcome = run_command("job nowhere/out.svg")
+    expect outcome.exit_code == 3 and outcome.stdout == ""
+    expect outcome.stderr.starts_with("cutplan: the diagram wasn't saved: ")
+    expect read_file("nowhere/out.svg") is none
   })
 }
 

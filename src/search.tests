@@ -1,10 +1,11 @@
 import random { Rng }
-import server/scenarios
+import server/scenarios { CommandResult, run_command }
 import ./flaws { expect_layout, flawed_job }
 import ./geometry { Point }
 import ./job { Cloth }
+import ./main { with_job }
 import ./samples {
-  job_of, place_of, plain_cloth, random_star, rectangle, seam_of, with_flaws, with_places,
+  job_of, place_of, plain_cloth, random_star, rectangle, seam_of, settings, with_flaws, with_places,
 }
 import ./small_worlds { can_match, small_job, with_random_flaws }
 
@@ -113,4 +114,26 @@ test "a layout keeps off more flaws than are let in one at a time" {
     List.filled_by(1 + count, i => { (19 + 15 * i, 20 + 15 * i) }),
   )
   expect plan(job, 4, 1).length == 40 + 15 * count
+}
+
+test "a piece that passes eight flaws may end just where a ninth begins" with scenarios {
+  flaws = List.filled_by(8, i => "flaw {19 + 15 * i} {20 + 15 * i}\n").join("")
+  job = settings(width: "20", gap: "1") + flaws + """
+    flaw 145.005 150
+    piece left
+    outline 0,0 20,0 20,20.005 0,20.005
+    grain 5,1 5,9
+    """
+  with_job(job, () => {
+    expect run_command("job out.svg --tries 50 --seed 2") == CommandResult {
+      stdout: """
+        Length used: 145.01 cm of cloth 20 cm wide
+        Waste: 86.2% (2500.0 sq cm)
+
+        Piece  Along  Across  Facing
+        left   125    0       forward
+
+        """,
+    }
+  })
 }
