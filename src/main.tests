@@ -4,6 +4,7 @@ import ./samples { settings }
 
 pub const skirt: Str = embed "../examples/skirt.txt"
 const jacket: Str = embed "../examples/jacket.txt"
+const readme: Str = embed "../README.md"
 
 pub fn with_job(job: Str, scene: fn()) {
   scenarios.run(main, autostart: false, files: [("job", job)], scene)
@@ -51,6 +52,15 @@ test "a layout is reported with its length and waste" with scenarios {
 
         """,
     }
+  })
+}
+
+test "README.md shows the skirt, and the report that it gets" with scenarios {
+  shown = readme.replace("\n    ", "\n")
+  with_job(skirt, () => {
+    outcome = run_command("job out.svg")
+    expect outcome.exit_code == 0 and shown.contains("\n\n{outcome.stdout}\n")
+    expect shown.contains("\n\n{skirt}\n")
   })
 }
 
