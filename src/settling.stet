@@ -141,8 +141,8 @@ fn moved_back(job: Job, placements: [Placement]) -> List<Placement> {
   room = room_behind(job, first.corner.x)
   is_placed_along = job.places.any(place => place.along is not none)
   bare = if is_placed_along { room.floor_mod(job.cloth.repeat.x) } else { 0 }
-  shift = Point(room - bare, 0)
-  placements.map(placement => Placement { ..placement, corner: placement.corner.minus(shift) })
+  back = Point(room - bare, 0)
+  placements.map(placement => Placement { ..placement, corner: placement.corner.minus(back) })
 }
 
 // Returns how far back it is from x to a flaw, or else to the cut end.
