@@ -32,7 +32,7 @@ fn offsets(grid: Grid, moving: Shape, fixed: Shape) -> Span {
   )
 }
 
-pub inline fn ClashTable.first_clear(
+pub fn ClashTable.first_clear(
   self,
   laid: [Laid],
   shape: Shape,

@@ -1,6 +1,5 @@
 // Finds room by keeping the cloth's own strips, which hold the pieces that are down and their gaps.
 // This needs no preparing, but each look takes longer for a piece with more strips.
-import hint
 import ./geometry { Point }
 import ./shapes { Grid, Probe, Shape }
 import ./spans { Window }
@@ -32,16 +31,15 @@ pub fn Lanes.put(edit self, shape: Shape, corner: Point) {
 }
 
 pub fn Lanes.first_clear(edit self, shape: Shape, along: Window, from: Point, limit: Int) -> Int? {
-  hint.no_inline()  // Its loop is slower inside the board's.
   (first, last) = @grid.lanes_under(from.y)
   var x = from.x, latest_hit = shape.probes[0]
   while x < limit {
     // The probe that has just hit something is the likeliest to again.
     @visits += last - first + 1
-    if @push_needed(latest_hit, x, first, last) is some(push) {
-      x = shape.first_from(x + push, along)
+    if @end_of_hit(latest_hit, x, first, last) is some(end) {
+      x = shape.first_from(end - latest_hit.run.from, along)
     } else {
-      hit = shape.probes.find_where(probe => @push_needed(probe, x, first, last) is not none)
+      hit = shape.probes.find_where(probe => @end_of_hit(probe, x, first, last) is not none)
       @visits += (hit else shape.probes.size) * (last - first + 1)
       latest_hit = shape.probes[hit else return x]
     }
@@ -50,13 +48,13 @@ pub fn Lanes.first_clear(edit self, shape: Shape, along: Window, from: Point, li
   none
 }
 
-// Returns how far a piece at x has to move on for this probe to clear what it hits.
-fn Lanes.push_needed(self, probe: Probe, x: Int, first_lane: Int, last_lane: Int) -> Int? {
+// If a probe of a piece at x hits something, returns where that ends.
+fn Lanes.end_of_hit(self, probe: Probe, x: Int, first_lane: Int, last_lane: Int) -> Int? {
   run = probe.run.shifted(x)
   for index in first_lane + probe.strip..=last_lane + probe.strip {
     // A piece's last strip may be wider than what's left of the cloth.
     lane = try @strips.get(index)
-    if lane.end_of_overlap(run) is some(end) { return end - run.from }
+    if lane.end_of_overlap(run) is some(end) { return end }
   }
 
   none
